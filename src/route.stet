@@ -1,0 +1,93 @@
+// The driven route, which turns an odometer reading into a position and a heading.
+import ./earth { Position }
+import ./rows { BadInput, Row, read_rows }
+
+const max_odometer_km = 10_000_000  // Seven digits, which is all that an odometer shows.
+
+// A reading, in metres.
+pub type Odometer = Int where 0 <= it <= max_odometer_km * 1000
+
+pub data Waypoint { odometer: Odometer, position: Position }
+
+// The road runs straight from each waypoint to the next, and neighbours differ in both their
+// reading and their position, so every leg has a heading.
+pub type Route { pub readonly waypoints: List<Waypoint> } where waypoints.size >= 2
+
+pub fn read_odometer(row: Row) -> Odometer {
+  km = row.number("odometer_km", 0, max_odometer_km)
+  (km * 1000.0).round().to_int() else panic("the reading's range was checked")
+}
+
+type Kilometres = Decimal(3)
+
+pub fn km_text(metres: Int) -> Text { Kilometres.units(metres).text().without_trailing_zeros() }
+
+pub fn Route.read(text: Str) -> Route {
+  var waypoints = List<Waypoint>(), latest = 0
+  for row in read_rows(text, ["odometer_km", "latitude", "longitude"]) {
+    odometer = read_odometer(row)
+    position = Position(row.number("latitude", -90, 90), row.number("longitude", -180, 180))
+    if odometer < latest {
+      fail row.bad_cell("odometer_km", "at least {km_text(latest)}")
+    }
+
+    latest = odometer
+
+    // A GPS track repeats a reading at a stop, and a position when it loses its fix.
+    is_repeat =
+      waypoints.last() is some(last) and (last.odometer == odometer or last.position == position)
+    if not is_repeat { waypoints.push(Waypoint { odometer, position }) }
+  }
+
+  if waypoints.size < 2 {
+    fail BadInput {
+      line: none,
+      message: "a route needs two waypoints, at different places and readings",
+    }
+  }
+
+  Route { waypoints }
+}
+
+pub fn Route.start(self) -> Odometer { @waypoints[0].odometer }
+
+pub fn Route.end(self) -> Odometer { @waypoints[@waypoints.size - 1].odometer }
+
+pub fn Route.covers(self, odometer: Int) -> Bool { @start() <= odometer <= @end() }
+
+// The index of the waypoint that begins the leg being driven. At a waypoint, that's the leg ahead.
+fn Route.leg_at(self, odometer: Int) -> Int {
+  require @covers(odometer)
+
+  min(@waypoints.partition_point(waypoint => waypoint.odometer <= odometer), @waypoints.size - 1)
+    - 1
+}
+
+pub fn Route.position_at(self, odometer: Int) -> Position {
+  leg = @leg_at(odometer)
+  from = @waypoints[leg]
+  to = @waypoints[leg + 1]
+  from.position.toward(
+    to.position,
+    F64(odometer - from.odometer) / F64(to.odometer - from.odometer),
+  )
+}
+
+pub fn Route.heading_at(self, odometer: Int) -> F64 {
+  leg = @leg_at(odometer)
+  @waypoints[leg].position.bearing_to(@waypoints[leg + 1].position)
+}
+
+// How near the road comes to `position` within `reach` metres' drive of `odometer`. The rest of the
+// route is left out, since it may pass the same place hours later.
+pub fn Route.distance_from_road(self, position: Position, odometer: Int, reach: Size) -> F64 {
+  from = max(odometer - reach, @start())
+  to = min(odometer + reach, @end())
+  var corner = @position_at(from), nearest = F64.infinity()
+  for waypoint in @waypoints[@leg_at(from) + 1..@leg_at(to) + 1] {
+    nearest = min(nearest, position.distance_to_line(corner, waypoint.position))
+    corner = waypoint.position
+  }
+
+  min(nearest, position.distance_to_line(corner, @position_at(to)))
+}
