@@ -1,0 +1,14 @@
+// Routes and sheets that several modules' tests share.
+import ./route { Route }
+import ./sightings { Sighting, read_sightings }
+
+// North for 10 km, and then east for another 10.
+pub const route_text =
+  "odometer_km,latitude,longitude\n0,0,0\n10,0.089932,0\n20,0.089932,0.089932\n"
+
+pub const sheet_header = "odometer_km,species,size,distance_m,bearing\n"
+
+// Reads rows such as "1.5,kudu,4,200,90".
+pub fn sheet(rows: [Str]) -> List<Sighting> {
+  read_sightings("{sheet_header}{rows.join("\n")}", Route.read(route_text), :north)
+}

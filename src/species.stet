@@ -1,0 +1,42 @@
+// What a ranger took a herd for: one species, a choice such as "kudu/nyala", or "unknown".
+import unicode
+
+// The species that the herd might be, sorted and in lower case. With no names, it might be any.
+pub type Species { pub readonly names: List<Text> }
+pub Species is Ordered, Equal
+
+// True if the herd might be of the species with this name.
+pub spec fn Species.allows(self, name: Text) -> Bool { @names.is_empty() or @names.has(name) }
+
+// True if this leaves open nothing that `other` rules out.
+pub spec fn Species.is_within(self, other: Species) -> Bool {
+  other.names.is_empty()
+    or (not @names.is_empty() and every name in @names { other.names.has(name) })
+}
+
+// Returns none if a name is blank.
+pub fn Species.read(text: Str) -> Species? {
+  var names = text.split('/').map(name => unicode.name_key(name).words().list().join(" "))
+  if names.any(name => name.is_empty()) { return none }
+  if names.any(name => name == "unknown") { return Species { names: [] } }
+  names.sort()
+  names.dedup()
+  Species { names }
+}
+
+pub fn Species.text(self) -> Text {
+  if @names.is_empty() { "unknown" } else { @names.join("/") }
+}
+
+// What a herd can be if both descriptions are right, or none if they're incompatible.
+pub fn Species.common_with(self, other: Species) -> Species? {
+  claim if result is some(common) { common.is_within(self) and common.is_within(other) }
+  claim if result is none {
+    every name: Text { not (@allows(name) and other.allows(name)) }
+  }
+
+  if @names.is_empty() { return other }
+  if other.names.is_empty() { return self }
+  names = @names.filter(name => other.names.has(name))
+  if names.is_empty() { none } else { Species { names } }
+}

@@ -1,0 +1,24 @@
+fn common(first: Str, second: Str) -> Text? {
+  (try (try Species.read(first)).common_with(try Species.read(second))).text()
+}
+
+test "case, spacing and order don't matter" {
+  expect Species.read(" Blue  Wildebeest") == Species.read("blue wildebeest")
+  expect Species.read("nyala / Kudu/kudu")?.text() == "kudu/nyala"
+  expect Species.read("kudu/Unknown")?.text() == "unknown"
+}
+
+test "a blank name is refused" { expect Species.read(each("", " ", "kudu/", "/")) is none }
+
+test "a doubt is settled by the surer ranger" {
+  expect common("kudu/nyala", "kudu") == "kudu"
+  expect common("kudu/nyala", "eland/nyala") == "nyala"
+  expect common("unknown", "zebra") == "zebra"
+  expect common("unknown", "unknown") == "unknown"
+}
+
+test "different species have nothing in common" {
+  expect common("kudu", "zebra") is none
+  expect common("kudu/nyala", "eland") is none
+  expect common("wildebeest", "black wildebeest") is none
+}
