@@ -1,0 +1,120 @@
+// Combined herds. The pairing only proposes which sightings go together, and this module keeps the
+// rules, so they hold whatever is proposed.
+import ./earth { Position, centre_of }
+import ./sightings { Sighting }
+import ./species { Species }
+
+pub type Ranger = first | second
+
+// One herd, with each ranger's sightings of it.
+pub type Herd {
+  pub readonly species: Species,
+  pub readonly first: List<Sighting>,
+  pub readonly second: List<Sighting>,
+}
+  claim @first.size + @second.size > 0
+  // Every sighting agrees with what the herd is taken to be.
+  claim every sighting in @first { @species.is_within(sighting.species) }
+  claim every sighting in @second { @species.is_within(sighting.species) }
+
+pub proof fn incompatible_species_never_share_a_herd(herd: Herd, one: Sighting, other: Sighting) {
+  require herd.first.has(one) or herd.second.has(one)
+  require herd.first.has(other) or herd.second.has(other)
+
+  claim one.species.names.is_empty()
+    or other.species.names.is_empty()
+    or any name in one.species.names { other.species.names.has(name) }
+}
+
+fn Herd.new(ranger: Ranger, sighting: Sighting) -> Herd {
+  match ranger {
+    :first => Herd { species: sighting.species, first: [sighting], second: [] }
+    :second => Herd { species: sighting.species, first: [], second: [sighting] }
+  }
+}
+
+// Returns none if the sighting is of an incompatible species.
+fn Herd.joined_by(self, ranger: Ranger, sighting: Sighting) -> Herd? {
+  species = try @species.common_with(sighting.species)
+  match ranger {
+    :first => Herd { species, first: @first + [sighting], second: @second }
+    :second => Herd { species, first: @first, second: @second + [sighting] }
+  }
+}
+
+pub fn Herd.mirrored(self) -> Herd { Herd { species: @species, first: @second, second: @first } }
+
+pub fn Herd.sightings(self) -> List<Sighting> { @first + @second }
+
+pub fn animals_in(sightings: [Sighting]) -> Int { sightings.sum(sighting => sighting.size) }
+
+// The larger of the two rangers' counts, since a hidden animal is likelier than an imagined one.
+pub fn Herd.animals(self) -> Int { max(animals_in(@first), animals_in(@second)) }
+
+// The mean of the sightings' distances from the road, in whole metres.
+pub fn Herd.off_road(self) -> Int {
+  total = @first.sum(sighting => sighting.off_road) + @second.sum(sighting => sighting.off_road)
+  total / (@first.size + @second.size)
+}
+
+pub fn Herd.position(self) -> Position {
+  centre_of(@sightings().sorted().map(sighting => sighting.position))
+}
+
+// The reading at which either ranger first saw the herd.
+pub fn Herd.odometer(self) -> Int {
+  @sightings().map(sighting => sighting.odometer).min() else panic("a herd has a sighting")
+}
+
+// True if the herds hold each sighting of each sheet exactly once, on the right side, and no other.
+pub spec fn accounts_for(herds: [Herd], first: [Sighting], second: [Sighting]) -> Bool {
+  every sighting: Sighting {
+    herds.sum(herd => herd.first.count_of(sighting)) == first.count_of(sighting)
+      and herds.sum(herd => herd.second.count_of(sighting)) == second.count_of(sighting)
+  }
+}
+
+// Puts sightings that have the same label into one herd, as far as their species allow. `labels`
+// has one for each of the first ranger's sightings, and then one for each of the second's.
+pub fn gather(first: [Sighting], second: [Sighting], labels: [Int]) -> List<Herd> {
+  require labels.size == first.size + second.size
+
+  claim accounts_for(result, first, second)
+
+  var herds = List<Herd>(), herd_by_label = Map<Int, Int>()
+  for at, sighting in first {
+    invariant accounts_for(herds, first[..at], [])
+
+    place(edit herds, herd_by_label.get_or_insert(labels[at], herds.size), :first, sighting)
+  }
+
+  for at, sighting in second {
+    invariant accounts_for(herds, first, second[..at])
+
+    label = labels[first.size + at]
+    place(edit herds, herd_by_label.get_or_insert(label, herds.size), :second, sighting)
+  }
+
+  herds
+}
+
+// Adds the sighting to the herd at this index, or else starts a new herd with it.
+fn place(edit herds: List<Herd>, at: Int, ranger: Ranger, sighting: Sighting) {
+  claim every other: Sighting {
+    herds.sum(herd => herd.first.count_of(other))
+      == (old herds).sum(herd => herd.first.count_of(other))
+        + (if ranger == :first and other == sighting { 1 } else { 0 })
+  }
+
+  claim every other: Sighting {
+    herds.sum(herd => herd.second.count_of(other))
+      == (old herds).sum(herd => herd.second.count_of(other))
+        + (if ranger == :second and other == sighting { 1 } else { 0 })
+  }
+
+  if at < herds.size and herds[at].joined_by(ranger, sighting) is some(joined) {
+    herds[at] = joined
+  } else {
+    herds.push(Herd(ranger, sighting))
+  }
+}
