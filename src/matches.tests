@@ -1,0 +1,66 @@
+import ./samples { sheet }
+
+fn members(first: [Str], second: [Str], tolerances: Tolerances = Tolerances {}) -> List<List<Int>> {
+  find_matches(sheet(first), sheet(second), tolerances).map(found => found.members).sorted()
+}
+
+fn is_pair(one: Str, other: Str, tolerances: Tolerances = Tolerances {}) -> Bool {
+  members([one], [other], tolerances) == [[0, 1]]
+}
+
+fn is_split(whole: Int, one: Int, other: Int) -> Bool {
+  parts = ["1,impala,{one},100,80", "1,impala,{other},100,100"]
+  members(["1,impala,{whole},100,90"], [parts[0], parts[1]]).has([0, 1, 2])
+}
+
+test "the tolerance grows with the distance" {
+  expect is_pair("1,kudu,4,50,90", "1,kudu,4,175,90")
+  expect not is_pair("1,kudu,4,50,90", "1,kudu,4,180,90")
+  expect is_pair("1,kudu,4,500,90", "1,kudu,4,750,90")
+  expect not is_pair("1,kudu,4,500,90", "1,kudu,4,765,90")
+  expect is_pair("1,kudu,4,50,90", "1,kudu,4,180,90", Tolerances { position: 110 })
+}
+
+test "with no tolerance, identical sightings on the road still match" {
+  expect is_pair("1,kudu,4,0,0", "1,kudu,4,0,0", Tolerances { position: 0, lag: 0 })
+}
+
+test "herds on opposite sides of the road don't match" {
+  expect not is_pair("1,kudu,4,100,90", "1,kudu,4,100,270")
+}
+
+test "a herd seen later around a bend matches, up to the lag" {
+  (before, after) = ("9.7,kudu,4,400,90", "10.4,kudu,4,300,180")
+  expect is_pair(before, after) and is_pair(after, before)
+  expect is_pair(before, after, Tolerances { lag: 700 })
+  expect is_pair(after, before, Tolerances { lag: 700 })
+  expect not is_pair(before, after, Tolerances { lag: 699 })
+  expect not is_pair(after, before, Tolerances { lag: 699 })
+}
+
+test "a herd may drift while the vehicle drives on" {
+  expect is_pair("9.7,kudu,4,400,90", "10.4,kudu,4,72,180")
+  expect not is_pair("9.7,kudu,4,400,90", "10.4,kudu,4,70,180")
+}
+
+test "counts may differ threefold" {
+  expect is_pair("1,kudu,4,100,90", "1,kudu,12,100,90")
+  expect not is_pair("1,kudu,4,100,90", "1,kudu,13,100,90")
+}
+
+test "only compatible species match" {
+  expect not is_pair("1,kudu,4,100,90", "1,nyala,4,100,90")
+  expect is_pair("1,kudu/nyala,4,100,90", "1,nyala,4,100,90")
+  expect members(["1,unknown,8,100,90"], ["1,kudu,4,100,90", "1,zebra,4,100,90"])
+    == [[0, 1], [0, 2]]
+}
+
+test "a split's parts add up to about the whole" {
+  expect is_split(12, 7, 5) and is_split(12, 4, 4) and is_split(12, 8, 7) and is_split(2, 1, 1)
+  expect not is_split(12, 4, 3) and not is_split(12, 12, 1) and not is_split(12, 10, 4)
+}
+
+test "either ranger may be the one who split a herd" {
+  expect members(["1,impala,7,100,80", "1,impala,5,100,100"], ["1,impala,12,100,90"])
+    == [[0, 1, 2], [0, 2], [1, 2]]
+}
