@@ -12,3 +12,21 @@ pub const sheet_header = "odometer_km,species,size,distance_m,bearing\n"
 pub fn sheet(rows: [Str]) -> List<Sighting> {
   read_sightings("{sheet_header}{rows.join("\n")}", Route.read(route_text), :north)
 }
+
+// Few values, so that generated sightings often compete and tie.
+pub table Kind | text: Str {
+  kudu         | "kudu"
+  nyala        | "nyala"
+  either       | "kudu/nyala"
+  unknown      | "unknown"
+}
+
+pub type Level = Int where 0 <= it <= 3
+pub data Note { kind: Kind, place: Level, size: Level, distance: Level }
+pub type Notes = List<Note> where it.size <= 12
+
+pub fn sheet_of(notes: [Note]) -> List<Sighting> {
+  rows =
+    notes.map(note => "1.{note.place},{note.kind.text},{2 + 2 * note.size},{60 * note.distance},90")
+  sheet(rows.map(row => row[..]))
+}
