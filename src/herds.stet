@@ -4,7 +4,7 @@ import ./earth { Position, centre_of }
 import ./sightings { Sighting }
 import ./species { Species }
 
-pub type Ranger = first | second
+type Ranger = first | second
 
 // One herd, with each ranger's sightings of it.
 pub type Herd {
@@ -45,6 +45,10 @@ fn Herd.joined_by(self, ranger: Ranger, sighting: Sighting) -> Herd? {
 pub fn Herd.mirrored(self) -> Herd { Herd { species: @species, first: @second, second: @first } }
 
 pub fn Herd.sightings(self) -> List<Sighting> { @first + @second }
+
+pub fn Herd.is_seen_by_both(self) -> Bool { @first.size > 0 and @second.size > 0 }
+
+pub fn Herd.is_split(self) -> Bool { @first.size > 1 or @second.size > 1 }
 
 pub fn animals_in(sightings: [Sighting]) -> Int { sightings.sum(sighting => sighting.size) }
 

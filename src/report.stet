@@ -1,0 +1,59 @@
+// The count as text for a terminal.
+import unicode
+import ./herds { Herd, animals_in }
+import ./pairing { Pairing }
+import ./route { Route, km_text }
+import ./seen { Seen }
+import ./sightings { BearingOrigin, Sighting }
+
+// What to call each ranger. The names are safe to print.
+pub data Names { first: Text, second: Text }
+
+pub fn heading(route: Route, origin: BearingOrigin) -> Text {
+  zero = match origin {
+    :north => "true north"
+    :vehicle => "the vehicle's heading"
+  }
+
+  "Game count from km {km_text(route.start())} to {km_text(route.end())}, with bearings from {zero}\n"
+}
+
+pub fn seen_section(pairing: Pairing, names: Names) -> Text {
+  herds = pairing.herds
+  total = seen.total_of(herds)
+  var rows: List<List<Text>> = [["species", "herds", "by both", "animals"]]
+  for (species, subtotal) in seen.by_species(herds) {
+    rows.push(seen_row(species.text(), subtotal))
+  }
+
+  rows.push(seen_row("total seen", total))
+
+  var text = "SEEN\n{table_text(rows)}\n"
+  text += ranger_line(names.first, herds.flat_map(herd => herd.first))
+  text += ranger_line(names.second, herds.flat_map(herd => herd.second))
+  if total.splits > 0 {
+    text += "One of them split {total.splits.with_noun("herd", "herds")} in two.\n"
+  }
+
+  for odometer in pairing.crowded {
+    text += "Check the herds from km {km_text(odometer)}: they're too crowded to try every pairing.\n"
+  }
+
+  text
+}
+
+fn seen_row(label: Str, total: Seen) -> List<Text> {
+  [label, "{total.herds}", "{total.by_both}", "{total.animals}"]
+}
+
+fn ranger_line(name: Str, sightings: [Sighting]) -> Text {
+  animals = animals_in(sightings).with_noun("animal", "animals")
+  "{name} noted {animals} in {sightings.size.with_noun("sighting", "sightings")}.\n"
+}
+
+// The first column holds labels, and the rest hold numbers.
+fn table_text(rows: [List<Text>]) -> Text {
+  alignments: List<unicode.Align> =
+    List.filled_by(rows[0].size, at => if at == 0 { :left } else { :right })
+  unicode.format_table(rows, alignments)
+}
