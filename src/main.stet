@@ -5,6 +5,7 @@ import cli
 import io
 import printf
 import system
+import ./detection { Edges }
 import ./matches { Tolerances }
 import ./pairing
 import ./report { Names }
@@ -22,6 +23,7 @@ data Options {
   bearings_from: BearingOrigin = :north,  // what a bearing of 0 points at
   tolerance: Metres = 100,  // how far apart two nearby sightings of one herd may be placed
   max_lag: Odometer = 1000,  // how much further on the other ranger may see the same herd
+  bands: Edges = Edges.standard(),  // the distances at which one band ends and the next begins
 }
 
 Options is cli.Cli {
@@ -30,7 +32,8 @@ Options is cli.Cli {
   second as "SECOND",
   bearings_from as "--bearings-from",
   tolerance as "--tolerance METRES",
-  max_lag as "--max-lag METRES"
+  max_lag as "--max-lag METRES",
+  bands as "--bands EDGES"
 }
 
 // Each case holds the message for the user.
@@ -70,7 +73,11 @@ fn run(options: Options) {
   tolerances = Tolerances { position: options.tolerance, lag: options.max_lag }
   combined = pairing.combine(first, second, tolerances)
   names = names_of(options.first.text(), options.second.text())
-  sections = [report.heading(route, options.bearings_from), report.seen_section(combined, names)]
+  sections = [
+    report.heading(route, options.bearings_from),
+    report.seen_section(combined, names),
+    report.detection_section(combined.herds, options.bands.bands(), names),
+  ]
   io.with_stdout(add => add(sections.join("\n"))) catch e {
     fail Failure.write_failed("the output is incomplete: {e.text()}")
   }

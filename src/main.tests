@@ -54,6 +54,13 @@ test "prints the combined count" with scenarios {
     ben noted 27 animals in 5 sightings.
     One of them split 1 herd in two.
 
+    DETECTION (a ranger's rate is their share of the herds that the other saw)
+    from road  both  only ann  only ben  ann's rate  ben's rate
+    0-100 m       1         1         1   50% (1/2)   50% (1/2)
+    100-200 m     1         0         0  100% (1/1)  100% (1/1)
+    200-400 m     1         0         0  100% (1/1)  100% (1/1)
+    400+ m        0         0         0           -           -
+
     """
   with_tool(() => { expect count() == CommandResult { stdout: expected } })
 }
@@ -63,6 +70,14 @@ test "the options reach the pairing" with scenarios {
     expect count("--max-lag 500").stdout.contains("zebra           2        0       17")
     expect count("--bearings-from vehicle").stdout.contains("zebra           2        0       17")
     expect count("--tolerance 0").stdout.contains("impala          2        1       18")
+  })
+}
+
+test "the bands can be chosen" with scenarios {
+  with_tool(() => {
+    expect count("--bands 45").stdout
+      .contains("45+ m         3         0         1   75% (3/4)  100% (3/3)\n")
+    expect count("--bands 200,100").stderr.contains("must be rising whole metres")
   })
 }
 

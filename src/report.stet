@@ -1,5 +1,6 @@
 // The count as text for a terminal.
 import unicode
+import ./detection { Band, overlap_in }
 import ./herds { Herd, animals_in }
 import ./pairing { Pairing }
 import ./route { Route, km_text }
@@ -49,6 +50,26 @@ fn seen_row(label: Str, total: Seen) -> List<Text> {
 fn ranger_line(name: Str, sightings: [Sighting]) -> Text {
   animals = animals_in(sightings).with_noun("animal", "animals")
   "{name} noted {animals} in {sightings.size.with_noun("sighting", "sightings")}.\n"
+}
+
+pub fn detection_section(herds: [Herd], bands: [Band], names: Names) -> Text {
+  Names { first, second } = names
+  var rows: List<List<Text>> = [
+    ["from road", "both", "only {first}", "only {second}", "{first}'s rate", "{second}'s rate"],
+  ]
+  for band in bands {
+    overlap = overlap_in(band, herds)
+    rows.push([
+      band.text(),
+      "{overlap.both}",
+      "{overlap.only_first}",
+      "{overlap.only_second}",
+      overlap.first_rate().text(),
+      overlap.second_rate().text(),
+    ])
+  }
+
+  "DETECTION (a ranger's rate is their share of the herds that the other saw)\n{table_text(rows)}"
 }
 
 // The first column holds labels, and the rest hold numbers.

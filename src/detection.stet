@@ -1,0 +1,71 @@
+// Who saw the herds in each band of distance from the road.
+import ./herds { Herd }
+
+// From `from` metres up to, but not including, `to`. The last band has no end.
+pub data Band { from: Int, to: Int? }
+
+// The distances at which one band ends and the next begins.
+pub type Edges { pub readonly metres: List<Int> = [100, 200, 400] }
+
+pub Edges is Shown, FromText {
+  misfit = "must be rising whole metres above 0, such as 100,200,400"
+
+  fn text(self) -> Text { @metres.map(edge => "{edge}").join(",") }
+
+  fn read(text: Str) -> Edges? {
+    var metres = List<Int>()
+    for word in text.split(',') {
+      edge = try word.trim().to_int()
+      if edge <= (metres.last() else 0) { return none }
+      metres.push(edge)
+    }
+
+    Edges { metres }
+  }
+}
+
+pub fn Edges.standard() -> Edges { Edges {} }
+
+pub fn Edges.bands(self) -> List<Band> {
+  List.filled_by(@metres.size + 1, at => Band {
+    from: if at == 0 { 0 } else { @metres[at - 1] },
+    to: @metres.get(at),
+  })
+}
+
+pub fn Band.holds(self, herd: Herd) -> Bool {
+  herd.off_road() >= @from and not (@to is some(end) and herd.off_road() >= end)
+}
+
+pub fn Band.text(self) -> Text {
+  if @to is some(end) { "{@from}-{end} m" } else { "{@from}+ m" }
+}
+
+// Counts of herds, and the animals in those that only one ranger saw.
+pub data Overlap { both: Size, only_first: Size, only_second: Size, lone_animals: Int }
+
+pub fn overlap_in(band: Band, herds: [Herd]) -> Overlap {
+  Overlap {
+    both: herds.count(herd => band.holds(herd) and herd.is_seen_by_both()),
+    only_first: herds.count(herd => band.holds(herd) and herd.second.is_empty()),
+    only_second: herds.count(herd => band.holds(herd) and herd.first.is_empty()),
+    lone_animals: herds.sum(herd => if band.holds(herd) and not herd.is_seen_by_both() {
+      herd.animals()
+    } else {
+      0
+    }),
+  }
+}
+
+// A ranger's detection rate is the share that they saw of the herds that the other ranger saw.
+// Their share of all the seen herds would flatter them, since it leaves out those that both missed.
+pub data Rate { seen: Int, out_of: Int }
+
+pub fn Overlap.first_rate(self) -> Rate { Rate { seen: @both, out_of: @both + @only_second } }
+
+pub fn Overlap.second_rate(self) -> Rate { Rate { seen: @both, out_of: @both + @only_first } }
+
+pub fn Rate.text(self) -> Text {
+  if @out_of == 0 { return "-" }
+  "{(200 * @seen + @out_of) / (2 * @out_of)}% ({@seen}/{@out_of})"
+}
