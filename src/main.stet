@@ -6,6 +6,7 @@ import io
 import printf
 import system
 import ./detection { Edges }
+import ./estimate { MinOverlap }
 import ./matches { Tolerances }
 import ./pairing
 import ./report { Names }
@@ -24,6 +25,7 @@ data Options {
   tolerance: Metres = 100,  // how far apart two nearby sightings of one herd may be placed
   max_lag: Odometer = 1000,  // how much further on the other ranger may see the same herd
   bands: Edges = Edges.standard(),  // the distances at which one band ends and the next begins
+  min_overlap: MinOverlap = 7,  // how many herds both must see in a band for an estimate
 }
 
 Options is cli.Cli {
@@ -33,7 +35,8 @@ Options is cli.Cli {
   bearings_from as "--bearings-from",
   tolerance as "--tolerance METRES",
   max_lag as "--max-lag METRES",
-  bands as "--bands EDGES"
+  bands as "--bands EDGES",
+  min_overlap as "--min-overlap HERDS"
 }
 
 // Each case holds the message for the user.
@@ -73,10 +76,12 @@ fn run(options: Options) {
   tolerances = Tolerances { position: options.tolerance, lag: options.max_lag }
   combined = pairing.combine(first, second, tolerances)
   names = names_of(options.first.text(), options.second.text())
+  bands = options.bands.bands()
   sections = [
     report.heading(route, options.bearings_from),
     report.seen_section(combined, names),
-    report.detection_section(combined.herds, options.bands.bands(), names),
+    report.detection_section(combined.herds, bands, names),
+    report.estimate_section(combined.herds, bands, options.min_overlap),
   ]
   io.with_stdout(add => add(sections.join("\n"))) catch e {
     fail Failure.write_failed("the output is incomplete: {e.text()}")

@@ -61,6 +61,9 @@ test "prints the combined count" with scenarios {
     200-400 m     1         0         0  100% (1/1)  100% (1/1)
     400+ m        0         0         0           -           -
 
+    ESTIMATED (missed by both rangers, and not included in the seen totals)
+    No estimate: too little overlap. No band has 7 herds seen by both.
+
     """
   with_tool(() => { expect count() == CommandResult { stdout: expected } })
 }
@@ -78,6 +81,26 @@ test "the bands can be chosen" with scenarios {
     expect count("--bands 45").stdout
       .contains("45+ m         3         0         1   75% (3/4)  100% (3/3)\n")
     expect count("--bands 200,100").stderr.contains("must be rising whole metres")
+  })
+}
+
+test "an estimate is printed apart, and leaves the seen count alone" with scenarios {
+  expected = """
+    from road    herds  std. error  animals
+    0-100 m        0.5         0.9        1
+    100-200 m      0.0         0.0        0
+    200-400 m      0.0         0.0        0
+    these bands    0.5         0.9        1
+    No estimate for 400+ m: too little overlap. A band needs 1 herd seen by both.
+
+    """
+  with_tool(() => {
+    output = count("--min-overlap 1").stdout
+    expect output.ends_with(expected)
+    expect output.cut_text("ESTIMATED").0 == count().stdout.cut_text("ESTIMATED").0
+    expect count("--min-overlap 1 --bands 100").stdout
+      .ends_with("total missed    0.5         0.9        1\n")
+    expect count("--min-overlap 0").exit_code == 2
   })
 }
 

@@ -1,6 +1,7 @@
 // The count as text for a terminal.
 import unicode
 import ./detection { Band, overlap_in }
+import ./estimate { MinOverlap, Missed, missed_from, total_missed }
 import ./herds { Herd, animals_in }
 import ./pairing { Pairing }
 import ./route { Route, km_text }
@@ -70,6 +71,35 @@ pub fn detection_section(herds: [Herd], bands: [Band], names: Names) -> Text {
   }
 
   "DETECTION (a ranger's rate is their share of the herds that the other saw)\n{table_text(rows)}"
+}
+
+pub fn estimate_section(herds: [Herd], bands: [Band], min_overlap: MinOverlap) -> Text {
+  title = "ESTIMATED (missed by both rangers, and not included in the seen totals)"
+  needed = "{min_overlap.with_noun("herd", "herds")} seen by both"
+  total = total_missed(herds, bands, min_overlap)
+    else return "{title}\nNo estimate: too little overlap. No band has {needed}.\n"
+
+  var rows: List<List<Text>> = [["from road", "herds", "std. error", "animals"]]
+  var thin = List<Text>()
+  for band in bands {
+    if missed_from(overlap_in(band, herds), min_overlap) is some(missed) {
+      rows.push(missed_row(band.text(), missed))
+    } else {
+      thin.push(band.text())
+    }
+  }
+
+  rows.push(missed_row(if thin.is_empty() { "total missed" } else { "these bands" }, total))
+  var text = "{title}\n{table_text(rows)}"
+  if not thin.is_empty() {
+    text += "No estimate for {thin.join(", ")}: too little overlap. A band needs {needed}.\n"
+  }
+
+  text
+}
+
+fn missed_row(label: Str, missed: Missed) -> List<Text> {
+  [label, "{missed.herds}", missed.standard_error().to_fixed(1), "{missed.animals}"]
 }
 
 // The first column holds labels, and the rest hold numbers.
