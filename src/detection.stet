@@ -44,7 +44,28 @@ pub fn Band.text(self) -> Text {
 // Counts of herds, and the animals in those that only one ranger saw.
 pub data Overlap { both: Size, only_first: Size, only_second: Size, lone_animals: Int }
 
+// `holds` without overflow, for claims.
+pub spec fn Band.spans(self, herd: Herd) -> Bool {
+  total =
+    herd.first.sum(sighting => sighting.off_road) + herd.second.sum(sighting => sighting.off_road)
+  mean = total / (herd.first.size + herd.second.size)
+  @from <= mean and (@to is none or (@to is some(end) and mean < end))
+}
+
+pub spec fn Overlap.describes(self, band: Band, herds: [Herd]) -> Bool {
+  @both == herds.count(herd => band.spans(herd) and herd.first.size > 0 and herd.second.size > 0)
+    and @only_first == herds.count(herd => band.spans(herd) and herd.second.size == 0)
+    and @only_second == herds.count(herd => band.spans(herd) and herd.first.size == 0)
+    and @lone_animals == herds.sum(herd => if band.spans(herd) and not herd.is_seen_by_both() {
+      herd.exact_animals()
+    } else {
+      0
+    })
+}
+
 pub fn overlap_in(band: Band, herds: [Herd]) -> Overlap {
+  claim result.describes(band, herds)
+
   Overlap {
     both: herds.count(herd => band.holds(herd) and herd.is_seen_by_both()),
     only_first: herds.count(herd => band.holds(herd) and herd.second.is_empty()),

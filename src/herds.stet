@@ -55,6 +55,9 @@ pub fn animals_in(sightings: [Sighting]) -> Int { sightings.sum(sighting => sigh
 // The larger of the two rangers' counts, since a hidden animal is likelier than an imagined one.
 pub fn Herd.animals(self) -> Int { max(animals_in(@first), animals_in(@second)) }
 
+// The same without overflow, for claims.
+pub spec fn Herd.exact_animals(self) -> Int { max(size_sum(@first), size_sum(@second)) }
+
 // The mean of the sightings' distances from the road, in whole metres.
 pub fn Herd.off_road(self) -> Int {
   total = @first.sum(sighting => sighting.off_road) + @second.sum(sighting => sighting.off_road)
@@ -78,22 +81,30 @@ pub spec fn accounts_for(herds: [Herd], first: [Sighting], second: [Sighting]) -
   }
 }
 
+pub spec fn size_sum(sightings: [Sighting]) -> Int { sightings.sum(sighting => sighting.size) }
+
+// True if each ranger's animals are the same in the herds as on their sheet.
+pub spec fn keeps_animals(herds: [Herd], first: [Sighting], second: [Sighting]) -> Bool {
+  herds.sum(herd => size_sum(herd.first)) == size_sum(first)
+    and herds.sum(herd => size_sum(herd.second)) == size_sum(second)
+}
+
 // Puts sightings that have the same label into one herd, as far as their species allow. `labels`
 // has one for each of the first ranger's sightings, and then one for each of the second's.
 pub fn gather(first: [Sighting], second: [Sighting], labels: [Int]) -> List<Herd> {
   require labels.size == first.size + second.size
 
-  claim accounts_for(result, first, second)
+  claim accounts_for(result, first, second), keeps_animals(result, first, second)
 
   var herds = List<Herd>(), herd_by_label = Map<Int, Int>()
   for at, sighting in first {
-    invariant accounts_for(herds, first[..at], [])
+    invariant accounts_for(herds, first[..at], []), keeps_animals(herds, first[..at], [])
 
     place(edit herds, herd_by_label.get_or_insert(labels[at], herds.size), :first, sighting)
   }
 
   for at, sighting in second {
-    invariant accounts_for(herds, first, second[..at])
+    invariant accounts_for(herds, first, second[..at]), keeps_animals(herds, first, second[..at])
 
     label = labels[first.size + at]
     place(edit herds, herd_by_label.get_or_insert(label, herds.size), :second, sighting)
@@ -115,6 +126,13 @@ fn place(edit herds: List<Herd>, at: Int, ranger: Ranger, sighting: Sighting) {
       == (old herds).sum(herd => herd.second.count_of(other))
         + (if ranger == :second and other == sighting { 1 } else { 0 })
   }
+
+  claim herds.sum(herd => size_sum(herd.first))
+    == (old herds).sum(herd => size_sum(herd.first))
+      + (if ranger == :first { sighting.size } else { 0 })
+  claim herds.sum(herd => size_sum(herd.second))
+    == (old herds).sum(herd => size_sum(herd.second))
+      + (if ranger == :second { sighting.size } else { 0 })
 
   if at < herds.size and herds[at].joined_by(ranger, sighting) is some(joined) {
     herds[at] = joined

@@ -1,5 +1,5 @@
 // Combines the two rangers' sheets into one list of herds.
-import ./herds { Herd, accounts_for, gather }
+import ./herds { Herd, accounts_for, gather, keeps_animals }
 import ./matches { Tolerances, find_matches }
 import ./search
 import ./sightings { Sighting }
@@ -12,7 +12,7 @@ pub data Pairing {
 // Ties are broken by the order of the sheets, so that order comes from what they hold. Which ranger
 // was named first then can't matter.
 pub fn combine(first: [Sighting], second: [Sighting], tolerances: Tolerances) -> Pairing {
-  claim accounts_for(result.herds, first, second)
+  claim accounts_for(result.herds, first, second), keeps_animals(result.herds, first, second)
   claim if sheet_key(first.sorted()) <= sheet_key(second.sorted()) {
     result.herds == combine_in_order(first.sorted(), second.sorted(), tolerances).herds
   } else {
@@ -26,12 +26,14 @@ pub fn combine(first: [Sighting], second: [Sighting], tolerances: Tolerances) ->
   Pairing { herds: mirrored(swapped.herds), crowded: swapped.crowded }
 }
 
-pub fn swapping_only_mirrors(
+// Combines the sheets both ways round, for the proofs of what swapping the rangers leaves
+// unchanged.
+pub fn combine_both_ways(
   first: [Sighting],
   second: [Sighting],
   tolerances: Tolerances,
-) -> Bool {
-  claim result
+) -> (List<Herd>, List<Herd>) {
+  claim result.0 == result.1 or result.0 == mirrored(result.1) or result.1 == mirrored(result.0)
 
   forward = combine(first, second, tolerances).herds
   backward = combine(second, first, tolerances).herds
@@ -45,7 +47,7 @@ pub fn swapping_only_mirrors(
   prove if one == other { forward == backward }
   prove if not (sheet_key(one) <= sheet_key(other)) { forward == mirrored(backward) }
   prove if not (sheet_key(other) <= sheet_key(one)) { backward == mirrored(forward) }
-  forward == backward or forward == mirrored(backward) or backward == mirrored(forward)
+  (forward, backward)
 }
 
 pub fn mirrored(herds: [Herd]) -> List<Herd> { herds.map(herd => herd.mirrored()) }
@@ -56,7 +58,7 @@ fn sheet_key(sheet: [Sighting]) -> (List<Sighting>, List<Sighting>) {
 }
 
 fn combine_in_order(first: [Sighting], second: [Sighting], tolerances: Tolerances) -> Pairing {
-  claim accounts_for(result.herds, first, second)
+  claim accounts_for(result.herds, first, second), keeps_animals(result.herds, first, second)
 
   odometers = first.map(sighting => sighting.odometer) + second.map(sighting => sighting.odometer)
   order = List.filled_by(odometers.size, at => at).sorted_by(at => odometers[at])

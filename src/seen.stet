@@ -1,10 +1,16 @@
 // Totals of what the rangers wrote down. Nothing here is estimated.
-import ./herds { Herd }
+import ./herds { Herd, size_sum }
 import ./species { Species }
 
 pub data Seen { herds: Int, by_both: Int, splits: Int, animals: Int }
 
 pub fn total_of(herds: [Herd]) -> Seen {
+  claim result.animals == herds.sum(herd => herd.exact_animals())
+  claim herds.sum(herd => size_sum(herd.first)) <= result.animals
+  claim herds.sum(herd => size_sum(herd.second)) <= result.animals
+  claim result.animals
+    <= herds.sum(herd => size_sum(herd.first)) + herds.sum(herd => size_sum(herd.second))
+
   Seen {
     herds: herds.size,
     by_both: herds.count(herd => herd.is_seen_by_both()),

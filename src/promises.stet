@@ -1,0 +1,92 @@
+// Rules about the count as a whole. Each function runs the real code, and is proved to return true.
+import ./detection { Band, Overlap, overlap_in }
+import ./estimate { MinOverlap, missed_from }
+import ./herds { Herd, animals_in }
+import ./matches { Tolerances }
+import ./pairing { combine, combine_both_ways, mirrored }
+import ./seen
+import ./sightings { Sighting }
+
+// The seen count is never less than one ranger's alone, nor more than the two wrote down.
+pub fn seen_animals_were_written_down(
+  first: [Sighting],
+  second: [Sighting],
+  tolerances: Tolerances,
+) -> Bool {
+  claim result
+
+  animals = seen.total_of(combine(first, second, tolerances).herds).animals
+  max(animals_in(first), animals_in(second)) <= animals <= animals_in(first) + animals_in(second)
+}
+
+pub fn swapping_keeps_seen_totals(
+  first: [Sighting],
+  second: [Sighting],
+  tolerances: Tolerances,
+) -> Bool {
+  claim result
+
+  (forward, backward) = combine_both_ways(first, second, tolerances)
+  proof mirroring_keeps_sums(forward, backward)
+  proof mirroring_keeps_sums(backward, forward)
+  seen.total_of(forward) == seen.total_of(backward)
+}
+
+proof fn mirroring_keeps_sums(one: [Herd], other: [Herd]) {
+  claim if one == mirrored(other) {
+    one.size == other.size
+      and one.count(herd => herd.is_seen_by_both()) == other.count(herd => herd.is_seen_by_both())
+      and one.count(herd => herd.is_split()) == other.count(herd => herd.is_split())
+      and one.sum(herd => herd.exact_animals()) == other.sum(herd => herd.exact_animals())
+  }
+}
+
+pub fn swapping_keeps_a_bands_estimate(
+  first: [Sighting],
+  second: [Sighting],
+  tolerances: Tolerances,
+  band: Band,
+  min_overlap: MinOverlap,
+) -> Bool {
+  claim result
+
+  (forward, backward) = combine_both_ways(first, second, tolerances)
+  one = overlap_in(band, forward)
+  other = overlap_in(band, backward)
+  proof mirroring_mirrors_a_band(forward, backward, band, one, other)
+  proof mirroring_mirrors_a_band(backward, forward, band, other, one)
+  prove one == other or are_mirrored(one, other)
+  missed_from(one, min_overlap) == missed_from(other, min_overlap)
+}
+
+// The same herds are in the band, and only who saw them alone changes sides.
+proof fn mirroring_mirrors_a_band(
+  forward: [Herd],
+  backward: [Herd],
+  band: Band,
+  one: Overlap,
+  other: Overlap,
+) {
+  require one.describes(band, forward), other.describes(band, backward)
+  claim if forward == mirrored(backward) { are_mirrored(one, other) }
+  claim if forward == backward { one == other }
+
+  if forward == mirrored(backward) {
+    prove every i in 0..forward.size {
+      forward[i].first == backward[i].second and forward[i].second == backward[i].first
+    }
+
+    prove every i in 0..forward.size { band.spans(forward[i]) == band.spans(backward[i]) }
+    prove one.both == other.both
+    prove one.only_first == other.only_second
+    prove one.only_second == other.only_first
+    prove one.lone_animals == other.lone_animals
+  }
+}
+
+spec fn are_mirrored(one: Overlap, other: Overlap) -> Bool {
+  one.both == other.both
+    and one.lone_animals == other.lone_animals
+    and one.only_first == other.only_second
+    and one.only_second == other.only_first
+}
