@@ -7,6 +7,7 @@ import printf
 import system
 import ./detection { Edges }
 import ./estimate { MinOverlap }
+import ./listing
 import ./matches { Tolerances }
 import ./pairing
 import ./report { Names }
@@ -21,6 +22,7 @@ data Options {
   route: cli.File,
   first: cli.File,
   second: cli.File,
+  herds: cli.File?,  // save the combined herds as CSV
   bearings_from: BearingOrigin = :north,  // what a bearing of 0 points at
   tolerance: Metres = 100,  // how far apart two nearby sightings of one herd may be placed
   max_lag: Odometer = 1000,  // how much further on the other ranger may see the same herd
@@ -32,6 +34,7 @@ Options is cli.Cli {
   route as "ROUTE",
   first as "FIRST",
   second as "SECOND",
+  herds as "--herds FILE",
   bearings_from as "--bearings-from",
   tolerance as "--tolerance METRES",
   max_lag as "--max-lag METRES",
@@ -42,7 +45,7 @@ Options is cli.Cli {
 // Each case holds the message for the user.
 type Failure = bad_input(Text) | cannot_start(Text) | write_failed(Text)
 
-fn read_file<T: Owned>(file: cli.File, parse: fn(Str) -> T fails BadInput) -> T {
+fn read_input<T: Owned>(file: cli.File, parse: fn(Str) -> T fails BadInput) -> T {
   text = io.read_text(file.path()) catch e { fail Failure.cannot_start("{e.unquoted()}") }
   parse(text) catch e {
     place = if e.line is some(line) { ":{line}" } else { "" }
@@ -50,8 +53,23 @@ fn read_file<T: Owned>(file: cli.File, parse: fn(Str) -> T fails BadInput) -> T 
   }
 }
 
-fn is_same_file(one: cli.File, other: cli.File) -> Bool {
-  io.is_same_file(one.path(), other.path()) catch e { fail Failure.cannot_start("{e.unquoted()}") }
+fn is_any_of(file: cli.File, others: [cli.File]) -> Bool {
+  others.any(other => io.is_same_file(file.path(), other.path())) catch e {
+    fail Failure.cannot_start("{e.unquoted()}")
+  }
+}
+
+// Refuses an output that is one of the files in use.
+fn save(output: cli.File, in_use: [cli.File], text: Str) {
+  claim before io.save_or_print(_, _) { is_any_of(output, in_use) returned false }
+
+  if is_any_of(output, in_use) {
+    fail Failure.cannot_start("{output.text()} is already used by this count")
+  }
+
+  io.save_or_print(output.path(), add => add(text)) catch e {
+    fail Failure.write_failed("{e.unquoted()}")
+  }
 }
 
 // Rangers are named after their files, with the folders too if that's all that tells them apart.
@@ -66,16 +84,19 @@ fn names_of(first: Str, second: Str) -> Names {
 fn stem(path: Str) -> Str { (path.cut_last('/').1 else path).trim_suffix(".csv") }
 
 fn run(options: Options) {
-  route = read_file(options.route, text => Route.read(text))
-  first = read_file(options.first, text => read_sightings(text, route, options.bearings_from))
-  second = read_file(options.second, text => read_sightings(text, route, options.bearings_from))
-  if is_same_file(options.first, options.second) {
+  route = read_input(options.route, text => Route.read(text))
+  first = read_input(options.first, text => read_sightings(text, route, options.bearings_from))
+  second = read_input(options.second, text => read_sightings(text, route, options.bearings_from))
+  if is_any_of(options.first, [options.second]) {
     fail Failure.cannot_start("the two sheets are the same file")
   }
 
   tolerances = Tolerances { position: options.tolerance, lag: options.max_lag }
   combined = pairing.combine(first, second, tolerances)
   names = names_of(options.first.text(), options.second.text())
+  inputs = [options.route, options.first, options.second]
+  if options.herds is some(file) { save(file, inputs, listing.herds_csv(combined.herds)) }
+
   bands = options.bands.bands()
   sections = [
     report.heading(route, options.bearings_from),

@@ -1,5 +1,7 @@
 // These tests run the real main on a simulated machine.
-import server/scenarios { CommandResult, run_command, start_command, write_file }
+import server/scenarios {
+  CommandResult, check_all_or_nothing, read_file, run_command, start_command, write_file,
+}
 import ./samples { route_text, sheet_header }
 
 // A split, a herd seen around the bend, a doubtful species, and a herd that each saw alone.
@@ -101,6 +103,39 @@ test "an estimate is printed apart, and leaves the seen count alone" with scenar
     expect count("--min-overlap 1 --bands 100").stdout
       .ends_with("total missed    0.5         0.9        1\n")
     expect count("--min-overlap 0").exit_code == 2
+  })
+}
+
+test "the list of herds points back to the sheets' lines" with scenarios {
+  // The writer for spreadsheets quotes each row that has a cell beginning with a minus.
+  expected = """
+    herd,odometer_km,species,animals,latitude,longitude,from_road_m,first_count,second_count,first_lines,second_lines
+    1,1,impala,13,0.00894,0.00070,78,12,13,2,2 and 3
+    "2","3","kudu","4","0.02692","-0.00139","154","4","3","3","4"
+    3,5,warthog,2,0.04497,0.00036,40,2,0,4,
+    "4","7","unknown","3","0.06295","-0.00045","50","0","3","","5"
+    5,9.7,zebra,9,0.08723,0.00360,300,9,8,5,6
+
+    """
+  with_tool(() => {
+    expect count("--herds herds.csv") == count()
+    expect read_file("herds.csv") == expected
+  })
+}
+
+test "an input is never overwritten" with scenarios {
+  name = each("route.csv", "ann.csv", "./ben.csv")
+  with_tool(() => {
+    before = read_file(name.trim_prefix("./"))
+    expect count("--herds {name}") == refusal(2, "{name} is already used by this count")
+    expect read_file(name.trim_prefix("./")) == before
+  })
+}
+
+test "an output is saved whole or not at all" with scenarios {
+  with_tool(() => {
+    expect count("--herds nowhere/herds.csv").exit_code == 3
+    check_all_or_nothing("route.csv ann.csv ben.csv --herds herds.csv")
   })
 }
 

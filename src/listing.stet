@@ -1,0 +1,37 @@
+// The combined herds as CSV, so that a ranger can trace each one back to the sheets.
+import csv
+import ./herds { Herd, animals_in }
+import ./route { km_text }
+import ./sightings { Sighting }
+
+const columns: List<Text> = [
+  "herd", "odometer_km", "species", "animals", "latitude", "longitude", "from_road_m",
+  "first_count", "second_count", "first_lines", "second_lines",
+]
+
+pub fn herds_csv(herds: [Herd]) -> Text {
+  var writer = csv.Writer.for_people(',', line_ending: :lf)
+  writer.write_row(columns)
+  for at, herd in herds {
+    position = herd.position()
+    writer.write_row([
+      "{at + 1}",
+      km_text(herd.odometer()),
+      herd.species.text(),
+      "{herd.animals()}",
+      position.latitude().to_fixed(5),
+      position.longitude().to_fixed(5),
+      "{herd.off_road()}",
+      "{animals_in(herd.first)}",
+      "{animals_in(herd.second)}",
+      lines_text(herd.first),
+      lines_text(herd.second),
+    ])
+  }
+
+  writer.take_text()
+}
+
+fn lines_text(sightings: [Sighting]) -> Text {
+  sightings.map(sighting => sighting.line).sorted().map(line => "{line}").join(" and ")
+}
