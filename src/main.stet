@@ -8,6 +8,7 @@ import system
 import ./detection { Edges }
 import ./estimate { MinOverlap }
 import ./listing
+import ./map
 import ./matches { Tolerances }
 import ./pairing
 import ./report { Names }
@@ -23,6 +24,7 @@ data Options {
   first: cli.File,
   second: cli.File,
   herds: cli.File?,  // save the combined herds as CSV
+  map: cli.File?,  // save the route map as SVG
   bearings_from: BearingOrigin = :north,  // what a bearing of 0 points at
   tolerance: Metres = 100,  // how far apart two nearby sightings of one herd may be placed
   max_lag: Odometer = 1000,  // how much further on the other ranger may see the same herd
@@ -35,6 +37,7 @@ Options is cli.Cli {
   first as "FIRST",
   second as "SECOND",
   herds as "--herds FILE",
+  map as "--map FILE",
   bearings_from as "--bearings-from",
   tolerance as "--tolerance METRES",
   max_lag as "--max-lag METRES",
@@ -94,8 +97,15 @@ fn run(options: Options) {
   tolerances = Tolerances { position: options.tolerance, lag: options.max_lag }
   combined = pairing.combine(first, second, tolerances)
   names = names_of(options.first.text(), options.second.text())
-  inputs = [options.route, options.first, options.second]
-  if options.herds is some(file) { save(file, inputs, listing.herds_csv(combined.herds)) }
+  var in_use: List<cli.File> = [options.route, options.first, options.second]
+  if options.herds is some(file) {
+    save(file, in_use, listing.herds_csv(combined.herds))
+    in_use.push(file)
+  }
+
+  if options.map is some(file) {
+    save(file, in_use, map.route_map(route, combined.herds, names))
+  }
 
   bands = options.bands.bands()
   sections = [

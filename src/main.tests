@@ -123,11 +123,20 @@ test "the list of herds points back to the sheets' lines" with scenarios {
   })
 }
 
+test "the map is saved, but not over the list of herds" with scenarios {
+  with_tool(() => {
+    expect count("--herds herds.csv --map map.svg") == count()
+    expect read_file("map.svg")?.count("<circle") == 5
+    expect count("--herds out --map out") == refusal(2, "out is already used by this count")
+  })
+}
+
 test "an input is never overwritten" with scenarios {
+  option = each("--herds", "--map")
   name = each("route.csv", "ann.csv", "./ben.csv")
   with_tool(() => {
     before = read_file(name.trim_prefix("./"))
-    expect count("--herds {name}") == refusal(2, "{name} is already used by this count")
+    expect count("{option} {name}") == refusal(2, "{name} is already used by this count")
     expect read_file(name.trim_prefix("./")) == before
   })
 }

@@ -14,10 +14,13 @@ pub spec fn Species.is_within(self, other: Species) -> Bool {
     or (not @names.is_empty() and every name in @names { other.names.has(name) })
 }
 
-// Returns none if a name is blank.
+// Returns none if a name is blank, or has a character that would spoil a terminal or the map.
 pub fn Species.read(text: Str) -> Species? {
   var names = text.split('/').map(name => unicode.name_key(name).words().list().join(" "))
-  if names.any(name => name.is_empty()) { return none }
+  if names.any(name => name.is_empty() or name.chars.any(c => c.is_unsafe_to_print())) {
+    return none
+  }
+
   if names.any(name => name == "unknown") { return Species { names: [] } }
   names.sort()
   names.dedup()

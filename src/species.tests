@@ -10,6 +10,8 @@ test "case, spacing and order don't matter" {
 
 test "a blank name is refused" { expect Species.read(each("", " ", "kudu/", "/")) is none }
 
+test "a control character is refused" { expect Species.read("kudu\u{1}") is none }
+
 test "a doubt is settled by the surer ranger" {
   expect common("kudu/nyala", "kudu") == "kudu"
   expect common("kudu/nyala", "eland/nyala") == "nyala"

@@ -1,0 +1,29 @@
+import ./herds { gather }
+import ./samples { route_text, sheet }
+
+fn drawn(first: [Str], second: [Str], labels: [Int]) -> Text {
+  herds = gather(sheet(first), sheet(second), labels)
+  route_map(Route.read(route_text), herds, Names { first: "a&b", second: "c" })
+}
+
+test "north is up, east is right, and the route fills the page" {
+  svg = drawn([], [], [])
+  expect svg.contains(`points="50,950 50,50 950,50"`)
+  expect svg.contains(">km 0<") and svg.contains(">km 20<") and svg.contains(">1 km<")
+}
+
+test "each herd has a dot in its rangers' colour, and each sighting has a line" {
+  svg = drawn(["5,kudu,1,1000,90", "8,gnu,1,100,90"], ["5,kudu,1,1000,90"], [0, 1, 0])
+  expect svg.count("<circle") == 2 and svg.count(`opacity="0.6"`) == 3
+  expect svg.contains("<title>Herd 1 at km 5: 1 kudu</title>")
+  expect svg.contains("cx=\"140\" cy=\"500\" r=\"3\" fill=\"{both_colour}\"")
+  expect svg.contains("cx=\"59\" cy=\"230\" r=\"3\" fill=\"{first_colour}\"")
+}
+
+test "names can't break the markup" {
+  svg = drawn(["5,<script>,1,100,90"], [], [0])
+  expect svg.contains("&lt;script&gt;") and svg.contains("only a&amp;b")
+}
+
+expect [0.2, 1.9, 2.0, 49.0, 50.0, 1500.0].map(limit => round_length(limit))
+  == [1, 1, 2, 20, 50, 1000]
