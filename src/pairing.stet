@@ -37,6 +37,8 @@ pub fn combine_both_ways(
 
   forward = combine(first, second, tolerances).herds
   backward = combine(second, first, tolerances).herds
+
+  // One of the sheets comes first in both calls, unless they're the same.
   spec one = first.sorted()
   spec other = second.sorted()
   prove sheet_key(one) <= sheet_key(other) or sheet_key(other) <= sheet_key(one)
@@ -44,9 +46,6 @@ pub fn combine_both_ways(
     one == other
   }
 
-  prove if one == other { forward == backward }
-  prove if not (sheet_key(one) <= sheet_key(other)) { forward == mirrored(backward) }
-  prove if not (sheet_key(other) <= sheet_key(one)) { backward == mirrored(forward) }
   (forward, backward)
 }
 

@@ -28,7 +28,7 @@ pub fn swapping_keeps_seen_totals(
 
   (forward, backward) = combine_both_ways(first, second, tolerances)
   proof mirroring_keeps_sums(forward, backward)
-  proof mirroring_keeps_sums(backward, forward)
+  proof mirroring_keeps_sums(backward, forward)  // Either may be the one that was mirrored.
   seen.total_of(forward) == seen.total_of(backward)
 }
 
@@ -54,6 +54,8 @@ pub fn swapping_keeps_a_bands_estimate(
   one = overlap_in(band, forward)
   other = overlap_in(band, backward)
   proof mirroring_mirrors_a_band(forward, backward, band, one, other)
+
+  // Either may be the one that was mirrored.
   proof mirroring_mirrors_a_band(backward, forward, band, other, one)
   prove one == other or are_mirrored(one, other)
   missed_from(one, min_overlap) == missed_from(other, min_overlap)
