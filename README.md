@@ -74,8 +74,9 @@ Proved, for any sightings once they've been read, in every run that finishes:
 Only tested: reading the files, placing sightings on the map, whether the right sightings are
 paired, the detection rates, the formulas for missed animals and the standard error, adding up by
 species and across bands (and that swapping leaves those sums alone), and all that's printed or
-saved. The search for the best pairing is compared with trying every choice. On a simulated drive of
-20,000 herds, 99% of the seen herds are rebuilt exactly, and the estimate of missed herds is within
-1% of the truth. That simulation's rangers are independent, and its herds stand still.
+saved. The search for the best pairing is compared with trying every choice. On each of ten
+simulated drives of 20,000 herds, at least 99% of the seen herds are rebuilt exactly, and the
+estimate of missed herds is within 9% of the truth. That simulation's rangers are independent, and
+its herds stand still.
 
 Checked at run time: an output is never saved over an input.

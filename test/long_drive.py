@@ -1,5 +1,5 @@
 #!/usr/bin/env python3
-"""Counts a simulated drive far longer than a real one, and compares the result with the truth."""
+"""Counts simulated drives far longer than a real one, and compares the results with the truth."""
 import csv
 import os
 import subprocess
@@ -25,35 +25,48 @@ def lines_of(cell):
 
 
 def expect_near(what, found, expected, share):
-    print(f"{what}: {found}, and in truth {expected}")
+    print(f"{what}: {found}, and in truth {expected} ({found / expected - 1:+.1%})")
     assert abs(found - expected) <= share * expected, what
 
 
-truth = drive.simulate(km=10_000, herd_count=20_000, seed=1)
-seen = {(ann, ben): size for size, ann, ben in truth if ann or ben}
-missed = [size for size, ann, ben in truth if not ann and not ben]
+def check_drive(seed, estimate_error):
+    print(f"drive {seed}")
+    truth = drive.simulate(km=10_000, herd_count=20_000, seed=seed)
+    seen = {(ann, ben): size for size, ann, ben in truth if ann or ben}
+    missed = [size for size, ann, ben in truth if not ann and not ben]
 
-report = count("ann.csv", "ben.csv", "--herds", "herds.csv", "--map", "map.svg")
-with open("herds.csv", newline="") as file:
-    herds = [(lines_of(row["first_lines"]), lines_of(row["second_lines"])) for row in csv.DictReader(file)]
+    report = count("ann.csv", "ben.csv", "--herds", "herds.csv", "--map", "map.svg")
+    with open("herds.csv", newline="") as file:
+        rows = list(csv.DictReader(file))
+    herds = [(lines_of(row["first_lines"]), lines_of(row["second_lines"])) for row in rows]
 
-for ranger in [0, 1]:
-    listed = sorted(line for herd in herds for line in herd[ranger])
-    assert listed == sorted(line for herd in seen for line in herd[ranger]), "each line is listed once"
+    for ranger in [0, 1]:
+        listed = sorted(line for herd in herds for line in herd[ranger])
+        assert listed == sorted(line for herd in seen for line in herd[ranger]), "each line is listed once"
 
-dots = xml.etree.ElementTree.parse("map.svg").findall(".//{*}circle")
-assert len(dots) == len(herds), "each herd is on the map"
+    dots = xml.etree.ElementTree.parse("map.svg").findall(".//{*}circle")
+    assert len(dots) == len(herds), "each herd is on the map"
 
-seen_herds, _, seen_animals = numbers_after("total seen", report)
-missed_herds, _, missed_animals = numbers_after("total missed", report)
-splits = [herd for herd in seen if len(herd[1]) == 2]
-expect_near("herds rebuilt exactly", len(seen.keys() & herds), len(seen), 0.05)
-expect_near("splits rebuilt exactly", len(set(splits) & set(herds)), len(splits), 0.1)
-expect_near("seen herds", seen_herds, len(seen), 0.02)
-expect_near("seen animals", seen_animals, sum(seen.values()), 0.08)  # Rangers undercount by up to 15%.
-expect_near("missed herds", missed_herds, len(missed), 0.15)
-expect_near("missed animals", missed_animals, sum(missed), 0.15)
+    seen_herds, _, seen_animals = numbers_after("total seen", report)
+    assert seen_herds == len(rows), "the list has the report's herds"
+    assert seen_animals == sum(int(row["animals"]) for row in rows), "the list has the report's animals"
 
-swapped = count("ben.csv", "ann.csv")
-for label in ["total seen", "total missed"]:
-    assert numbers_after(label, swapped) == numbers_after(label, report), label
+    # README.md quotes the limits on rebuilt herds and on missed herds.
+    missed_herds, _, missed_animals = numbers_after("total missed", report)
+    splits = [herd for herd in seen if len(herd[1]) == 2]
+    expect_near("herds rebuilt exactly", len(seen.keys() & herds), len(seen), 0.01)
+    expect_near("splits rebuilt exactly", len(set(splits) & set(herds)), len(splits), 0.08)
+    expect_near("seen herds", seen_herds, len(seen), 0.005)
+    expect_near("seen animals", seen_animals, sum(seen.values()), 0.06)  # Rangers undercount by up to 15%.
+    expect_near("missed herds", missed_herds, len(missed), estimate_error)
+    expect_near("missed animals", missed_animals, sum(missed), estimate_error + 0.07)  # The same undercount.
+
+    swapped = count("ben.csv", "ann.csv")
+    for label in ["total seen", "total missed"]:
+        assert numbers_after(label, swapped) == numbers_after(label, report), label
+
+
+# The estimate's error is partly chance, and the first drive is a lucky one.
+check_drive(seed=1, estimate_error=0.01)
+for seed in range(2, 11):
+    check_drive(seed, estimate_error=0.09)
