@@ -2,6 +2,7 @@
 import server/scenarios {
   CommandResult, check_all_or_nothing, read_file, run_command, start_command, write_file,
 }
+import ./model { Entry, Group }
 import ./samples { route_text, sheet_header }
 
 // A split, a herd seen around the bend, a doubtful species, and a herd that each saw alone.
@@ -120,6 +121,62 @@ test "the list of herds points back to the sheets' lines" with scenarios {
   with_tool(() => {
     expect count("--herds herds.csv") == count()
     expect read_file("herds.csv") == expected
+  })
+}
+
+fn entries_at(cell: Str, sheet: [Entry]) -> List<Entry> {
+  cell.words().filter_map(word => word.to_int()).map(line => sheet[line - 2])
+}
+
+type SmallOverlap = Int where 1 <= it <= 6
+
+test "the report, the list and the map agree with a plain model" (
+  seed: u64,
+  min_overlap: SmallOverlap,
+) with scenarios {
+  (first, second) = model.random_sheets(seed)
+  with_tool(() => {
+    write_file("ann.csv", sheet_header + first.map(entry => entry.row()).join(""))
+    write_file("ben.csv", sheet_header + second.map(entry => entry.row()).join(""))
+    output = count("--min-overlap {min_overlap} --herds herds.csv --map map.svg").stdout
+    list = read_file("herds.csv") else panic("the list is saved")
+    svg = read_file("map.svg") else panic("the map is saved")
+
+    var groups = List<Group>()
+    for row in list.replace("\"", "").lines()[1..] {
+      cells = row.split(',').map(cell => "{cell}")
+      group = Group { ann: entries_at(cells[9], first), ben: entries_at(cells[10], second) }
+      groups.push(group)
+      expect cells[0] == "{groups.size}"
+      expect cells[1..4] + cells[6..9] == group.cells()
+      expect svg.contains(group.map_title(groups.size))
+    }
+
+    expect groups.flat_map(group => group.ann).sorted_by(entry => entry.line) == first
+    expect groups.flat_map(group => group.ben).sorted_by(entry => entry.line) == second
+    lines = output.lines().map(line => line.words().list().join(" ")).filter(line => line != "")
+    expect lines[1..] == model.report_lines(groups, min_overlap)
+  })
+}
+
+test "a band that's one herd short is left out of the rows and of the total" with scenarios {
+  // Both see 7 herds near the road and 6 further off, and in each band each sees 2 more alone.
+  shared = List.filled_by(13, at => "{at % 7 + 1},gnu,5,{50 + at / 7 * 100},270\n").join("")
+  expected = """
+    from road    herds  std. error  animals
+    0-100 m        0.5         0.8        2
+    these bands    0.5         0.8        2
+    No estimate for 100-200 m, 200-400 m, 400+ m: too little overlap. A band needs 7 herds seen by both.
+
+    """
+  with_tool(() => {
+    for (name, species) in [("ann.csv", "kudu"), ("ben.csv", "eland")] {
+      alone = "1,{species},4,50,90\n1,{species},4,150,90\n".repeat(2)
+      write_file(name, "{sheet_header}{shared}{alone}")
+    }
+
+    expect count().stdout.contains("100-200 m     6         2         2")
+    expect count().stdout.ends_with(expected)
   })
 }
 

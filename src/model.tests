@@ -1,0 +1,174 @@
+// A plain version of all that the command prints and saves, written from README.md and NOTES.md.
+// It's told which lines of the sheets were put together, and shares no code with the command.
+import random
+
+// A herd due east of a road that runs north, so its distance is also its distance from the road.
+pub data Entry { hectometre: Int, species: Text, size: Int, distance: Int, line: Int }
+
+pub data Group { ann: List<Entry>, ben: List<Entry> }
+
+const labels: List<Text> = ["kudu", "kudu", "nyala", "kudu/nyala", "unknown"]
+
+// Both rangers' entries, which often agree, and often lie on the edge of a band.
+pub fn random_sheets(seed: u64) -> (List<Entry>, List<Entry>) {
+  var rng = random.new(seed), sheets = [List<Entry>(), List<Entry>()]
+  for _ in 0..rng.below(40) {
+    (hectometre, size, distance) = (rng.below(80), 1 + rng.below(20), 50 * rng.below(9))
+    for edit sheet in sheets {
+      parts = [0, 0, 1, 1, 1, 1, 2][rng.below(7)]
+      for _ in 0..parts {
+        sheet.push(Entry {
+          hectometre: hectometre + rng.below(2),
+          species: labels[rng.below(labels.size)],
+          size: size / parts + 1 + rng.below(3),
+          distance: distance + 25 * rng.below(2),
+          line: sheet.size + 2,
+        })
+      }
+    }
+  }
+
+  (sheets[0], sheets[1])
+}
+
+pub fn Entry.row(self) -> Text { "{km(@hectometre)},{@species},{@size},{@distance},90\n" }
+
+fn km(hectometre: Int) -> Text { "{hectometre / 10}.{hectometre % 10}".trim_suffix(".0") }
+
+fn total(entries: [Entry]) -> Int { entries.sum(entry => entry.size) }
+
+fn Group.entries(self) -> List<Entry> { @ann + @ben }
+
+fn Group.animals(self) -> Int { max(total(@ann), total(@ben)) }
+
+fn Group.is_shared(self) -> Bool { @ann.size > 0 and @ben.size > 0 }
+
+fn Group.from_road(self) -> Int { @entries().sum(entry => entry.distance) / @entries().size }
+
+fn Group.km(self) -> Text { km(@entries().map(entry => entry.hectometre).sorted()[0]) }
+
+// The surest of the labels.
+fn Group.species(self) -> Text {
+  labels.first_where(label => @entries().any(entry => entry.species == label))
+    else panic("a group has an entry")
+}
+
+// Its row in the list of herds, from odometer_km to second_count, but without its position.
+pub fn Group.cells(self) -> List<Text> {
+  [@km(), @species(), "{@animals()}", "{@from_road()}", "{total(@ann)}", "{total(@ben)}"]
+}
+
+pub fn Group.map_title(self, number: Int) -> Text {
+  "<title>Herd {number} at km {@km()}: {@animals()} {@species()}</title>"
+}
+
+// The report's lines from SEEN on, with no blank ones and with single spaces.
+pub fn report_lines(groups: [Group], min_overlap: Int) -> List<Text> {
+  bands = [(0, 100), (100, 200), (200, 400), (400, 1000)].map(((from, to)) => Strip {
+    name: if from == 400 { "400+ m" } else { "{from}-{to} m" },
+    groups: groups.filter(group => from <= group.from_road() < to),
+  })
+
+  seen_lines(groups) + detection_lines(bands) + estimate_lines(bands, min_overlap)
+}
+
+fn seen_lines(groups: [Group]) -> List<Text> {
+  var lines: List<Text> = ["SEEN", "species herds by both animals"]
+  for species in ["kudu", "kudu/nyala", "nyala", "unknown"] {
+    own = groups.filter(group => group.species() == species)
+    if own.size > 0 { lines.push(seen_line(species, own)) }
+  }
+
+  lines.push(seen_line("total seen", groups))
+  lines.push(noted_line("ann", groups.flat_map(group => group.ann)))
+  lines.push(noted_line("ben", groups.flat_map(group => group.ben)))
+  splits = groups.count(group => group.entries().size == 3)
+  if splits > 0 {
+    lines.push("One of them split {splits.with_noun("herd", "herds")} in two.")
+  }
+
+  lines
+}
+
+fn seen_line(label: Str, groups: [Group]) -> Text {
+  by_both = groups.count(group => group.is_shared())
+  "{label} {groups.size} {by_both} {groups.sum(group => group.animals())}"
+}
+
+fn noted_line(name: Str, entries: [Entry]) -> Text {
+  animals = total(entries).with_noun("animal", "animals")
+  "{name} noted {animals} in {entries.size.with_noun("sighting", "sightings")}."
+}
+
+// A band of distance from the road.
+data Strip { name: Text, groups: List<Group> }
+
+// The herds that both saw, that ann saw, and that ben saw.
+fn Strip.counts(self) -> (Int, Int, Int) {
+  both = @groups.count(group => group.is_shared())
+  (both, @groups.count(group => group.ann.size > 0), @groups.count(group => group.ben.size > 0))
+}
+
+fn detection_lines(bands: [Strip]) -> List<Text> {
+  var lines: List<Text> = [
+    "DETECTION (a ranger's rate is their share of the herds that the other saw)",
+    "from road both only ann only ben ann's rate ben's rate",
+  ]
+  for band in bands {
+    (both, ann, ben) = band.counts()
+    lines.push("{band.name} {both} {ann - both} {ben - both} {rate(both, ben)} {rate(both, ann)}")
+  }
+
+  lines
+}
+
+fn rate(seen: Int, out_of: Int) -> Text {
+  if out_of == 0 { "-" } else { "{nearest(100 * seen, out_of)}% ({seen}/{out_of})" }
+}
+
+fn nearest(dividend: Int, divisor: Int) -> Int {
+  dividend / divisor + (if 2 * (dividend % divisor) >= divisor { 1 } else { 0 })
+}
+
+// Tenths of a herd, their variance in hundredths, and animals.
+data Unseen { tenths: Int, variance: Int, animals: Int }
+
+fn Strip.unseen(self) -> Unseen {
+  (m, n1, n2) = @counts()
+  lone = @groups.filter(group => not group.is_shared())
+  product = (n1 - m) * (n2 - m)
+  Unseen {
+    tenths: nearest(10 * (n1 + 1) * (n2 + 1), m + 1) - 10 * (1 + @groups.size),
+    variance: nearest(100 * (n1 + 1) * (n2 + 1) * product, (m + 1) * (m + 1) * (m + 2)),
+    animals: nearest(product * lone.sum(group => group.animals()), (m + 1) * max(lone.size, 1)),
+  }
+}
+
+fn estimate_lines(bands: [Strip], min_overlap: Int) -> List<Text> {
+  var lines: List<Text> = [
+    "ESTIMATED (missed by both rangers, and not included in the seen totals)",
+  ]
+  needed = "{min_overlap.with_noun("herd", "herds")} seen by both"
+  enough = bands.filter(band => band.counts().0 >= min_overlap)
+  thin = bands.filter(band => band.counts().0 < min_overlap).map(band => band.name)
+  if enough.is_empty() {
+    lines.push("No estimate: too little overlap. No band has {needed}.")
+    return lines
+  }
+
+  lines.push("from road herds std. error animals")
+  for band in enough { lines.push(unseen_line(band.name, [band])) }
+  lines.push(unseen_line(if thin.is_empty() { "total missed" } else { "these bands" }, enough))
+  if thin.size > 0 {
+    lines.push("No estimate for {thin.join(", ")}: too little overlap. A band needs {needed}.")
+  }
+
+  lines
+}
+
+fn unseen_line(label: Str, bands: [Strip]) -> Text {
+  tenths = bands.sum(band => band.unseen().tenths)
+  error = F64(bands.sum(band => band.unseen().variance)).sqrt() / 10.0
+  animals = bands.sum(band => band.unseen().animals)
+  "{label} {tenths / 10}.{tenths % 10} {error.to_fixed(1)} {animals}"
+}
