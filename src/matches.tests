@@ -1,4 +1,5 @@
-import ./samples { sheet }
+import random
+import ./samples { Kind, sheet }
 
 fn members(first: [Str], second: [Str], tolerances: Tolerances = Tolerances {}) -> List<List<Int>> {
   find_matches(sheet(first), sheet(second), tolerances).map(found => found.members).sorted()
@@ -63,4 +64,73 @@ test "a split's parts add up to about the whole" {
 test "either ranger may be the one who split a herd" {
   expect members(["1,impala,7,100,80", "1,impala,5,100,100"], ["1,impala,12,100,90"])
     == [[0, 1, 2], [0, 2], [1, 2]]
+}
+
+// The rest is a plain version of the rules in NOTES.md, which tries every two and three sightings.
+
+// The gap between the two as a share of what's allowed, or none if they can't be the same herd.
+fn plain_misfit(one: Sighting, other: Sighting, tolerances: Tolerances) -> F64? {
+  road = (one.odometer - other.odometer).abs()
+  allowed = F64(tolerances.position) + F64(one.distance + other.distance) / 8.0 + 0.1 * F64(road)
+  gap = one.position.distance_to(other.position)
+  if road > tolerances.lag or gap > allowed or not share_a_species([one, other]) { return none }
+  gap / allowed
+}
+
+fn share_a_species(sightings: [Sighting]) -> Bool {
+  ["kudu", "nyala"].any(name => sightings.all(sighting => {
+    sighting.species.text() == "unknown" or sighting.species.text().contains(name)
+  }))
+}
+
+fn plain_matches(first: [Sighting], second: [Sighting], tolerances: Tolerances) -> List<List<Int>> {
+  all = first + second
+  var found = List<List<Int>>()
+  for at, one in all {
+    near = List
+      .filled_by(all.size, other => other)
+      .filter(other => (other < first.size) != (at < first.size))
+      .filter(other => plain_misfit(one, all[other], tolerances) is not none)
+    for other in near {
+      size = all[other].size
+      if at < other and size <= 3 * one.size and one.size <= 3 * size { found.push([at, other]) }
+    }
+
+    smaller = near
+      .filter(other => all[other].size < one.size)
+      .sorted_by(other => plain_misfit(one, all[other], tolerances) else panic("it's near"))
+    for a in smaller.first_items(8) {
+      for b in smaller.first_items(8) {
+        if a < b and is_plain_split(one, all[a], all[b]) { found.push([at, a, b].sorted()) }
+      }
+    }
+  }
+
+  found.sorted()
+}
+
+fn is_plain_split(whole: Sighting, one: Sighting, other: Sighting) -> Bool {
+  sum = one.size + other.size
+  share_a_species([whole, one, other])
+    and [one, other].all(part => (sum - whole.size).abs() < (part.size - whole.size).abs())
+    and 2 * max(sum, whole.size) <= 3 * min(sum, whole.size)
+}
+
+fn random_sheet(edit rng: random.Rng) -> List<Sighting> {
+  var rows = List<Text>()
+  for _ in 0..rng.below(30) {
+    species = Kind.all[rng.below(Kind.all.size)].text
+    rows.push("1.{rng.below(4)},{species},{1 + rng.below(16)},{rng.below(300)},{rng.below(180)}")
+  }
+
+  sheet(rows.map(row => row[..])).sorted()
+}
+
+test "the matches are all those that the rules allow, and no others" (seed: u64) {
+  var rng = random.new(seed)
+  first = random_sheet(edit rng)
+  second = random_sheet(edit rng)
+  tolerances = Tolerances { position: 1 + rng.below(300), lag: 100 * rng.below(4) }
+  expect find_matches(first, second, tolerances).map(found => found.members).sorted()
+    == plain_matches(first, second, tolerances)
 }

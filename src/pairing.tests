@@ -26,6 +26,39 @@ test "a herd that one ranger split in two is one herd" {
   expect rows(parts, ["1,impala,12,100,90"]) == "1+2:1"
 }
 
+// The rows of the other ranger's sheet that join the one sighting.
+fn partners(one: Str, others: [Str]) -> Text {
+  herds = combine(sheet([one]), sheet(others), Tolerances {}).herds
+  herds.filter(herd => herd.first.size == 1).map(herd => row_numbers(herd.second)).join(" ")
+}
+
+test "a split is found behind six nearer small herds, but not seven" {
+  count = each(0..=7)
+  strays = List.filled(count, "1,gnu,1,105,90"[..])
+  expect partners("1,gnu,40,100,90", ["1,gnu,22,120,90", "1,gnu,18,130,90"] + strays)
+    == if count <= 6 { "1+2" } else { "1" }
+}
+
+test "of two candidates, the nearer in place or in size is chosen" {
+  one = "1,kudu,10,100,90"
+  expect partners(one, ["1,kudu,10,60,90", "1,kudu,10,110,90"]) == "2"
+  expect partners(one, ["1,kudu,10,90,90", "1,kudu,10,140,90"]) == "1"
+  expect partners(one, ["1,kudu,11,100,90", "1,kudu,20,100,90"]) == "1"
+  expect partners(one, ["1,kudu,8,100,90", "1,kudu,11,100,90"]) == "2"
+}
+
+test "of two possible splits, the nearer in place or in size is chosen" {
+  (whole, part) = ("1,gnu,20,100,90", "1,gnu,13,100,90")
+  expect partners(whole, [part, "1,gnu,7,50,90", "1,gnu,7,110,90"]) == "1+3"
+  expect partners(whole, [part, "1,gnu,7,90,90", "1,gnu,7,150,90"]) == "1+2"
+  expect partners(whole, [part, "1,gnu,4,100,90", "1,gnu,7,100,90"]) == "1+3"
+  expect partners(whole, [part, "1,gnu,7,100,90", "1,gnu,10,100,90"]) == "1+2"
+}
+
+test "the worst fit that's allowed is still one herd" {
+  expect rows(["1,kudu,4,50,90"], ["1,kudu,12,178,90"]) == "1:1"
+}
+
 test "two herds that both rangers told apart stay two" {
   first = ["1,impala,12,100,90", "1,impala,5,150,90"]
   expect rows(first, ["1,impala,9,100,90", "1,impala,5,150,90"]) == "2:2 1:1"
