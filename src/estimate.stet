@@ -13,9 +13,23 @@ pub data Missed { herds: Tenths, animals: i128, variance: i128 }
 
 pub fn Missed.standard_error(self) -> F64 { F64(@variance).sqrt() / 10.0 }
 
+// Chapman's missed herds and their variance, and the animals in that many herds of the mean size of
+// those that one ranger saw alone.
+pub spec fn Missed.follows_from(self, overlap: Overlap) -> Bool {
+  (m, a, b) = (overlap.both, overlap.only_first, overlap.only_second)
+  @herds.units == nearest(10 * a * b, m + 1)
+    and @variance == nearest(100 * (m + a + 1) * (m + b + 1) * a * b, (m + 1) * (m + 1) * (m + 2))
+    and @animals == nearest(a * b * overlap.lone_animals, (m + 1) * (a + b))
+}
+
+spec fn nearest(dividend: Int, divisor: Int) -> Int {
+  if divisor <= 0 { 0 } else { (2 * dividend + divisor) / (2 * divisor) }
+}
+
 // Returns none if the overlap is too small.
-pub fn missed_from(overlap: Overlap, min_overlap: MinOverlap) -> Missed? {
+fn missed_from(overlap: Overlap, min_overlap: MinOverlap) -> Missed? {
   claim (result is none) == (overlap.both < min_overlap)
+  claim if result is some(missed) { missed.follows_from(overlap) }
 
   // Chapman's total is (n1 + 1)(n2 + 1) / (m + 1) - 1. Seen and missed herds add up to that, to the
   // nearest tenth.
@@ -51,15 +65,50 @@ pub fn missed_from(overlap: Overlap, min_overlap: MinOverlap) -> Missed? {
 
 fn rounded_ratio(dividend: i128, divisor: i128) -> i128 { (2 * dividend + divisor) / (2 * divisor) }
 
-// Adds up the bands that have an estimate, and returns none if none has.
-pub fn total_missed(herds: [Herd], bands: [Band], min_overlap: MinOverlap) -> Missed? {
-  total_of(bands.map(band => overlap_in(band, herds)), min_overlap)
+// `missed` is none if the band has too little overlap.
+pub data BandEstimate { band: Band, overlap: Overlap, missed: Missed? }
+
+// All that the report says about missed herds. Only this module can make one, so the report can't
+// apply a minimum of its own.
+pub type Estimate {
+  pub readonly min_overlap: MinOverlap,
+  pub readonly by_band: List<BandEstimate>,
+  pub readonly total: Missed?,
+}
+  claim every row in @by_band { (row.missed is none) == (row.overlap.both < @min_overlap) }
+  claim every row in @by_band {
+    if row.missed is some(missed) { missed.follows_from(row.overlap) }
+  }
+  claim is_total_of(@total, @by_band)
+
+// True if the total adds up the bands that have an estimate, and is none if none has.
+pub spec fn is_total_of(total: Missed?, rows: [BandEstimate]) -> Bool {
+  sum = total else return every row in rows { row.missed is none }
+  (any row in rows { row.missed is not none })
+    and sum.herds.units
+      == rows.sum(row => if row.missed is some(missed) { missed.herds.units } else { 0 })
+    and sum.animals == rows.sum(row => row.missed?.animals else 0)
+    and sum.variance == rows.sum(row => row.missed?.variance else 0)
 }
 
-fn total_of(overlaps: [Overlap], min_overlap: MinOverlap) -> Missed? {
-  claim (result is none) == overlaps.all(overlap => overlap.both < min_overlap)
+pub fn Estimate.new(herds: [Herd], bands: [Band], min_overlap: MinOverlap) -> Estimate {
+  claim result.min_overlap == min_overlap, result.by_band.size == bands.size
+  claim every at, row in result.by_band {
+    row.band == bands[at] and row.overlap.describes(row.band, herds)
+  }
 
-  estimates = overlaps.filter_map(overlap => missed_from(overlap, min_overlap))
+  by_band = bands.map(band => band_estimate(band, overlap_in(band, herds), min_overlap))
+  Estimate { min_overlap, by_band, total: total_of(by_band) }
+}
+
+fn band_estimate(band: Band, overlap: Overlap, min_overlap: MinOverlap) -> BandEstimate {
+  BandEstimate { band, overlap, missed: missed_from(overlap, min_overlap) }
+}
+
+fn total_of(rows: [BandEstimate]) -> Missed? {
+  claim is_total_of(result, rows)
+
+  estimates = rows.filter_map(row => row.missed)
   if estimates.is_empty() { return none }
   Missed {
     herds: estimates.sum(missed => missed.herds),

@@ -17,10 +17,14 @@ test "full agreement leaves nothing missed" {
     == Missed { herds: 0, animals: 0, variance: 0 }
 }
 
+fn total(overlaps: [Overlap]) -> Missed? {
+  total_of(overlaps.map(overlap => band_estimate(Band { from: 0, to: none }, overlap, 7)))
+}
+
 test "a thin band adds nothing to the total, and thin bands aren't pooled" {
   thin = Overlap { both: 6, only_first: 50, only_second: 50, lone_animals: 900 }
-  expect total_of([fair, thin, fair], 7) == Missed { herds: 4.8, animals: 24, variance: 978 }
-  expect total_of([thin, thin], 7) is none
+  expect total([fair, thin, fair]) == Missed { herds: 4.8, animals: 24, variance: 978 }
+  expect total([thin, thin]) is none
 }
 
 test "a hundred million of the largest herds don't overflow" {

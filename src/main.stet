@@ -6,7 +6,7 @@ import io
 import printf
 import system
 import ./detection { Edges }
-import ./estimate { MinOverlap }
+import ./estimate { Estimate, MinOverlap }
 import ./listing
 import ./map
 import ./matches { Tolerances }
@@ -112,7 +112,7 @@ fn run(options: Options) {
     report.heading(route, options.bearings_from),
     report.seen_section(combined, names),
     report.detection_section(combined.herds, bands, names),
-    report.estimate_section(combined.herds, bands, options.min_overlap),
+    report.estimate_section(Estimate(combined.herds, bands, options.min_overlap)),
   ]
   io.with_stdout(add => add(sections.join("\n"))) catch e {
     fail Failure.write_failed("the output is incomplete: {e.text()}")

@@ -1,6 +1,6 @@
 // Rules about the count as a whole. Each function runs the real code, and is proved to return true.
-import ./detection { Band, Overlap, overlap_in }
-import ./estimate { MinOverlap, missed_from }
+import ./detection { Band, Overlap }
+import ./estimate { Estimate, MinOverlap }
 import ./herds { Herd, animals_in }
 import ./matches { Tolerances }
 import ./pairing { combine, combine_both_ways, mirrored }
@@ -41,24 +41,30 @@ proof fn mirroring_keeps_sums(one: [Herd], other: [Herd]) {
   }
 }
 
-pub fn swapping_keeps_a_bands_estimate(
+pub fn swapping_keeps_the_estimates(
   first: [Sighting],
   second: [Sighting],
   tolerances: Tolerances,
-  band: Band,
+  bands: [Band],
   min_overlap: MinOverlap,
 ) -> Bool {
   claim result
 
   (forward, backward) = combine_both_ways(first, second, tolerances)
-  one = overlap_in(band, forward)
-  other = overlap_in(band, backward)
-  proof mirroring_mirrors_a_band(forward, backward, band, one, other)
+  one = Estimate(forward, bands, min_overlap)
+  other = Estimate(backward, bands, min_overlap)
+  prove every at in 0..bands.size { one.by_band[at].missed == other.by_band[at].missed } by {
+    spec ours = one.by_band[at].overlap
+    spec theirs = other.by_band[at].overlap
+    mirroring_mirrors_a_band(forward, backward, bands[at], ours, theirs)
 
-  // Either may be the one that was mirrored.
-  proof mirroring_mirrors_a_band(backward, forward, band, other, one)
-  prove one == other or are_mirrored(one, other)
-  missed_from(one, min_overlap) == missed_from(other, min_overlap)
+    // Either may be the one that was mirrored.
+    mirroring_mirrors_a_band(backward, forward, bands[at], theirs, ours)
+    prove ours == theirs or are_mirrored(ours, theirs)
+  }
+
+  one.by_band.map(row => row.missed) == other.by_band.map(row => row.missed)
+    and one.total == other.total
 }
 
 // The same herds are in the band, and only who saw them alone changes sides.

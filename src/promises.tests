@@ -8,7 +8,7 @@ test "swapping the rangers keeps the species' totals and the estimated total" (
   (forward, backward) = combine_both_ways(sheet_of(first), sheet_of(second), Tolerances {})
   bands = Edges.standard().bands()
   expect seen.by_species(forward) == seen.by_species(backward)
-  expect estimate.total_missed(forward, bands, 1) == estimate.total_missed(backward, bands, 1)
+  expect Estimate(forward, bands, 1).total == Estimate(backward, bands, 1).total
   expect seen.by_species(forward).sum(((_, total)) => total.animals)
     == seen.total_of(forward).animals
 }

@@ -1,7 +1,7 @@
 // The count as text for a terminal.
 import unicode
 import ./detection { Band, overlap_in }
-import ./estimate { MinOverlap, Missed, missed_from, total_missed }
+import ./estimate { Estimate, Missed }
 import ./herds { Herd, animals_in }
 import ./pairing { Pairing }
 import ./route { Route, km_text }
@@ -73,19 +73,19 @@ pub fn detection_section(herds: [Herd], bands: [Band], names: Names) -> Text {
   "DETECTION (a ranger's rate is their share of the herds that the other saw)\n{table_text(rows)}"
 }
 
-pub fn estimate_section(herds: [Herd], bands: [Band], min_overlap: MinOverlap) -> Text {
+pub fn estimate_section(estimate: Estimate) -> Text {
   title = "ESTIMATED (missed by both rangers, and not included in the seen totals)"
-  needed = "{min_overlap.with_noun("herd", "herds")} seen by both"
-  total = total_missed(herds, bands, min_overlap)
-    else return "{title}\nNo estimate: too little overlap. No band has {needed}.\n"
+  needed = "{estimate.min_overlap.with_noun("herd", "herds")} seen by both"
+  total =
+    estimate.total else return "{title}\nNo estimate: too little overlap. No band has {needed}.\n"
 
   var rows: List<List<Text>> = [["from road", "herds", "std. error", "animals"]]
   var thin = List<Text>()
-  for band in bands {
-    if missed_from(overlap_in(band, herds), min_overlap) is some(missed) {
-      rows.push(missed_row(band.text(), missed))
+  for row in estimate.by_band {
+    if row.missed is some(missed) {
+      rows.push(missed_row(row.band.text(), missed))
     } else {
-      thin.push(band.text())
+      thin.push(row.band.text())
     }
   }
 
