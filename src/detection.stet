@@ -6,6 +6,8 @@ pub data Band { from: Int, to: Int? }
 
 // The distances at which one band ends and the next begins.
 pub type Edges { pub readonly metres: List<Int> = [100, 200, 400] }
+  claim every edge in @metres { edge > 0 }
+  claim every at in 1..@metres.size { @metres[at - 1] < @metres[at] }
 
 pub Edges is Shown, FromText {
   misfit = "must be rising whole metres above 0, such as 100,200,400"
@@ -26,7 +28,19 @@ pub Edges is Shown, FromText {
 
 pub fn Edges.standard() -> Edges { Edges {} }
 
+// True if the bands start at the road, each ends where the next begins, and the last has no end.
+pub spec fn are_end_to_end(bands: [Band]) -> Bool {
+  bands.size > 0
+    and bands[0].from == 0
+    and bands[bands.size - 1].to is none
+    and every at in 1..bands.size {
+      bands[at - 1].to == bands[at].from and bands[at - 1].from < bands[at].from
+    }
+}
+
 pub fn Edges.bands(self) -> List<Band> {
+  claim are_end_to_end(result)
+
   List.filled_by(@metres.size + 1, at => Band {
     from: if at == 0 { 0 } else { @metres[at - 1] },
     to: @metres.get(at),
@@ -45,11 +59,34 @@ pub fn Band.text(self) -> Text {
 pub data Overlap { both: Size, only_first: Size, only_second: Size, lone_animals: Int }
 
 // `holds` without overflow, for claims.
-pub spec fn Band.spans(self, herd: Herd) -> Bool {
+pub spec fn Band.spans(self, herd: Herd) -> Bool { @covers(mean_off_road(herd)) }
+
+pub spec fn Band.covers(self, metres: Int) -> Bool {
+  @from <= metres and (@to is none or (@to is some(end) and metres < end))
+}
+
+pub spec fn mean_off_road(herd: Herd) -> Int {
   total =
     herd.first.sum(sighting => sighting.off_road) + herd.second.sum(sighting => sighting.off_road)
-  mean = total / (herd.first.size + herd.second.size)
-  @from <= mean and (@to is none or (@to is some(end) and mean < end))
+  total / (herd.first.size + herd.second.size)
+}
+
+pub proof fn each_herd_is_in_one_band(bands: [Band], herd: Herd) {
+  require are_end_to_end(bands)
+  claim bands.count(band => band.spans(herd)) == 1
+
+  spec metres = mean_off_road(herd)
+  prove metres >= 0
+  earlier_bands_cover(bands, metres, bands.size - 1)
+}
+
+// The bands before this one cover each distance up to its start, once.
+proof fn earlier_bands_cover(bands: [Band], metres: Int, at: Int) {
+  require are_end_to_end(bands), metres >= 0, 0 <= at < bands.size
+  claim bands[..at].count(band => band.covers(metres))
+    == if metres < bands[at].from { 1 } else { 0 }
+
+  if at > 0 { earlier_bands_cover(bands, metres, at - 1) }
 }
 
 pub spec fn Overlap.describes(self, band: Band, herds: [Herd]) -> Bool {

@@ -1,5 +1,5 @@
 // Rules about the count as a whole. Each function runs the real code, and is proved to return true.
-import ./detection { Band, Overlap }
+import ./detection { Band, Edges, Overlap, each_herd_is_in_one_band, overlap_in }
 import ./estimate { Estimate, MinOverlap }
 import ./herds { Herd, animals_in }
 import ./matches { Tolerances }
@@ -17,6 +17,32 @@ pub fn seen_animals_were_written_down(
 
   animals = seen.total_of(combine(first, second, tolerances).herds).animals
   max(animals_in(first), animals_in(second)) <= animals <= animals_in(first) + animals_in(second)
+}
+
+pub fn the_bands_add_up(herds: [Herd], edges: Edges) -> Bool {
+  claim result
+
+  bands = edges.bands()
+  overlaps = bands.map(band => overlap_in(band, herds))
+  prove every herd in herds {
+    bands.sum(band => if band.spans(herd) { 1 } else { 0 }) == 1
+  } by {
+    each_herd_is_in_one_band(bands, herd)
+  }
+
+  proof sum_by_rows_or_columns(
+    bands,
+    herds,
+    (band, herd) => if band.spans(herd) { 1 } else { 0 },
+    band => herds.count(herd => band.spans(herd)),
+    _ => 1,
+  )
+  prove every at, overlap in overlaps {
+    overlap.both + overlap.only_first + overlap.only_second
+      == herds.count(herd => bands[at].spans(herd))
+  }
+
+  overlaps.sum(overlap => overlap.both + overlap.only_first + overlap.only_second) == herds.size
 }
 
 pub fn swapping_keeps_seen_totals(
