@@ -6,6 +6,7 @@ import ./matches { Tolerances }
 import ./pairing { combine, combine_both_ways, mirrored }
 import ./seen
 import ./sightings { Sighting }
+import ./species { Species }
 
 // The seen count is never less than one ranger's alone, nor more than the two wrote down.
 pub fn seen_animals_were_written_down(
@@ -45,6 +46,16 @@ pub fn the_bands_add_up(herds: [Herd], edges: Edges) -> Bool {
   overlaps.sum(overlap => overlap.both + overlap.only_first + overlap.only_second) == herds.size
 }
 
+pub fn the_species_add_up(herds: [Herd]) -> Bool {
+  claim result
+
+  rows = seen.by_species(herds)
+  total = seen.total_of(herds)
+  rows.sum(row => row.1.herds) == total.herds
+    and rows.sum(row => row.1.by_both) == total.by_both
+    and rows.sum(row => row.1.animals) == total.animals
+}
+
 pub fn swapping_keeps_seen_totals(
   first: [Sighting],
   second: [Sighting],
@@ -64,6 +75,37 @@ proof fn mirroring_keeps_sums(one: [Herd], other: [Herd]) {
       and one.count(herd => herd.is_seen_by_both()) == other.count(herd => herd.is_seen_by_both())
       and one.count(herd => herd.is_split()) == other.count(herd => herd.is_split())
       and one.sum(herd => herd.exact_animals()) == other.sum(herd => herd.exact_animals())
+  }
+}
+
+pub fn swapping_keeps_each_species_row(
+  first: [Sighting],
+  second: [Sighting],
+  tolerances: Tolerances,
+) -> Bool {
+  claim result
+
+  (forward, backward) = combine_both_ways(first, second, tolerances)
+  one = seen.by_species(forward)
+  other = seen.by_species(backward)
+  prove every row in one { other.has(row) } by {
+    spec ours = forward.filter(herd => herd.species == row.0)
+    spec theirs = backward.filter(herd => herd.species == row.0)
+    mirroring_keeps_species(forward, backward, row.0)
+    mirroring_keeps_species(backward, forward, row.0)
+    mirroring_keeps_sums(ours, theirs)
+    mirroring_keeps_sums(theirs, ours)
+    prove row.1.describes(theirs)
+    prove backward.has(theirs[0]) and theirs[0].species == row.0
+  }
+
+  one.all(row => other.has(row))
+}
+
+proof fn mirroring_keeps_species(one: [Herd], other: [Herd], species: Species) {
+  claim if one == mirrored(other) {
+    one.filter(herd => herd.species == species)
+      == mirrored(other.filter(herd => herd.species == species))
   }
 }
 
