@@ -77,6 +77,24 @@ test "a row of herds pairs up although one odometer was read late" {
   expect rows(first, ["1.1,kudu,4,100,90", "1.25,kudu,4,100,90"]) == "1:1 2:2"
 }
 
+test "in a crowd that's too dense to search, two that could pair aren't left apart" {
+  first = sheet([
+    "1.1,gnu,4,30,90", "1.2,gnu,3,90,90", "1.2,gnu,3,90,90", "1.2,gnu,3,150,90", "1.2,gnu,4,30,90",
+    "1.2,gnu,4,60,90", "1.2,gnu,6,150,90",
+  ])
+  second = sheet([
+    "1.2,gnu,2,90,90", "1.2,gnu,2,120,90", "1.2,gnu,2,270,90", "1.2,gnu,3,150,90",
+    "1.2,gnu,3,210,90", "1.2,gnu,4,180,90", "1.2,gnu,4,240,90", "1.2,gnu,6,30,90",
+    "1.2,gnu,12,90,90", "1.2,gnu,12,150,90",
+  ])
+  combined = combine(first, second, Tolerances {})
+  expect combined.crowded.size == 1
+
+  lone = combined.herds.filter(herd => not herd.is_seen_by_both())
+  (ours, theirs) = (lone.flat_map(herd => herd.first), lone.flat_map(herd => herd.second))
+  expect find_matches(ours, theirs, Tolerances {}).is_empty()
+}
+
 test "identical sheets agree on every herd" (notes: Notes) {
   herds = combine(sheet_of(notes), sheet_of(notes), Tolerances {}).herds
   expect herds.size == notes.size

@@ -34,7 +34,28 @@ pub fn choose(matches: [Match], order: [Int], width: Int = default_width) -> Cho
     if not is_exact { crowded.push(cluster[0]) }
   }
 
-  Choice { labels: search.labels(), crowded }
+  Choice { labels: labels_of(matches, settle(matches, search.proposal(), order.size)), crowded }
+}
+
+// Returns the match that each sighting is in. It takes the proposed matches, and then any others
+// whose sightings are still free, which a search that dropped plans can leave.
+fn settle(matches: [Match], proposal: [Int], count: Size) -> List<Int?> {
+  var chosen: List<Int?> = List.filled(count, none)
+  for at in proposal { take_if_free(edit chosen, matches, at) }
+  for at in 0..matches.size { take_if_free(edit chosen, matches, at) }
+  chosen
+}
+
+fn take_if_free(edit chosen: List<Int?>, matches: [Match], at: Int) {
+  members = matches[at].members
+  if members.any(member => chosen[member] is not none) { return }
+  for member in members { chosen[member] = at }
+}
+
+fn labels_of(matches: [Match], chosen: [Int?]) -> List<Int> {
+  List.filled_by(chosen.size, sighting => {
+    if chosen[sighting] is some(at) { matches[at].members[0] } else { sighting }
+  })
 }
 
 // Groups the sightings that compete for one another. Searching a group at a time keeps unrelated
@@ -126,14 +147,13 @@ fn Search.worth_after(self, members: [Int], sighting: Int) -> Int {
   members.sum(member => if member == sighting { 0 } else { @worth[member] })
 }
 
-// Once every sighting is decided, none is taken, so one plan is left.
-fn Search.labels(self) -> List<Int> {
-  var labels = List.filled_by(@worth.size, sighting => sighting), latest = @plans[0].latest
+// The best plan's matches. Once every sighting is decided, none is taken, so one plan is left.
+fn Search.proposal(self) -> List<Int> {
+  var proposal = List<Int>(), latest = @plans[0].latest
   while latest is some(at) {
-    members = @matches[@steps[at].chosen].members
-    for member in members { labels[member] = members[0] }
+    proposal.push(@steps[at].chosen)
     latest = @steps[at].previous
   }
 
-  labels
+  proposal
 }

@@ -58,4 +58,8 @@ test "the choice is as good as the best of all, unless it says that it's crowded
   narrow = choose(matches, order, width)
   score = score_of(narrow.labels, matches)
   expect score == best or not narrow.crowded.is_empty()
+
+  // However narrow the search, it leaves no match whose sightings are all alone.
+  alone = order.filter(at => narrow.labels.count(label => label == narrow.labels[at]) == 1)
+  expect not matches.any(found => found.members.all(member => alone.has(member)))
 }
