@@ -8,7 +8,7 @@ pub data Tolerances {
 
 // Two sightings of one herd, or a whole and the two parts that the other ranger split it into.
 // `members` are indexes, in order, into the first sheet followed by the second.
-pub data Match { members: List<Int>, score: Int }
+pub data Match { members: List<Int>, score: Int } where members.size >= 2
 
 const range_error = 0.25  // A share of the distance, for judging it and the bearing by eye.
 const drift = 0.1         // How far a herd may move for each metre that the vehicle does.

@@ -21,9 +21,34 @@ data Step { chosen: Int, previous: Int? }
 // One way to continue a plan: by a match, or by none.
 data Move { plan: Int, chosen: Int?, rank: Int }
 
+// True if these sightings share a label, and no other has it.
+pub spec fn is_group(members: [Int], labels: [Int]) -> Bool {
+  members.size > 0
+    and (every member in members { 0 <= member < labels.size })
+    and every at, label in labels { (label == labels[members[0]]) == members.has(at) }
+}
+
+// True if the sighting's label marks out one of the matches.
+pub spec fn is_matched(sighting: Int, matches: [Match], labels: [Int]) -> Bool {
+  any found in matches {
+    found.members.has(sighting) and is_group(found.members, labels)
+  }
+}
+
 // `order` lists every sighting's index once. The search is exact for longest if sightings that
 // might match are close together in it.
 pub fn choose(matches: [Match], order: [Int], width: Int = default_width) -> Choice {
+  claim result.labels.size == order.size
+
+  // Only matches are put together, and none is passed over unless one of its sightings is taken.
+  claim every sighting in 0..order.size {
+    is_matched(sighting, matches, result.labels) or is_group([sighting], result.labels)
+  }
+
+  claim every found in matches {
+    any member in found.members { is_matched(member, matches, result.labels) }
+  }
+
   var search = Search(matches, order), crowded = List<Int>()
   for cluster in clusters(matches, order) {
     var is_exact = true
@@ -37,22 +62,80 @@ pub fn choose(matches: [Match], order: [Int], width: Int = default_width) -> Cho
   Choice { labels: labels_of(matches, settle(matches, search.proposal(), order.size)), crowded }
 }
 
+// True if each chosen match is chosen by all of its members, and by no other sighting.
+spec fn is_consistent(chosen: [Int?], matches: [Match]) -> Bool {
+  every sighting, choice in chosen {
+    if choice is some(at) {
+      0 <= at < matches.size
+        and matches[at].members.has(sighting)
+        and every member in matches[at].members {
+          0 <= member < chosen.size and chosen[member] == at
+        }
+    }
+  }
+}
+
+spec fn is_touched(found: Match, chosen: [Int?]) -> Bool {
+  any member in found.members { 0 <= member < chosen.size and chosen[member] is not none }
+}
+
 // Returns the match that each sighting is in. It takes the proposed matches, and then any others
 // whose sightings are still free, which a search that dropped plans can leave.
 fn settle(matches: [Match], proposal: [Int], count: Size) -> List<Int?> {
+  claim result.size == count, is_consistent(result, matches)
+  claim every found in matches { is_touched(found, result) }
+
   var chosen: List<Int?> = List.filled(count, none)
-  for at in proposal { take_if_free(edit chosen, matches, at) }
-  for at in 0..matches.size { take_if_free(edit chosen, matches, at) }
+  for at in proposal {
+    invariant chosen.size == count, is_consistent(chosen, matches)
+
+    take_if_free(edit chosen, matches, at)
+  }
+
+  for at in 0..matches.size {
+    invariant chosen.size == count, is_consistent(chosen, matches)
+    invariant every done in 0..at { is_touched(matches[done], chosen) }
+
+    take_if_free(edit chosen, matches, at)
+  }
+
   chosen
 }
 
 fn take_if_free(edit chosen: List<Int?>, matches: [Match], at: Int) {
+  require 0 <= at < matches.size
+  proved require is_consistent(chosen, matches)
+
+  claim chosen.size == old chosen.size,
+    is_consistent(chosen, matches),
+    is_touched(matches[at], chosen)
+  claim every sighting, choice in old chosen { choice is none or chosen[sighting] == choice }
+
   members = matches[at].members
   if members.any(member => chosen[member] is not none) { return }
-  for member in members { chosen[member] = at }
+  for done, member in members {
+    invariant chosen.size == old chosen.size
+    invariant every other in members[..done] { 0 <= other < chosen.size }
+    invariant every sighting, choice in chosen {
+      choice == if members[..done].has(sighting) { some(at) } else { (old chosen)[sighting] }
+    }
+
+    chosen[member] = at
+  }
 }
 
 fn labels_of(matches: [Match], chosen: [Int?]) -> List<Int> {
+  proved require is_consistent(chosen, matches)
+
+  claim result.size == chosen.size
+  claim every sighting, choice in chosen {
+    if choice is some(at) {
+      is_group(matches[at].members, result)
+    } else {
+      is_group([sighting], result)
+    }
+  }
+
   List.filled_by(chosen.size, sighting => {
     if chosen[sighting] is some(at) { matches[at].members[0] } else { sighting }
   })
