@@ -13,10 +13,10 @@ pub data Match { members: List<Int>, score: Int } where members.size >= 2
 const range_error = 0.25  // A share of the distance, for judging it and the bearing by eye.
 const drift = 0.1         // How far a herd may move for each metre that the vehicle does.
 
-// How many times larger one ranger's count may be than the other's. Two small herds side by side
+// How large one ranger's count may be, as a percentage of the other's. Two small herds side by side
 // are easily taken for a split, so that needs closer agreement.
-const pair_size_ratio = 3.0
-const split_size_ratio = 1.5
+const pair_size_percent = 300
+const split_size_percent = 150
 
 // The scores of perfect fits. A split beats a pair with one of its parts, but not two good pairs.
 const pair_score = 10_000.0
@@ -27,16 +27,93 @@ const max_split_parts = 8  // Only this many of a sighting's nearest neighbours 
 // A sighting on the other sheet that's near enough, and of a compatible species.
 data Neighbour { index: Int, sighting: read Sighting, misfit: F64 }
 
-// Both sheets are in order along the route.
+// The rule in NOTES.md for how near two sightings of one herd are. It's measured from `one`, and
+// rounding may make the distance from `other` differ in its last digit.
+pub spec fn is_near(one: Sighting, other: Sighting, tolerances: Tolerances) -> Bool {
+  road = (one.odometer - other.odometer).abs()
+  mean_distance = F64(one.distance + other.distance) / 2.0
+  road <= tolerances.lag
+    and one.position.distance_to(other.position)
+      <= F64(tolerances.position) + 0.25 * mean_distance + 0.1 * F64(road)
+}
+
+pub spec fn are_compatible(one: Sighting, other: Sighting) -> Bool {
+  any name: Text { one.species.allows(name) and other.species.allows(name) }
+}
+
+pub spec fn can_pair(one: Sighting, other: Sighting, tolerances: Tolerances) -> Bool {
+  is_near(one, other, tolerances)
+    and are_compatible(one, other)
+    and one.size <= 3 * other.size
+    and other.size <= 3 * one.size
+}
+
+pub spec fn is_in_route_order(sheet: [Sighting]) -> Bool {
+  every later in 0..sheet.size {
+    every earlier in 0..later { sheet[earlier].odometer <= sheet[later].odometer }
+  }
+}
+
+// True if the members could be one herd that both rangers saw.
+pub spec fn could_be_one_herd(
+  members: [Int],
+  first: [Sighting],
+  second: [Sighting],
+  tolerances: Tolerances,
+) -> Bool {
+  both = first + second
+  (every member in members { 0 <= member < both.size })
+    and (any member in members { member < first.size })
+    and (any member in members { member >= first.size })
+    and (any name: Text {
+      every member in members { both[member].species.allows(name) }
+    })
+    and every one in members {
+      every other in members {
+        if one < first.size <= other {
+          is_near(both[one], both[other], tolerances) or is_near(both[other], both[one], tolerances)
+        }
+      }
+    }
+}
+
+// True if the first ranger's sighting at `index` has a match with each that it can pair with.
+pub spec fn has_pairs_of(
+  matches: [Match],
+  index: Int,
+  first: [Sighting],
+  second: [Sighting],
+  tolerances: Tolerances,
+) -> Bool {
+  0 <= index < first.size and every at, other in second {
+    if can_pair(first[index], other, tolerances) {
+      any found in matches { found.members == [index, first.size + at] }
+    }
+  }
+}
+
 pub fn find_matches(first: [Sighting], second: [Sighting], tolerances: Tolerances) -> List<Match> {
+  proved require is_in_route_order(first), is_in_route_order(second)
+
+  claim every found in result { could_be_one_herd(found.members, first, second, tolerances) }
+  claim every index in 0..first.size { has_pairs_of(result, index, first, second, tolerances) }
+
   var matches = List<Match>()
   for index, sighting in first {
+    invariant every found in matches { could_be_one_herd(found.members, first, second, tolerances) }
+    invariant every done in 0..index { has_pairs_of(matches, done, first, second, tolerances) }
+
     neighbours = neighbours_of(sighting, second, first.size, tolerances)
     matches += neighbours.filter_map(neighbour => pair(index, sighting, neighbour))
     matches += splits(index, sighting, neighbours)
   }
 
   for at, sighting in second {
+    invariant every found in matches { could_be_one_herd(found.members, first, second, tolerances) }
+    invariant every index in 0..first.size {
+      has_pairs_of(matches, index, first, second, tolerances)
+    }
+
     matches += splits(first.size + at, sighting, neighbours_of(sighting, first, 0, tolerances))
   }
 
@@ -50,11 +127,40 @@ fn neighbours_of(
   base: Int,
   tolerances: Tolerances,
 ) -> List<Neighbour> {
+  proved require is_in_route_order(sheet)
+
+  claim every neighbour in result {
+    base <= neighbour.index < base + sheet.size
+      and neighbour.sighting == sheet[neighbour.index - base]
+      and is_near(sighting, neighbour.sighting, tolerances)
+      and are_compatible(sighting, neighbour.sighting)
+  }
+
+  claim every at, other in sheet {
+    if is_near(sighting, other, tolerances) and are_compatible(sighting, other) {
+      any neighbour in result { neighbour.index == base + at }
+    }
+  }
+
   start = sheet.partition_point(other => sighting.odometer - other.odometer > tolerances.lag)
   end = sheet.partition_point(other => other.odometer - sighting.odometer <= tolerances.lag)
   var neighbours = List<Neighbour>()
   for at in start..end {
-    if sighting.species.common_with(sheet[at].species) is none { continue }
+    invariant every neighbour in neighbours {
+      base <= neighbour.index < base + sheet.size
+        and neighbour.sighting == sheet[neighbour.index - base]
+        and is_near(sighting, neighbour.sighting, tolerances)
+        and are_compatible(sighting, neighbour.sighting)
+    }
+
+    invariant every done in 0..min(at, sheet.size) {
+      if is_near(sighting, sheet[done], tolerances) and are_compatible(sighting, sheet[done]) {
+        any neighbour in neighbours { neighbour.index == base + done }
+      }
+    }
+
+    _species = sighting.species.common_with(sheet[at].species) else continue
+    prove _species.allows(_species.example())
     misfit = position_misfit(sighting, sheet[at], tolerances) else continue
     neighbours.push(Neighbour { index: base + at, sighting: sheet[at], misfit })
   }
@@ -76,8 +182,10 @@ fn position_misfit(one: Sighting, other: Sighting, tolerances: Tolerances) -> F6
   misfit_of(one.position.distance_to(other.position), limit)
 }
 
-fn size_misfit(one: Int, other: Int, max_ratio: F64) -> F64? {
-  misfit_of((F64(max(one, other)) / F64(min(one, other))).ln(), max_ratio.ln())
+fn size_misfit(one: Int, other: Int, max_percent: Int) -> F64? {
+  (larger, smaller) = (max(one, other), min(one, other))
+  if 100 * larger > max_percent * smaller { return none }
+  (F64(larger) / F64(smaller)).ln() / (F64(max_percent) / 100.0).ln()
 }
 
 // The worst fit still scores a tenth, since it's better than counting the herd twice.
@@ -87,15 +195,49 @@ fn score(perfect: F64, position: F64, size: F64) -> Int {
 }
 
 fn pair(index: Int, sighting: Sighting, other: Neighbour) -> Match? {
-  size = try size_misfit(sighting.size, other.sighting.size, pair_size_ratio)
+  size = try size_misfit(sighting.size, other.sighting.size, pair_size_percent)
   Match { members: [index, other.index], score: score(pair_score, other.misfit, size) }
 }
 
+spec fn is_split_among(
+  members: [Int],
+  index: Int,
+  whole: Sighting,
+  neighbours: [Neighbour],
+) -> Bool {
+  any one in neighbours {
+    any other in neighbours { is_split_into(members, index, whole, one, other) }
+  }
+}
+
+spec fn is_split_into(
+  members: [Int],
+  index: Int,
+  whole: Sighting,
+  one: Neighbour,
+  other: Neighbour,
+) -> Bool {
+  members.has(index)
+    and members.has(one.index)
+    and (every member in members {
+      member == index or member == one.index or member == other.index
+    })
+    and any name: Text {
+      whole.species.allows(name)
+        and one.sighting.species.allows(name)
+        and other.sighting.species.allows(name)
+    }
+}
+
 fn splits(index: Int, whole: Sighting, neighbours: [Neighbour]) -> List<Match> {
+  claim every found in result { is_split_among(found.members, index, whole, neighbours) }
+
   smaller = neighbours.filter(neighbour => neighbour.sighting.size < whole.size)
   parts = smaller.first_items(max_split_parts)
   var matches = List<Match>()
   for at, one in parts {
+    invariant every found in matches { is_split_among(found.members, index, whole, neighbours) }
+
     matches += parts[..at].filter_map(other => split(index, whole, one, other))
   }
 
@@ -103,7 +245,11 @@ fn splits(index: Int, whole: Sighting, neighbours: [Neighbour]) -> List<Match> {
 }
 
 fn split(index: Int, whole: Sighting, one: Neighbour, other: Neighbour) -> Match? {
-  _ = try (try whole.species.common_with(one.sighting.species)).common_with(other.sighting.species)
+  claim if result is some(found) { is_split_into(found.members, index, whole, one, other) }
+
+  _species =
+    try (try whole.species.common_with(one.sighting.species)).common_with(other.sighting.species)
+  prove _species.allows(_species.example())
 
   // The parts must explain the whole better together than alone, or one is a herd of its own.
   together = one.sighting.size + other.sighting.size
@@ -111,7 +257,7 @@ fn split(index: Int, whole: Sighting, one: Neighbour, other: Neighbour) -> Match
     return none
   }
 
-  size = try size_misfit(whole.size, together, split_size_ratio)
+  size = try size_misfit(whole.size, together, split_size_percent)
   position = (one.misfit + other.misfit) / 2.0
   Match {
     members: [index, one.index, other.index].sorted(),

@@ -1,6 +1,6 @@
 // Combines the two rangers' sheets into one list of herds.
 import ./herds { Herd, accounts_for, gather, keeps_animals }
-import ./matches { Tolerances, find_matches }
+import ./matches { Tolerances, find_matches, is_in_route_order }
 import ./search
 import ./sightings { Sighting }
 
@@ -21,6 +21,8 @@ pub fn combine(first: [Sighting], second: [Sighting], tolerances: Tolerances) ->
 
   one = first.sorted()
   other = second.sorted()
+  proof sorting_follows_the_route(first)
+  proof sorting_follows_the_route(second)
   if sheet_key(one) <= sheet_key(other) { return combine_in_order(one, other, tolerances) }
   swapped = combine_in_order(other, one, tolerances)
   Pairing { herds: mirrored(swapped.herds), crowded: swapped.crowded }
@@ -49,6 +51,17 @@ pub fn combine_both_ways(
   (forward, backward)
 }
 
+proof fn sorting_follows_the_route(sheet: [Sighting]) {
+  claim is_in_route_order(sheet.sorted())
+
+  spec sorted = sheet.sorted()
+  prove every later in 0..sorted.size {
+    every earlier in 0..later { sorted[earlier].odometer <= sorted[later].odometer }
+  } by {
+    prove not (sorted[later] < sorted[earlier])
+  }
+}
+
 pub fn mirrored(herds: [Herd]) -> List<Herd> { herds.map(herd => herd.mirrored()) }
 
 // Line numbers are compared last, so that the order of a sheet's rows can't matter either.
@@ -57,6 +70,8 @@ fn sheet_key(sheet: [Sighting]) -> (List<Sighting>, List<Sighting>) {
 }
 
 fn combine_in_order(first: [Sighting], second: [Sighting], tolerances: Tolerances) -> Pairing {
+  proved require is_in_route_order(first), is_in_route_order(second)
+
   claim accounts_for(result.herds, first, second), keeps_animals(result.herds, first, second)
 
   odometers = first.map(sighting => sighting.odometer) + second.map(sighting => sighting.odometer)

@@ -14,6 +14,13 @@ pub spec fn Species.is_within(self, other: Species) -> Bool {
     or (not @names.is_empty() and every name in @names { other.names.has(name) })
 }
 
+// A name that it allows, for a proof that needs one.
+pub spec fn Species.example(self) -> Text {
+  claim @allows(result)
+
+  @names.first() else ""
+}
+
 // Returns none if a name is blank, or has a character that would spoil a terminal or the map.
 pub fn Species.read(text: Str) -> Species? {
   var names = text.split('/').map(name => unicode.name_key(name).words().list().join(" "))
@@ -34,6 +41,12 @@ pub fn Species.text(self) -> Text {
 // What a herd can be if both descriptions are right, or none if they're incompatible.
 pub fn Species.common_with(self, other: Species) -> Species? {
   claim if result is some(common) { common.is_within(self) and common.is_within(other) }
+  claim if result is some(common) {
+    every name: Text {
+      common.allows(name) == (@allows(name) and other.allows(name))
+    }
+  }
+
   claim if result is none {
     every name: Text { not (@allows(name) and other.allows(name)) }
   }
