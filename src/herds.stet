@@ -1,5 +1,7 @@
 // Combined herds. The pairing only proposes which sightings go together, and this module keeps the
 // rules, so they hold whatever is proposed.
+part proofs/herds
+
 import ./earth { Position, centre_of }
 import ./sightings { Sighting }
 import ./species { Species }
@@ -16,6 +18,14 @@ pub type Herd {
   // Every sighting agrees with what the herd is taken to be.
   claim every sighting in @first { @species.is_within(sighting.species) }
   claim every sighting in @second { @species.is_within(sighting.species) }
+  // It rules out no name that they all allow.
+  claim every name: Text {
+    if all_allow(@first, name) and all_allow(@second, name) { @species.allows(name) }
+  }
+
+spec fn all_allow(sightings: [Sighting], name: Text) -> Bool {
+  every sighting in sightings { sighting.species.allows(name) }
+}
 
 pub proof fn incompatible_species_never_share_a_herd(herd: Herd, one: Sighting, other: Sighting) {
   require herd.first.has(one) or herd.second.has(one)
@@ -35,7 +45,11 @@ fn Herd.new(ranger: Ranger, sighting: Sighting) -> Herd {
 
 // Returns none if the sighting is of an incompatible species.
 fn Herd.joined_by(self, ranger: Ranger, sighting: Sighting) -> Herd? {
+  claim (result is not none)
+    == any name: Text { @species.allows(name) and sighting.species.allows(name) }
+
   species = try @species.common_with(sighting.species)
+  prove species.allows(species.example())
   match ranger {
     :first => Herd { species, first: @first + [sighting], second: @second }
     :second => Herd { species, first: @first, second: @second + [sighting] }
@@ -89,25 +103,80 @@ pub spec fn keeps_animals(herds: [Herd], first: [Sighting], second: [Sighting]) 
     and herds.sum(herd => size_sum(herd.second)) == size_sum(second)
 }
 
+// True if each of the herd's sightings is on its ranger's sheet with this label.
+pub spec fn Herd.has_label(
+  self,
+  label: Int,
+  first: [Sighting],
+  second: [Sighting],
+  labels: [Int],
+) -> Bool {
+  labels.size == first.size + second.size
+    and (every sighting in @first {
+      any at in 0..first.size { first[at] == sighting and labels[at] == label }
+    })
+    and every sighting in @second {
+      any at in 0..second.size { second[at] == sighting and labels[first.size + at] == label }
+    }
+}
+
+// True if all the sightings with this label could be of one species.
+pub spec fn label_agrees(label: Int, sightings: [Sighting], labels: [Int]) -> Bool {
+  labels.size == sightings.size and any name: Text {
+    every at, sighting in sightings {
+      if labels[at] == label { sighting.species.allows(name) }
+    }
+  }
+}
+
 // Puts sightings that have the same label into one herd, as far as their species allow. `labels`
 // has one for each of the first ranger's sightings, and then one for each of the second's.
 pub fn gather(first: [Sighting], second: [Sighting], labels: [Int]) -> List<Herd> {
   require labels.size == first.size + second.size
 
   claim accounts_for(result, first, second), keeps_animals(result, first, second)
+  claim every herd in result {
+    any label: Int { herd.has_label(label, first, second, labels) }
+  }
+
+  claim every one in 0..first.size {
+    every other in 0..second.size {
+      if labels[one] == labels[first.size + other]
+          and label_agrees(labels[one], first + second, labels) {
+        any herd in result {
+          herd.first.has(first[one]) and herd.second.has(second[other])
+        }
+      }
+    }
+  }
 
   var herds = List<Herd>(), herd_by_label = Map<Int, Int>()
   for at, sighting in first {
     invariant accounts_for(herds, first[..at], []), keeps_animals(herds, first[..at], [])
+    invariant is_gathered(herds, herd_by_label, at, first, second, labels)
 
+    spec (before, known) = (herds, herd_by_label)
     place(edit herds, herd_by_label.get_or_insert(labels[at], herds.size), :first, sighting)
+    proof placing_gathers(before, known, herds, herd_by_label, at, first, second, labels)
   }
 
   for at, sighting in second {
     invariant accounts_for(herds, first, second[..at]), keeps_animals(herds, first, second[..at])
+    invariant is_gathered(herds, herd_by_label, first.size + at, first, second, labels)
 
     label = labels[first.size + at]
+    spec (before, known) = (herds, herd_by_label)
     place(edit herds, herd_by_label.get_or_insert(label, herds.size), :second, sighting)
+    proof placing_gathers(
+      before,
+      known,
+      herds,
+      herd_by_label,
+      first.size + at,
+      first,
+      second,
+      labels,
+    )
   }
 
   herds
@@ -115,6 +184,7 @@ pub fn gather(first: [Sighting], second: [Sighting], labels: [Int]) -> List<Herd
 
 // Adds the sighting to the herd at this index, or else starts a new herd with it.
 fn place(edit herds: List<Herd>, at: Int, ranger: Ranger, sighting: Sighting) {
+  claim is_placed(herds, old herds, at, ranger, sighting)
   claim every other: Sighting {
     herds.sum(herd => herd.first.count_of(other))
       == (old herds).sum(herd => herd.first.count_of(other))
