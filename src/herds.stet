@@ -129,6 +129,25 @@ pub spec fn label_agrees(label: Int, sightings: [Sighting], labels: [Int]) -> Bo
   }
 }
 
+// True if the two rangers' sightings share a herd wherever they share a label that agrees.
+pub spec fn joins_labels(
+  herds: [Herd],
+  first: [Sighting],
+  second: [Sighting],
+  labels: [Int],
+) -> Bool {
+  labels.size == first.size + second.size and every one in 0..first.size {
+    every other in 0..second.size {
+      if labels[one] == labels[first.size + other]
+          and label_agrees(labels[one], first + second, labels) {
+        any herd in herds {
+          herd.first.has(first[one]) and herd.second.has(second[other])
+        }
+      }
+    }
+  }
+}
+
 // Puts sightings that have the same label into one herd, as far as their species allow. `labels`
 // has one for each of the first ranger's sightings, and then one for each of the second's.
 pub fn gather(first: [Sighting], second: [Sighting], labels: [Int]) -> List<Herd> {
@@ -139,16 +158,7 @@ pub fn gather(first: [Sighting], second: [Sighting], labels: [Int]) -> List<Herd
     any label: Int { herd.has_label(label, first, second, labels) }
   }
 
-  claim every one in 0..first.size {
-    every other in 0..second.size {
-      if labels[one] == labels[first.size + other]
-          and label_agrees(labels[one], first + second, labels) {
-        any herd in result {
-          herd.first.has(first[one]) and herd.second.has(second[other])
-        }
-      }
-    }
-  }
+  claim joins_labels(result, first, second, labels)
 
   var herds = List<Herd>(), herd_by_label = Map<Int, Int>()
   for at, sighting in first {

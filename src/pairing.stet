@@ -1,7 +1,12 @@
 // Combines the two rangers' sheets into one list of herds.
-import ./herds { Herd, accounts_for, gather, keeps_animals }
-import ./matches { Tolerances, find_matches, is_in_route_order }
-import ./search
+part proofs/pairing
+
+import ./herds { Herd, accounts_for, gather, joins_labels, keeps_animals, label_agrees }
+import ./matches {
+  Match, Tolerances, can_pair, could_be_one_herd, find_matches, has_pairs_of, is_in_route_order,
+  is_near,
+}
+import ./search { is_group, is_matched }
 import ./sightings { Sighting }
 
 pub data Pairing {
@@ -9,10 +14,41 @@ pub data Pairing {
   crowded: List<Int>,  // Odometer readings from which there were too many pairings to try them all.
 }
 
+// Rule 6. Of two sightings that could pair, at least one is in a herd that both rangers saw.
+pub spec fn leaves_no_pair_apart(
+  herds: [Herd],
+  first: [Sighting],
+  second: [Sighting],
+  tolerances: Tolerances,
+) -> Bool {
+  every one in first {
+    every other in second {
+      if can_pair(one, other, tolerances) and can_pair(other, one, tolerances) {
+        any herd in herds { is_shared_with_either(herd, one, other) }
+      }
+    }
+  }
+}
+
+pub spec fn is_shared_with_either(herd: Herd, one: Sighting, other: Sighting) -> Bool {
+  herd.first.size > 0 and herd.second.size > 0 and (herd.first.has(one) or herd.second.has(other))
+}
+
+// The opposite harm would be to count two herds that were far apart as one.
+pub spec fn joins_only_near(herd: Herd, tolerances: Tolerances) -> Bool {
+  every one in herd.first {
+    every other in herd.second {
+      is_near(one, other, tolerances) or is_near(other, one, tolerances)
+    }
+  }
+}
+
 // Ties are broken by the order of the sheets, so that order comes from what they hold. Which ranger
 // was named first then can't matter.
 pub fn combine(first: [Sighting], second: [Sighting], tolerances: Tolerances) -> Pairing {
   claim accounts_for(result.herds, first, second), keeps_animals(result.herds, first, second)
+  claim leaves_no_pair_apart(result.herds, first, second, tolerances)
+  claim every herd in result.herds { joins_only_near(herd, tolerances) }
   claim if sheet_key(first.sorted()) <= sheet_key(second.sorted()) {
     result.herds == combine_in_order(first.sorted(), second.sorted(), tolerances).herds
   } else {
@@ -25,6 +61,7 @@ pub fn combine(first: [Sighting], second: [Sighting], tolerances: Tolerances) ->
   proof sorting_follows_the_route(second)
   if sheet_key(one) <= sheet_key(other) { return combine_in_order(one, other, tolerances) }
   swapped = combine_in_order(other, one, tolerances)
+  proof mirroring_keeps_rule_six(swapped.herds, other, one, tolerances)
   Pairing { herds: mirrored(swapped.herds), crowded: swapped.crowded }
 }
 
@@ -51,17 +88,6 @@ pub fn combine_both_ways(
   (forward, backward)
 }
 
-proof fn sorting_follows_the_route(sheet: [Sighting]) {
-  claim is_in_route_order(sheet.sorted())
-
-  spec sorted = sheet.sorted()
-  prove every later in 0..sorted.size {
-    every earlier in 0..later { sorted[earlier].odometer <= sorted[later].odometer }
-  } by {
-    prove not (sorted[later] < sorted[earlier])
-  }
-}
-
 pub fn mirrored(herds: [Herd]) -> List<Herd> { herds.map(herd => herd.mirrored()) }
 
 // Line numbers are compared last, so that the order of a sheet's rows can't matter either.
@@ -73,12 +99,17 @@ fn combine_in_order(first: [Sighting], second: [Sighting], tolerances: Tolerance
   proved require is_in_route_order(first), is_in_route_order(second)
 
   claim accounts_for(result.herds, first, second), keeps_animals(result.herds, first, second)
+  claim leaves_no_pair_apart(result.herds, first, second, tolerances)
+  claim every herd in result.herds { joins_only_near(herd, tolerances) }
 
   odometers = first.map(sighting => sighting.odometer) + second.map(sighting => sighting.odometer)
   order = List.filled_by(odometers.size, at => at).sorted_by(at => odometers[at])
-  choice = search.choose(find_matches(first, second, tolerances), order)
+  matches = find_matches(first, second, tolerances)
+  choice = search.choose(matches, order)
+  herds = gather(first, second, choice.labels)
+  proof rule_six_holds(herds, choice.labels, matches, first, second, tolerances)
   Pairing {
-    herds: gather(first, second, choice.labels).sorted_by(herd => herd.odometer()),
+    herds: herds.sorted_by(herd => herd.odometer()),
     crowded: choice.crowded.map(at => odometers[at]),
   }
 }

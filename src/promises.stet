@@ -2,7 +2,7 @@
 import ./detection { Band, Edges, Overlap, each_herd_is_in_one_band, overlap_in }
 import ./estimate { Estimate, MinOverlap }
 import ./herds { Herd, animals_in }
-import ./matches { Tolerances }
+import ./matches { Tolerances, can_pair }
 import ./pairing { combine, combine_both_ways, mirrored }
 import ./seen
 import ./sightings { Sighting }
@@ -18,6 +18,37 @@ pub fn seen_animals_were_written_down(
 
   animals = seen.total_of(combine(first, second, tolerances).herds).animals
   max(animals_in(first), animals_in(second)) <= animals <= animals_in(first) + animals_in(second)
+}
+
+// The simplest case of rule 6. `combine` claims it for whole sheets.
+pub fn a_lone_pair_is_one_herd(one: Sighting, other: Sighting, tolerances: Tolerances) -> Bool {
+  claim if can_pair(one, other, tolerances) and can_pair(other, one, tolerances) { result }
+
+  first: List<Sighting> = [one]
+  second: List<Sighting> = [other]
+  herds = combine(first, second, tolerances).herds
+  prove first[0] == one and second[0] == other
+  prove if can_pair(first[0], second[0], tolerances) and can_pair(second[0], first[0], tolerances) {
+    any herd in herds { herd.first.size > 0 and herd.second.size > 0 }
+  }
+
+  prove every herd in herds {
+    every sighting in herd.first { sighting == one }
+  }
+
+  prove every herd in herds {
+    every sighting in herd.second { sighting == other }
+  }
+
+  prove every herd in herds {
+    if herd.first.size > 0 { herd.first[0] == one }
+  }
+
+  prove every herd in herds {
+    if herd.second.size > 0 { herd.second[0] == other }
+  }
+
+  herds.any(herd => herd.first.has(one) and herd.second.has(other))
 }
 
 pub fn the_bands_add_up(herds: [Herd], edges: Edges) -> Bool {

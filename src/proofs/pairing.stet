@@ -1,0 +1,95 @@
+// Joins what's proved of finding, choosing and gathering into rule 6.
+part of pairing
+
+proof fn sorting_follows_the_route(sheet: [Sighting]) {
+  claim is_in_route_order(sheet.sorted())
+
+  spec sorted = sheet.sorted()
+  prove every later in 0..sorted.size {
+    every earlier in 0..later { sorted[earlier].odometer <= sorted[later].odometer }
+  } by {
+    prove not (sorted[later] < sorted[earlier])
+  }
+}
+
+proof fn rule_six_holds(
+  herds: [Herd],
+  labels: [Int],
+  matches: [Match],
+  first: [Sighting],
+  second: [Sighting],
+  tolerances: Tolerances,
+) {
+  require labels.size == first.size + second.size
+
+  // From find_matches.
+  require every found in matches { could_be_one_herd(found.members, first, second, tolerances) }
+  require every index in 0..first.size { has_pairs_of(matches, index, first, second, tolerances) }
+
+  // From choose.
+  require every index in 0..labels.size {
+    is_matched(index, matches, labels) or is_group([index], labels)
+  }
+
+  require every found in matches {
+    any member in found.members { is_matched(member, matches, labels) }
+  }
+
+  // From gather.
+  require every herd in herds {
+    any label: Int { herd.has_label(label, first, second, labels) }
+  }
+
+  require joins_labels(herds, first, second, labels)
+
+  claim leaves_no_pair_apart(herds, first, second, tolerances)
+  claim every herd in herds { joins_only_near(herd, tolerances) }
+
+  prove every found in matches {
+    if is_group(found.members, labels) {
+      label_agrees(labels[found.members[0]], first + second, labels)
+    }
+  }
+
+  prove every one in 0..first.size {
+    if is_matched(one, matches, labels) {
+      any herd in herds { herd.first.has(first[one]) and herd.second.size > 0 }
+    }
+  }
+
+  prove every other in 0..second.size {
+    if is_matched(first.size + other, matches, labels) {
+      any herd in herds { herd.second.has(second[other]) and herd.first.size > 0 }
+    }
+  }
+
+  prove every one in 0..first.size {
+    every other in 0..second.size {
+      if can_pair(first[one], second[other], tolerances) {
+        is_matched(one, matches, labels) or is_matched(first.size + other, matches, labels)
+      }
+    }
+  }
+
+  prove every one in 0..first.size {
+    every other in 0..second.size {
+      if labels[one] == labels[first.size + other] {
+        is_near(first[one], second[other], tolerances)
+          or is_near(second[other], first[one], tolerances)
+      }
+    }
+  }
+}
+
+proof fn mirroring_keeps_rule_six(
+  herds: [Herd],
+  first: [Sighting],
+  second: [Sighting],
+  tolerances: Tolerances,
+) {
+  require leaves_no_pair_apart(herds, first, second, tolerances)
+  require every herd in herds { joins_only_near(herd, tolerances) }
+
+  claim leaves_no_pair_apart(mirrored(herds), second, first, tolerances)
+  claim every herd in mirrored(herds) { joins_only_near(herd, tolerances) }
+}
