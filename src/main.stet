@@ -45,6 +45,9 @@ Options is cli.Cli {
   min_overlap as "--min-overlap HERDS"
 }
 
+// Only `save` changes a file.
+claim never uses files except [files.read, save]
+
 // Each case holds the message for the user.
 type Failure = bad_input(Text) | cannot_start(Text) | write_failed(Text)
 
@@ -57,6 +60,10 @@ fn read_input<T: Owned>(file: cli.File, parse: fn(Str) -> T fails BadInput) -> T
 }
 
 fn is_any_of(file: cli.File, others: [cli.File]) -> Bool {
+  claim if succeeds and not result {
+    every other in others { io.is_same_file(file.path(), other.path()) returned false }
+  }
+
   others.any(other => io.is_same_file(file.path(), other.path())) catch e {
     fail Failure.cannot_start("{e.unquoted()}")
   }
@@ -64,7 +71,11 @@ fn is_any_of(file: cli.File, others: [cli.File]) -> Bool {
 
 // Refuses an output that is one of the files in use.
 fn save(output: cli.File, in_use: [cli.File], text: Str) {
-  claim before io.save_or_print(_, _) { is_any_of(output, in_use) returned false }
+  claim before io.save_or_print(path, _) {
+    path == output.path() and is_any_of(output, in_use) returned false
+  }
+
+  claim never uses files except [files.read, io.save_or_print]
 
   if is_any_of(output, in_use) {
     fail Failure.cannot_start("{output.text()} is already used by this count")
@@ -87,6 +98,10 @@ fn names_of(first: Str, second: Str) -> Names {
 fn stem(path: Str) -> Str { (path.cut_last('/').1 else path).trim_suffix(".csv") }
 
 fn run(options: Options) {
+  claim before save(_, in_use, _) {
+    in_use.has(options.route) and in_use.has(options.first) and in_use.has(options.second)
+  }
+
   route = read_input(options.route, text => Route.read(text))
   first = read_input(options.first, text => read_sightings(text, route, options.bearings_from))
   second = read_input(options.second, text => read_sightings(text, route, options.bearings_from))

@@ -31,5 +31,19 @@ expect_text err 'ann.csv: no latitude column'
 expect_exit 2 "$PROGRAM" route.csv ann.csv missing
 expect_text err 'no such file or folder'
 
+# An input is refused as an output under any of its names.
+for input in route.csv ann.csv ben.csv; do
+  cp "$input" before
+  ln -sf "$input" soft
+  ln -f "$input" hard
+  for name in soft hard "$PWD/$input"; do
+    for option in --herds --map; do
+      expect_exit 2 "$PROGRAM" route.csv ann.csv ben.csv "$option" "$name"
+      expect_text err 'is already used by this count'
+      cmp before "$input"
+    done
+  done
+done
+
 expect_exit 0 "$PROGRAM" --help
 expect_text out usage
