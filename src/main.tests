@@ -79,6 +79,31 @@ test "the options reach the pairing" with scenarios {
   })
 }
 
+test "by default, places may be 100 m apart and readings a kilometre" with scenarios {
+  (row, herds) = each(
+    ("1,gnu,5,114,90", 2),  // 100 m, and a quarter of the mean distance.
+    ("1,gnu,5,115,90", 3),
+    ("2,gnu,5,1000,180", 2),
+    ("2.001,gnu,5,1001,180", 3),
+  )
+  with_tool(() => {
+    write_file("ann.csv", "{sheet_header}1,gnu,5,0,0\n9,kudu,1,0,0")
+    write_file("ben.csv", "{sheet_header}{row}")
+    expect count().stdout.contains("total seen      {herds} ")
+  })
+}
+
+test "bearings from the vehicle apply to both sheets, and the report says so" with scenarios {
+  with_tool(() => {
+    for name in ["ann.csv", "ben.csv"] { write_file(name, "{sheet_header}15,gnu,5,300,90") }
+    output = count("--bearings-from vehicle").stdout
+    expect output.starts_with(
+      "Game count from km 0 to 20, with bearings from the vehicle's heading\n"
+    )
+    expect output.contains("200-400 m     1         0         0")
+  })
+}
+
 test "the bands can be chosen" with scenarios {
   with_tool(() => {
     expect count("--bands 45").stdout
@@ -214,6 +239,23 @@ test "a crowd that's too dense to search is pointed out" with scenarios {
     expect count().stdout.contains("total seen     14       14       70\n")
     expect count().stdout.contains("Check the herds from km 2: they're too crowded")
   })
+}
+
+test "each crowd is pointed out at its own reading, whichever ranger is first" with scenarios {
+  sheets = each("ann.csv ben.csv", "ben.csv ann.csv")
+  crowds = "2,gnu,5,50,90\n".repeat(14) + "7,gnu,5,50,90\n".repeat(14)
+  with_tool(() => {
+    write_file("ann.csv", "{sheet_header}{crowds}1,kudu,1,50,90")
+    write_file("ben.csv", "{sheet_header}{crowds}")
+    output = run_command("route.csv {sheets}").stdout
+    expect output.lines().filter(line => line.starts_with("Check")).map(line => line.cut(':').0)
+      == ["Check the herds from km 2", "Check the herds from km 7"]
+  })
+}
+
+test "a file's name can't put a control character in the report" {
+  names = names_of("a\u{1b}.csv", "b\u{1b}.csv")
+  expect not names.first.contains("\u{1b}") and not names.second.contains("\u{1b}")
 }
 
 test "rangers are named after their files" {

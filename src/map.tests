@@ -20,6 +20,15 @@ test "each herd has a dot in its rangers' colour, and each sighting has a line" 
   expect svg.contains("cx=\"59\" cy=\"230\" r=\"3\" fill=\"{first_colour}\"")
 }
 
+test "the second ranger's herds and lines have their own colour, as the legend says" {
+  svg = drawn(["5,kudu,1,1000,90"], ["5,kudu,1,1000,90", "8,gnu,1,100,90"], [0, 0, 1])
+  expect svg.contains("cx=\"59\" cy=\"230\" r=\"3\" fill=\"{second_colour}\"")
+  expect svg.count("stroke=\"{first_colour}\"") == 1
+    and svg.count("stroke=\"{second_colour}\"") == 2
+  expect svg.contains("{first_colour}\">● only a&amp;b<")
+    and svg.contains("{second_colour}\">● only c<")
+}
+
 test "names can't break the markup" {
   svg = drawn(["5,<script>,1,100,90"], [], [0])
   expect svg.contains("&lt;script&gt;") and svg.contains("only a&amp;b")

@@ -51,6 +51,8 @@ test "of two possible splits, the nearer in place or in size is chosen" {
   (whole, part) = ("1,gnu,20,100,90", "1,gnu,13,100,90")
   expect partners(whole, [part, "1,gnu,7,50,90", "1,gnu,7,110,90"]) == "1+3"
   expect partners(whole, [part, "1,gnu,7,90,90", "1,gnu,7,150,90"]) == "1+2"
+  expect partners(whole, ["1,gnu,7,90,90", "1,gnu,7,105,90", "1,gnu,13,130,90"]) == "2+3"
+  expect partners(whole, ["1,gnu,7,95,90", "1,gnu,7,110,90", "1,gnu,13,130,90"]) == "1+3"
   expect partners(whole, [part, "1,gnu,4,100,90", "1,gnu,7,100,90"]) == "1+3"
   expect partners(whole, [part, "1,gnu,7,100,90", "1,gnu,10,100,90"]) == "1+2"
 }

@@ -42,6 +42,8 @@ test "a bad route is refused, with its line" {
     message: `latitude must be a number from -90 to 90, not "91"`,
   }
 
+  // A skipped waypoint's reading still counts.
+  expect Route.read("{header}0,0,0\n2,0,0\n1,1,0\n") fails BadInput { line: some(4), .. }
   expect Route.read("{header}0,0,nan\n") fails BadInput { line: some(2), .. }
   expect Route.read("{header}0,0,0\n1,0\n") fails BadInput { line: some(3), .. }
   expect Route.read("{header}0,0,0\n1,0,0\n") fails BadInput { line: none, .. }

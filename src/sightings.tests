@@ -20,6 +20,29 @@ test "a herd ahead is measured from where the road will pass it" {
   expect sheet(["9.7,kudu,4,500,53.13"])[0].off_road == 0
 }
 
+test "the road is searched for twice the noted distance's drive" {
+  // A hairpin: north for a kilometre, 300 m east, and back south. Both herds are on the way back.
+  route = Route.read(
+    "odometer_km,latitude,longitude\n0,0,0\n1,0.008993,0\n1.3,0.008993,0.002698\n2.3,0,0.002698"
+  )
+  text = "{sheet_header}0.85,kudu,4,300,90\n0.8,kudu,4,300,90"
+  expect read_sightings(text, route, :north).map(sighting => sighting.off_road) == [0, 100]
+}
+
+test "readings and distances are rounded to the metre" {
+  expect sheet(["1.0014,kudu,4,10.4,90", "1.0016,kudu,4,10.6,90"])
+      .map(sighting => (sighting.odometer, sighting.distance))
+    == [(1001, 10), (1002, 11)]
+}
+
+test "a sighting before the route's start is refused" {
+  route = Route.read("odometer_km,latitude,longitude\n10,0,0\n11,0.009,0\n")
+  expect read_sightings("{sheet_header}9.999,kudu,4,200,90", route, :north) fails BadInput {
+    line: some(2),
+    message: `odometer_km must be on the route, from 10 to 11, not "9.999"`,
+  }
+}
+
 test "the route's ends and the extremes of each column are accepted" {
   expect sheet(["0,kudu,1,0,-180", "20,kudu,1000000000,20000000,360"]).size == 2
   expect sheet([]).is_empty()

@@ -4,6 +4,7 @@ fn common(first: Str, second: Str) -> Text? {
 
 test "case, spacing and order don't matter" {
   expect Species.read(" Blue  Wildebeest") == Species.read("blue wildebeest")
+  expect Species.read("ÉLAND") == Species.read("e\u{301}land")
   expect Species.read("nyala / Kudu/kudu")?.text() == "kudu/nyala"
   expect Species.read("kudu/Unknown")?.text() == "unknown"
 }
