@@ -76,7 +76,6 @@ pub proof fn each_herd_is_in_one_band(bands: [Band], herd: Herd) {
   claim bands.count(band => band.spans(herd)) == 1
 
   spec metres = mean_off_road(herd)
-  prove metres >= 0
   earlier_bands_cover(bands, metres, bands.size - 1)
 }
 

@@ -163,6 +163,8 @@ pub fn gather(first: [Sighting], second: [Sighting], labels: [Int]) -> List<Herd
   var herds = List<Herd>(), herd_by_label = Map<Int, Int>()
   for at, sighting in first {
     invariant accounts_for(herds, first[..at], []), keeps_animals(herds, first[..at], [])
+
+    // Each sighting so far is in its label's herd, unless that label mixes species.
     invariant is_gathered(herds, herd_by_label, at, first, second, labels)
 
     spec (before, known) = (herds, herd_by_label)

@@ -100,7 +100,6 @@ pub fn find_matches(first: [Sighting], second: [Sighting], tolerances: Tolerance
 
   var matches = List<Match>()
   for index, sighting in first {
-    invariant every found in matches { could_be_one_herd(found.members, first, second, tolerances) }
     invariant every done in 0..index { has_pairs_of(matches, done, first, second, tolerances) }
 
     neighbours = neighbours_of(sighting, second, first.size, tolerances)
@@ -109,11 +108,6 @@ pub fn find_matches(first: [Sighting], second: [Sighting], tolerances: Tolerance
   }
 
   for at, sighting in second {
-    invariant every found in matches { could_be_one_herd(found.members, first, second, tolerances) }
-    invariant every index in 0..first.size {
-      has_pairs_of(matches, index, first, second, tolerances)
-    }
-
     matches += splits(first.size + at, sighting, neighbours_of(sighting, first, 0, tolerances))
   }
 
@@ -236,8 +230,6 @@ fn splits(index: Int, whole: Sighting, neighbours: [Neighbour]) -> List<Match> {
   parts = smaller.first_items(max_split_parts)
   var matches = List<Match>()
   for at, one in parts {
-    invariant every found in matches { is_split_among(found.members, index, whole, neighbours) }
-
     matches += parts[..at].filter_map(other => split(index, whole, one, other))
   }
 

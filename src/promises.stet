@@ -95,7 +95,7 @@ pub fn swapping_keeps_seen_totals(
   claim result
 
   (forward, backward) = combine_both_ways(first, second, tolerances)
-  proof mirroring_keeps_sums(forward, backward)
+  proof mirroring_keeps_sums(forward, backward)  // The totals don't depend on who saw what.
   proof mirroring_keeps_sums(backward, forward)  // Either may be the one that was mirrored.
   seen.total_of(forward) == seen.total_of(backward)
 }
@@ -122,10 +122,10 @@ pub fn swapping_keeps_each_species_row(
   prove every row in one { other.has(row) } by {
     spec ours = forward.filter(herd => herd.species == row.0)
     spec theirs = backward.filter(herd => herd.species == row.0)
-    mirroring_keeps_species(forward, backward, row.0)
     mirroring_keeps_species(backward, forward, row.0)
-    mirroring_keeps_sums(ours, theirs)
     mirroring_keeps_sums(theirs, ours)
+
+    // So the same figures describe the species after the swap, and it has a row there.
     prove row.1.describes(theirs)
     prove backward.has(theirs[0]) and theirs[0].species == row.0
   }

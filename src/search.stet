@@ -86,14 +86,9 @@ fn settle(matches: [Match], proposal: [Int], count: Size) -> List<Int?> {
   claim every found in matches { is_touched(found, result) }
 
   var chosen: List<Int?> = List.filled(count, none)
-  for at in proposal {
-    invariant chosen.size == count, is_consistent(chosen, matches)
-
-    take_if_free(edit chosen, matches, at)
-  }
-
+  for at in proposal { take_if_free(edit chosen, matches, at) }
   for at in 0..matches.size {
-    invariant chosen.size == count, is_consistent(chosen, matches)
+    // A sighting that's taken stays taken, so one pass is enough.
     invariant every done in 0..at { is_touched(matches[done], chosen) }
 
     take_if_free(edit chosen, matches, at)
@@ -114,8 +109,6 @@ fn take_if_free(edit chosen: List<Int?>, matches: [Match], at: Int) {
   members = matches[at].members
   if members.any(member => chosen[member] is not none) { return }
   for done, member in members {
-    invariant chosen.size == old chosen.size
-    invariant every other in members[..done] { 0 <= other < chosen.size }
     invariant every sighting, choice in chosen {
       choice == if members[..done].has(sighting) { some(at) } else { (old chosen)[sighting] }
     }

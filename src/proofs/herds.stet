@@ -103,15 +103,12 @@ proof fn placing_gathers(
   spec at = herd_by_label[label]
   spec sighting = (first + second)[index]
   prove herds[at].has_label(label, first, second, labels)
-  prove herds.size == before.size or herds[before.size].has_label(label, first, second, labels)
-  prove every other, herd in before { other == at or herds[other] == herd }
   prove if at < before.size and label_agrees(label, first + second, labels) {
     any name: Text {
       before[at].species.allows(name) and sighting.species.allows(name)
     }
   }
 
-  prove if label_agrees(label, first + second, labels) { herds[at].has_index(index, first, second) }
   prove every other, herd in before {
     every earlier in 0..index {
       if herd.has_index(earlier, first, second) { herds[other].has_index(earlier, first, second) }

@@ -70,15 +70,6 @@ proof fn rule_six_holds(
       }
     }
   }
-
-  prove every one in 0..first.size {
-    every other in 0..second.size {
-      if labels[one] == labels[first.size + other] {
-        is_near(first[one], second[other], tolerances)
-          or is_near(second[other], first[one], tolerances)
-      }
-    }
-  }
 }
 
 proof fn mirroring_keeps_rule_six(
