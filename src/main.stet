@@ -45,8 +45,9 @@ Options is cli.Cli {
   min_overlap as "--min-overlap HERDS"
 }
 
-// Only `save` changes a file.
+// Only `save` changes a file, and only `run` calls it.
 claim never uses files except [files.read, save]
+claim never uses save except [run]
 
 // Each case holds the message for the user.
 type Failure = bad_input(Text) | cannot_start(Text) | write_failed(Text)
