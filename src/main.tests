@@ -180,7 +180,10 @@ test "the report, the list and the map agree with a plain model" (
     expect groups.flat_map(group => group.ann).sorted_by(entry => entry.line) == first
     expect groups.flat_map(group => group.ben).sorted_by(entry => entry.line) == second
     lines = output.lines().map(line => line.words().list().join(" ")).filter(line => line != "")
-    expect lines[1..] == model.report_lines(groups, min_overlap)
+    crowds = lines.filter_map(
+      line => line.cut(':').0.strip_prefix("Check the herds from km ").map(at => "{at}")
+    )
+    expect lines[1..] == model.report_lines(groups, crowds, min_overlap)
   })
 }
 

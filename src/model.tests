@@ -1,5 +1,6 @@
 // A plain version of all that the command prints and saves, written from README.md and NOTES.md.
-// It's told which lines of the sheets were put together, and shares no code with the command.
+// It's told which lines of the sheets were put together, and where the search met a crowd. It
+// shares no code with the command.
 import random
 
 // A herd due east of a road that runs north, so its distance is also its distance from the road.
@@ -63,13 +64,15 @@ pub fn Group.map_title(self, number: Int) -> Text {
 }
 
 // The report's lines from SEEN on, with no blank ones and with single spaces.
-pub fn report_lines(groups: [Group], min_overlap: Int) -> List<Text> {
+pub fn report_lines(groups: [Group], crowds: [Text], min_overlap: Int) -> List<Text> {
   bands = [(0, 100), (100, 200), (200, 400), (400, 1000)].map(((from, to)) => Strip {
     name: if from == 400 { "400+ m" } else { "{from}-{to} m" },
     groups: groups.filter(group => from <= group.from_road() < to),
   })
 
-  seen_lines(groups) + detection_lines(bands) + estimate_lines(bands, min_overlap)
+  warnings =
+    crowds.map(at => "Check the herds from km {at}: they're too crowded to try every pairing.")
+  seen_lines(groups) + warnings + detection_lines(bands) + estimate_lines(bands, min_overlap)
 }
 
 fn seen_lines(groups: [Group]) -> List<Text> {
