@@ -45,6 +45,7 @@ proof fn rule_six_holds(
   claim leaves_no_pair_apart(herds, first, second, tolerances)
   claim every herd in herds { joins_only_near(herd, tolerances) }
 
+  // A chosen match agrees on a species, so it's gathered into a herd that both rangers saw.
   prove every found in matches {
     if is_group(found.members, labels) {
       label_agrees(labels[found.members[0]], first + second, labels)
@@ -63,6 +64,7 @@ proof fn rule_six_holds(
     }
   }
 
+  // A possible pair is a match, so it was either chosen or blocked by one that was.
   prove every one in 0..first.size {
     every other in 0..second.size {
       if can_pair(first[one], second[other], tolerances) {
