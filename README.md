@@ -63,20 +63,36 @@ from both, as in thick bush, leaves no trace in the overlap, so the estimate ten
 NOTES.md has the rules for pairing.
 
 ## What's proved, and what's only tested
-Proved, for any sightings once they've been read, in every run that finishes:
+Proved, for any sightings once they've been read and placed, in every run that finishes:
 - Every sighting is in exactly one combined herd, under the ranger who noted it.
 - Sightings of incompatible species are never in the same herd.
-- Swapping the rangers changes neither the total seen, in herds or animals, nor any band's estimate.
+- Two sightings that could pair, by the rule in NOTES.md, are never both left alone: at least one is
+  in a herd that both rangers saw, even in a crowd. Which partner it gets, and that both parts of a
+  split join it, are only tested.
+- In a herd, each of one ranger's sightings is within the allowed distance and lag of each of the
+  other's. This and the last proof take the distance between two places as the program measures it,
+  which is only tested. A gap that's on the limit to the last digit may go either way.
+- Swapping the rangers changes no seen total, no species' row, no band's estimate and not the
+  estimated total.
 - The seen animals are at least what either ranger noted, and at most what the two noted together.
-- A band gets an estimate exactly when its overlap reaches the minimum, and there's a total exactly
-  when some band does. A band's missed herds are Chapman's, to the nearest tenth.
+- Each species' row counts just the herds of that species, and the rows add up to the total seen.
+- Each herd is in exactly one band, and the bands' counts add up to the herds seen.
+- A band gets an estimate exactly when its overlap reaches the minimum. Its missed herds, their
+  variance and its missed animals follow the formulas, rounded. The total is the sum of just those
+  bands, and there's none if no band has an estimate.
 
-Only tested: reading the files, placing sightings on the map, whether the right sightings are
-paired, the detection rates, the formulas for missed animals and the standard error, adding up by
-species and across bands (and that swapping leaves those sums alone), and all that's printed or
-saved. The search for the best pairing is compared with trying every choice. On each of ten
-simulated drives of 20,000 herds, at least 99% of the seen herds are rebuilt exactly, and the
-estimate of missed herds is within 9% of the truth. That simulation's rangers are independent, and
-its herds stand still.
+The proofs stop at those figures. Only tested:
+- Reading the options and the files, and placing sightings on the map.
+- The detection rates, the standard error as the root of the variance, and all that's printed or
+  saved. On generated drives, the figures in the report, the list and the map's titles are compared
+  with a plain model, which is told which sightings were put together. Positions have examples only.
+- That a herd is no more than a pair or a split, and which splits are possible. The possible pairs
+  and splits are compared with trying every two and three sightings, and the search for the best of
+  them with trying every choice.
+- Whether the right sightings are paired. On each of ten simulated drives of 20,000 herds, at least
+  99% of the seen herds are rebuilt exactly, and the estimate of missed herds is within 9% of the
+  truth, and usually below it. That simulation's rangers are independent, and its herds stand still.
 
-Checked at run time: an output is never saved over an input.
+Checked at run time: an output is never saved over an input. It's proved that no file is changed
+without that check against all three inputs. Another program could still swap a file between the
+check and the save.
