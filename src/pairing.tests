@@ -32,11 +32,9 @@ fn partners(one: Str, others: [Str]) -> Text {
   herds.filter(herd => herd.first.size == 1).map(herd => row_numbers(herd.second)).join(" ")
 }
 
-test "a split is found behind six nearer small herds, but not seven" {
-  count = each(0..=7)
-  strays = List.filled(count, "1,gnu,1,105,90"[..])
-  expect partners("1,gnu,40,100,90", ["1,gnu,22,120,90", "1,gnu,18,130,90"] + strays)
-    == if count <= 6 { "1+2" } else { "1" }
+test "a split is found behind any number of nearer small herds" {
+  strays = List.filled(each(0..=30), "1,gnu,1,105,90"[..])
+  expect partners("1,gnu,40,100,90", ["1,gnu,22,120,90", "1,gnu,18,130,90"] + strays) == "1+2"
 }
 
 test "of two candidates, the nearer in place or in size is chosen" {
