@@ -1,4 +1,5 @@
 import random
+import ./pairing { combine }
 import ./samples { Kind, sheet }
 
 fn members(first: [Str], second: [Str], tolerances: Tolerances = Tolerances {}) -> List<List<Int>> {
@@ -68,13 +69,11 @@ test "either ranger may be the one who split a herd" {
 
 // The rest is a plain version of the rules in NOTES.md, which tries every two and three sightings.
 
-// The gap between the two as a share of what's allowed, or none if they can't be the same herd.
-fn plain_misfit(one: Sighting, other: Sighting, tolerances: Tolerances) -> F64? {
+fn could_be_the_same(one: Sighting, other: Sighting, tolerances: Tolerances) -> Bool {
   road = (one.odometer - other.odometer).abs()
   allowed = F64(tolerances.position) + F64(one.distance + other.distance) / 8.0 + 0.1 * F64(road)
   gap = one.position.distance_to(other.position)
-  if road > tolerances.lag or gap > allowed or not share_a_species([one, other]) { return none }
-  gap / allowed
+  road <= tolerances.lag and gap <= allowed and share_a_species([one, other])
 }
 
 fn share_a_species(sightings: [Sighting]) -> Bool {
@@ -90,17 +89,14 @@ fn plain_matches(first: [Sighting], second: [Sighting], tolerances: Tolerances) 
     near = List
       .filled_by(all.size, other => other)
       .filter(other => (other < first.size) != (at < first.size))
-      .filter(other => plain_misfit(one, all[other], tolerances) is not none)
+      .filter(other => could_be_the_same(one, all[other], tolerances))
     for other in near {
       size = all[other].size
       if at < other and size <= 3 * one.size and one.size <= 3 * size { found.push([at, other]) }
     }
 
-    smaller = near
-      .filter(other => all[other].size < one.size)
-      .sorted_by(other => plain_misfit(one, all[other], tolerances) else panic("it's near"))
-    for a in smaller.first_items(8) {
-      for b in smaller.first_items(8) {
+    for a in near {
+      for b in near {
         if a < b and is_plain_split(one, all[a], all[b]) { found.push([at, a, b].sorted()) }
       }
     }
@@ -116,9 +112,9 @@ fn is_plain_split(whole: Sighting, one: Sighting, other: Sighting) -> Bool {
     and 2 * max(sum, whole.size) <= 3 * min(sum, whole.size)
 }
 
-fn random_sheet(edit rng: random.Rng) -> List<Sighting> {
+fn random_sheet(edit rng: random.Rng, max_rows: Int) -> List<Sighting> {
   var rows = List<Text>()
-  for _ in 0..rng.below(30) {
+  for _ in 0..rng.below(max_rows + 1) {
     species = Kind.all[rng.below(Kind.all.size)].text
     rows.push("1.{rng.below(4)},{species},{1 + rng.below(16)},{rng.below(300)},{rng.below(180)}")
   }
@@ -126,11 +122,13 @@ fn random_sheet(edit rng: random.Rng) -> List<Sighting> {
   sheet(rows.map(row => row[..])).sorted()
 }
 
-test "the matches are all those that the rules allow, and no others" (seed: u64) {
+test "the matches are all those that the rules allow, unless there's a warning" (seed: u64) {
   var rng = random.new(seed)
-  first = random_sheet(edit rng)
-  second = random_sheet(edit rng)
+  first = random_sheet(edit rng, each(2, 30))
+  second = random_sheet(edit rng, 30)
   tolerances = Tolerances { position: 1 + rng.below(300), lag: 100 * rng.below(4) }
-  expect find_matches(first, second, tolerances).map(found => found.members).sorted()
-    == plain_matches(first, second, tolerances)
+  found = find_matches(first, second, tolerances).map(one => one.members).sorted()
+  allowed = plain_matches(first, second, tolerances)
+  expect found == allowed.filter(members => found.has(members))
+  expect found == allowed or not combine(first, second, tolerances).crowded.is_empty()
 }
