@@ -18,7 +18,7 @@
 
 ## Other rules
 - Two sightings can pair if their places on the map are within `--tolerance`, plus a quarter of their mean distance, plus a tenth of the road between them, and neither count is over three times the other.
-- Two sightings can be a split of the other ranger's one if each is that near it, and their sum is closer to its count than either alone, and within a factor of 1.5. Only its eight nearest smaller neighbours are tried. A herd split in three leaves a part as a herd of its own.
+- Two sightings can be a split of the other ranger's one if each is that near it, and their sum is closer to its count than either alone, and within a factor of 1.5. Its nearest neighbours are tried first. If it has over 30 possible splits, the rest are left untried, and the report warns of a crowd. A herd split in three leaves a part as a herd of its own.
 - One ranger's sightings merge only as such a split, so a herd that a ranger noted twice is counted twice.
 - Of all the possible pairs and splits, the set that fits best overall is chosen. Where similar herds are too crowded to try every set, the report says so, and gives the best that was found. Even there, two sightings that could pair are never both left alone.
 - Species are compared whatever their case and spacing, and otherwise exactly: "gnu" isn't "wildebeest". A herd takes the names that all its sightings allow. A name with a control character is refused.

@@ -10,6 +10,9 @@ pub data Tolerances {
 // `members` are indexes, in order, into the first sheet followed by the second.
 pub data Match { members: List<Int>, score: Int } where members.size >= 2
 
+// `crowded` has the index of each sighting that has too many possible splits to list them all.
+pub data Candidates { matches: List<Match>, crowded: Set<Int> }
+
 const range_error = 0.25  // A share of the distance, for judging it and the bearing by eye.
 const drift = 0.1         // How far a herd may move for each metre that the vehicle does.
 
@@ -22,7 +25,8 @@ const split_size_percent = 150
 const pair_score = 10_000.0
 const split_score = 14_000.0
 
-const max_split_parts = 8  // Only this many of a sighting's nearest neighbours are tried as parts.
+// Once a sighting has more than this, no further neighbour is tried as a part.
+const max_splits = 30
 
 // A sighting on the other sheet that's near enough, and of a compatible species.
 data Neighbour { index: Int, sighting: read Sighting, misfit: F64 }
@@ -92,26 +96,32 @@ pub spec fn has_pairs_of(
   }
 }
 
-pub fn find_matches(first: [Sighting], second: [Sighting], tolerances: Tolerances) -> List<Match> {
+pub fn find_matches(first: [Sighting], second: [Sighting], tolerances: Tolerances) -> Candidates {
   proved require is_in_route_order(first), is_in_route_order(second)
 
-  claim every found in result { could_be_one_herd(found.members, first, second, tolerances) }
-  claim every index in 0..first.size { has_pairs_of(result, index, first, second, tolerances) }
+  claim every found in result.matches {
+    could_be_one_herd(found.members, first, second, tolerances)
+  }
 
-  var matches = List<Match>()
+  claim every index in 0..first.size {
+    has_pairs_of(result.matches, index, first, second, tolerances)
+  }
+
+  var matches = List<Match>(), crowded = Set<Int>()
   for index, sighting in first {
     invariant every done in 0..index { has_pairs_of(matches, done, first, second, tolerances) }
 
     neighbours = neighbours_of(sighting, second, first.size, tolerances)
     matches += neighbours.filter_map(neighbour => pair(index, sighting, neighbour))
-    matches += splits(index, sighting, neighbours)
+    matches += splits(index, sighting, neighbours, edit crowded)
   }
 
   for at, sighting in second {
-    matches += splits(first.size + at, sighting, neighbours_of(sighting, first, 0, tolerances))
+    neighbours = neighbours_of(sighting, first, 0, tolerances)
+    matches += splits(first.size + at, sighting, neighbours, edit crowded)
   }
 
-  matches
+  Candidates { matches, crowded }
 }
 
 // Returns them nearest first. `base` is the index of the sheet's first sighting.
@@ -223,14 +233,23 @@ spec fn is_split_into(
     }
 }
 
-fn splits(index: Int, whole: Sighting, neighbours: [Neighbour]) -> List<Match> {
+// Tries the nearest parts first, and adds `index` to `crowded` if it finds too many splits.
+fn splits(
+  index: Int,
+  whole: Sighting,
+  neighbours: [Neighbour],
+  edit crowded: Set<Int>,
+) -> List<Match> {
   claim every found in result { is_split_among(found.members, index, whole, neighbours) }
 
-  smaller = neighbours.filter(neighbour => neighbour.sighting.size < whole.size)
-  parts = smaller.first_items(max_split_parts)
+  parts = neighbours.filter(neighbour => neighbour.sighting.size < whole.size)
   var matches = List<Match>()
   for at, one in parts {
     matches += parts[..at].filter_map(other => split(index, whole, one, other))
+    if matches.size > max_splits {
+      crowded.add(index)
+      break
+    }
   }
 
   matches
@@ -239,10 +258,6 @@ fn splits(index: Int, whole: Sighting, neighbours: [Neighbour]) -> List<Match> {
 fn split(index: Int, whole: Sighting, one: Neighbour, other: Neighbour) -> Match? {
   claim if result is some(found) { is_split_into(found.members, index, whole, one, other) }
 
-  _species =
-    try (try whole.species.common_with(one.sighting.species)).common_with(other.sighting.species)
-  prove _species.allows(_species.example())
-
   // The parts must explain the whole better together than alone, or one is a herd of its own.
   together = one.sighting.size + other.sighting.size
   if (together - whole.size).abs() >= whole.size - max(one.sighting.size, other.sighting.size) {
@@ -250,6 +265,10 @@ fn split(index: Int, whole: Sighting, one: Neighbour, other: Neighbour) -> Match
   }
 
   size = try size_misfit(whole.size, together, split_size_percent)
+  _species =
+    try (try whole.species.common_with(one.sighting.species)).common_with(other.sighting.species)
+  prove _species.allows(_species.example())
+
   position = (one.misfit + other.misfit) / 2.0
   Match {
     members: [index, one.index, other.index].sorted(),

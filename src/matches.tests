@@ -3,7 +3,7 @@ import ./pairing { combine }
 import ./samples { Kind, sheet }
 
 fn members(first: [Str], second: [Str], tolerances: Tolerances = Tolerances {}) -> List<List<Int>> {
-  find_matches(sheet(first), sheet(second), tolerances).map(found => found.members).sorted()
+  find_matches(sheet(first), sheet(second), tolerances).matches.map(found => found.members).sorted()
 }
 
 fn is_pair(one: Str, other: Str, tolerances: Tolerances = Tolerances {}) -> Bool {
@@ -69,11 +69,13 @@ test "either ranger may be the one who split a herd" {
 
 // The rest is a plain version of the rules in NOTES.md, which tries every two and three sightings.
 
-fn could_be_the_same(one: Sighting, other: Sighting, tolerances: Tolerances) -> Bool {
+// The gap between the two as a share of what's allowed, or none if they can't be the same herd.
+fn plain_misfit(one: Sighting, other: Sighting, tolerances: Tolerances) -> F64? {
   road = (one.odometer - other.odometer).abs()
   allowed = F64(tolerances.position) + F64(one.distance + other.distance) / 8.0 + 0.1 * F64(road)
   gap = one.position.distance_to(other.position)
-  road <= tolerances.lag and gap <= allowed and share_a_species([one, other])
+  if road > tolerances.lag or gap > allowed or not share_a_species([one, other]) { return none }
+  gap / allowed
 }
 
 fn share_a_species(sightings: [Sighting]) -> Bool {
@@ -89,7 +91,7 @@ fn plain_matches(first: [Sighting], second: [Sighting], tolerances: Tolerances) 
     near = List
       .filled_by(all.size, other => other)
       .filter(other => (other < first.size) != (at < first.size))
-      .filter(other => could_be_the_same(one, all[other], tolerances))
+      .filter(other => plain_misfit(one, all[other], tolerances) is not none)
     for other in near {
       size = all[other].size
       if at < other and size <= 3 * one.size and one.size <= 3 * size { found.push([at, other]) }
@@ -127,8 +129,48 @@ test "the matches are all those that the rules allow, unless there's a warning" 
   first = random_sheet(edit rng, each(2, 30))
   second = random_sheet(edit rng, 30)
   tolerances = Tolerances { position: 1 + rng.below(300), lag: 100 * rng.below(4) }
-  found = find_matches(first, second, tolerances).map(one => one.members).sorted()
+  found = find_matches(first, second, tolerances).matches.map(one => one.members).sorted()
   allowed = plain_matches(first, second, tolerances)
   expect found == allowed.filter(members => found.has(members))
   expect found == allowed or not combine(first, second, tolerances).crowded.is_empty()
+}
+
+// The sighting that the other ranger split, or none for a pair.
+fn whole_of(members: [Int], first_size: Int) -> Int? {
+  [low, middle, high] = members else return none
+  if middle < first_size { high } else { low }
+}
+
+test "only a split is left out, and only for over 30 nearer ones of the same herd" (seed: u64) {
+  var rng = random.new(seed)
+  first = random_sheet(edit rng, 30)
+  second = random_sheet(edit rng, 30)
+  all = first + second
+  tolerances = Tolerances { position: 1 + rng.below(300), lag: 100 * rng.below(4) }
+  candidates = find_matches(first, second, tolerances)
+  found = Set.of(candidates.matches.map(one => one.members))
+  allowed = plain_matches(first, second, tolerances)
+  for key, group in allowed.group_by(members => whole_of(members, first.size)) {
+    kept = group.filter(members => found.has(members))
+    whole = key else {
+      expect kept == group
+      continue
+    }
+
+    expect candidates.crowded.has(whole) == (group.size > 30)
+    expect kept.size >= min(group.size, 31)
+    by_nearness = group.sorted_by(members => {
+      parts = members.filter(member => member != whole)
+      (
+        furthest_misfit(all[whole], parts.map(part => all[part]), tolerances),
+        not found.has(members),
+      )
+    })
+
+    expect by_nearness[..kept.size].sorted() == kept
+  }
+}
+
+fn furthest_misfit(whole: Sighting, parts: [Sighting], tolerances: Tolerances) -> F64 {
+  parts.filter_map(part => plain_misfit(whole, part, tolerances)).max() else panic("it's near")
 }

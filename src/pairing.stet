@@ -104,10 +104,10 @@ fn combine_in_order(first: [Sighting], second: [Sighting], tolerances: Tolerance
 
   odometers = first.map(sighting => sighting.odometer) + second.map(sighting => sighting.odometer)
   order = List.filled_by(odometers.size, at => at).sorted_by(at => odometers[at])
-  matches = find_matches(first, second, tolerances)
-  choice = search.choose(matches, order)
+  candidates = find_matches(first, second, tolerances)
+  choice = search.choose(candidates, order)
   herds = gather(first, second, choice.labels)
-  proof rule_six_holds(herds, choice.labels, matches, first, second, tolerances)
+  proof rule_six_holds(herds, choice.labels, candidates.matches, first, second, tolerances)
   Pairing {
     herds: herds.sorted_by(herd => herd.odometer()),
     crowded: choice.crowded.map(at => odometers[at]),

@@ -37,6 +37,13 @@ test "a split is found behind any number of nearer small herds" {
   expect partners("1,gnu,40,100,90", ["1,gnu,22,120,90", "1,gnu,18,130,90"] + strays) == "1+2"
 }
 
+test "a sighting with too many possible splits to try is pointed out" {
+  // Each of the threes makes a split with each of the sevens.
+  (threes, sevens, crowds) = each((5, 6, 0), (1, 30, 0), (1, 31, 1))
+  parts = List.filled(threes, "1,gnu,3,100,90"[..]) + List.filled(sevens, "1,gnu,7,100,90"[..])
+  expect combine(sheet(["1,gnu,10,100,90"]), sheet(parts), Tolerances {}).crowded.size == crowds
+}
+
 test "of two candidates, the nearer in place or in size is chosen" {
   one = "1,kudu,10,100,90"
   expect partners(one, ["1,kudu,10,60,90", "1,kudu,10,110,90"]) == "2"
@@ -92,7 +99,7 @@ test "in a crowd that's too dense to search, two that could pair aren't left apa
 
   lone = combined.herds.filter(herd => not herd.is_seen_by_both())
   (ours, theirs) = (lone.flat_map(herd => herd.first), lone.flat_map(herd => herd.second))
-  expect find_matches(ours, theirs, Tolerances {}).is_empty()
+  expect find_matches(ours, theirs, Tolerances {}).matches.is_empty()
 }
 
 test "identical sheets agree on every herd" (notes: Notes) {

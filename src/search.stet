@@ -1,7 +1,7 @@
 // Chooses the matches that fit best together, using no sighting twice. Taking the best match first
 // wouldn't do: in a row of herds it can strand a sighting at each end, and count one herd too many.
 import graph
-import ./matches { Match }
+import ./matches { Candidates, Match }
 
 // How many partial choices the search keeps. Only a dense crowd of similar herds has more.
 const default_width = 256
@@ -37,21 +37,22 @@ pub spec fn is_matched(sighting: Int, matches: [Match], labels: [Int]) -> Bool {
 
 // `order` lists every sighting's index once. The search is exact for longest if sightings that
 // might match are close together in it.
-pub fn choose(matches: [Match], order: [Int], width: Int = default_width) -> Choice {
+pub fn choose(candidates: Candidates, order: [Int], width: Int = default_width) -> Choice {
   claim result.labels.size == order.size
 
   // Only matches are put together, and none is passed over unless one of its sightings is taken.
   claim every sighting in 0..order.size {
-    is_matched(sighting, matches, result.labels) or is_group([sighting], result.labels)
+    is_matched(sighting, candidates.matches, result.labels) or is_group([sighting], result.labels)
   }
 
-  claim every found in matches {
-    any member in found.members { is_matched(member, matches, result.labels) }
+  claim every found in candidates.matches {
+    any member in found.members { is_matched(member, candidates.matches, result.labels) }
   }
 
+  matches = candidates.matches
   var search = Search(matches, order), crowded = List<Int>()
   for cluster in clusters(matches, order) {
-    var is_exact = true
+    var is_exact = not cluster.any(sighting => candidates.crowded.has(sighting))
     for sighting in cluster {
       if not search.decide(sighting, width) { is_exact = false }
     }

@@ -2,20 +2,27 @@ import random
 
 fn link(members: List<Int>, score: Int) -> Match { Match { members, score } }
 
+fn complete(matches: List<Match>) -> Candidates { Candidates { matches, crowded: Set() } }
+
 test "two fair pairs beat the one good pair between them" {
   matches = [link([0, 2], 6), link([1, 2], 9), link([1, 3], 6)]
-  expect choose(matches, [0, 2, 1, 3]) == Choice { labels: [0, 1, 0, 1], crowded: [] }
+  expect choose(complete(matches), [0, 2, 1, 3]) == Choice { labels: [0, 1, 0, 1], crowded: [] }
 }
 
 test "with nothing to match, each sighting is alone" {
-  expect choose([], [1, 0]).labels == [0, 1]
-  expect choose([], []).labels.is_empty()
+  expect choose(complete([]), [1, 0]).labels == [0, 1]
+  expect choose(complete([]), []).labels.is_empty()
 }
 
 test "a search that had to drop plans says so" {
   matches = [link([1, 3], 6), link([1, 4], 9), link([2, 3], 6), link([2, 4], 6)]
-  expect choose(matches, [0, 1, 2, 3, 4], width: 1)
+  expect choose(complete(matches), [0, 1, 2, 3, 4], width: 1)
     == Choice { labels: [0, 1, 2, 2, 1], crowded: [1] }
+}
+
+test "a crowd whose matches weren't all listed is pointed out, once" {
+  matches = [link([0, 3], 6), link([1, 4], 6), link([2, 4], 9)]
+  expect choose(Candidates { matches, crowded: Set.of([2, 4]) }, [0, 1, 2, 3, 4]).crowded == [1]
 }
 
 // Tries every set of matches that share no sighting.
@@ -53,9 +60,9 @@ test "the choice is as good as the best of all, unless it says that it's crowded
   }
 
   best = best_score(matches)
-  expect score_of(choose(matches, order, width: 1024).labels, matches) == best
+  expect score_of(choose(complete(matches), order, width: 1024).labels, matches) == best
 
-  narrow = choose(matches, order, width)
+  narrow = choose(complete(matches), order, width)
   score = score_of(narrow.labels, matches)
   expect score == best or not narrow.crowded.is_empty()
 
