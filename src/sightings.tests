@@ -67,3 +67,17 @@ test "a bad cell is refused" {
   )
   expect sheet([row]) fails BadInput { line: some(2), .. }
 }
+
+test "two ditto marks don't swallow the row between them" {
+  noted = """
+    odometer_km,species,size,distance_m,bearing,notes
+    1,kudu,4,100,90,grazing
+    2,kudu,5,100,90,"
+    3,kudu,6,100,90,"
+    """
+  expect read_sightings(noted, Route.read(route_text), :north) fails BadInput { line: some(3), .. }
+  expect sheet(["1,kudu,4,100,90", `2,",5,100,90`, `3,",6,100,90`]) fails BadInput {
+    line: some(3),
+    ..,
+  }
+}
