@@ -1,0 +1,35 @@
+// What a person might type in a column that isn't read.
+table Remark | text: Str            | is_csv: Bool {
+  nothing    | ""                   | true
+  plain      | "grazing"            | true
+  number     | "21"                 | true
+  list       | "\"1, 2, 3, 4\""     | true
+  two_lines  | "\"bulls, 2\n3, 1\"" | true
+  ditto      | "\""                 | false
+  opening    | "\"big bull"         | false
+  closing    | "horns of 50\""      | false
+}
+
+type Remarks = List<Remark> where it.size <= 6
+
+// A route has the fewest columns.
+const columns: List<Str> = ["odometer_km", "latitude", "longitude"]
+
+test "a file that's accepted gives every row that was typed" (remarks: Remarks) {
+  (place, separator, line_end) = (each(0..=3), each(",", ";"), each("\n", "\r\n"))
+  var text = row_text(columns, "notes", place, separator) + line_end
+  for at, remark in remarks {
+    text += row_text(["{at}", "-19.2", " 16"], remark.text, place, separator) + line_end
+  }
+
+  rows = read_rows(text, columns) catch _ {
+    expect remarks.any(remark => not remark.is_csv)
+    return
+  }
+
+  expect rows.map(row => row.text("odometer_km")) == List.filled_by(remarks.size, at => "{at}")
+}
+
+fn row_text(cells: [Str], other: Str, place: Int, separator: Str) -> Text {
+  (cells[..place] + [other] + cells[place..]).join(separator)
+}
