@@ -27,4 +27,5 @@
 - A route's odometer never goes back. A waypoint that repeats the last one's reading or position is skipped.
 - Readings and distances are rounded to the metre. A size is 1 to a billion, a distance at most 20,000 km, and a reading at most 10,000,000 km.
 - One bad row stops the count, with its file and line. A sheet with only its headings is a ranger who saw nothing.
+- A quoted cell may run over several lines, but it's refused if it also holds as many separators as a row, with three numbers among them. That's what two ditto marks (`"`) make of the row between them.
 - Rangers are named after their files, and the same file can't be both sheets.

@@ -1,6 +1,8 @@
 // Reads the rows of a CSV file that a person typed, and says which line is at fault.
 import csv
 
+const min_numbers_in_row = 3  // A route's row has three, and a sheet's has four.
+
 // `line` is none if the fault is in the file as a whole.
 pub data BadInput { line: Int?, message: Text }
 
@@ -15,7 +17,9 @@ pub fn read_rows(text: Str, columns: [Str]) -> List<Row> {
 }
 
 fn parse_rows(text: Str, columns: [Str]) -> List<Row> {
-  var reader = csv.named_reader(text, csv.guess_separator(text))
+  separator = csv.guess_separator(text)
+  var reader = csv.named_reader(text, separator)
+  refuse_swallowed_rows(reader.names, reader.line, separator)
   reader.rename_columns(name => name.trim().lower_ascii())
   if columns.first_where(column => not reader.names.any(name => name == column)) is some(missing) {
     fail BadInput {
@@ -27,6 +31,7 @@ fn parse_rows(text: Str, columns: [Str]) -> List<Row> {
   var rows = List<Row>()
   while reader.next() {
     if reader.row.all(cell => cell.is_blank()) { continue }
+    refuse_swallowed_rows(reader.row, reader.line, separator)
     var cells = Map<Text, Text>()
     for at, name in reader.names { cells[name] = reader.row[at].trim() }
     rows.push(Row { line: reader.line, cells })
@@ -34,6 +39,26 @@ fn parse_rows(text: Str, columns: [Str]) -> List<Row> {
 
   rows
 }
+
+// Two stray quotes, such as ditto marks, make one valid cell of all the rows between them. A remark
+// may run over several lines too, but it doesn't hold a whole row's separators and numbers.
+fn refuse_swallowed_rows(cells: [Text], line: Int, separator: csv.Separator) {
+  var separators = 0, numbers = 0
+  for cell in cells {
+    if not cell.has('\n') { continue }
+    for part in cell.lines() {
+      pieces = part.split(separator).list()
+      separators += pieces.size - 1
+      numbers += pieces.count(is_number)
+    }
+  }
+
+  if separators >= cells.size - 1 and numbers >= min_numbers_in_row {
+    fail BadInput { line, message: "a quote here takes in the next row: is it a ditto mark?" }
+  }
+}
+
+fn is_number(text: Str) -> Bool { text.trim().to_float() is not none }
 
 pub fn Row.text(self, column: Str) -> Text {
   @cells.get(column) else panic("only the columns that were asked for are read")

@@ -33,3 +33,10 @@ test "a file that's accepted gives every row that was typed" (remarks: Remarks) 
 fn row_text(cells: [Str], other: Str, place: Int, separator: Str) -> Text {
   (cells[..place] + [other] + cells[place..]).join(separator)
 }
+
+test "a quote in the headings doesn't swallow a row" {
+  expect read_rows("odometer_km,latitude,longitude,\"\n1,0,0,\"\n", columns) fails BadInput {
+    line: some(1),
+    message: "a quote here takes in the next row: is it a ditto mark?",
+  }
+}
