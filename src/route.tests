@@ -52,3 +52,12 @@ test "a bad route is refused, with its line" {
     message: "no odometer_km column: the first row must name odometer_km, latitude, longitude",
   }
 }
+
+test "other columns and empty rows can't get a route refused" {
+  text = each(
+    "odometer_km;notes;latitude;longitude\n10;\"gate, 2\n3, 1\";0;0\n11;\"dam, 2\n3, 1\";0.009;0\n",
+    "odometer_km,latitude,longitude,notes,Notes\n10,0,0,gate,shut\n11,0.009,0,dam,dry\n",
+    "{header}10,0,0\n \n,\n11,0.009,0\n",
+  )
+  expect Route.read(text).waypoints == corner().waypoints[..2]
+}
