@@ -40,3 +40,24 @@ test "a quote in the headings doesn't swallow a row" {
     message: "a quote here takes in the next row: is it a ditto mark?",
   }
 }
+
+type Shape = Int where 0 <= it <= 5
+
+test "other columns and empty rows change nothing" (
+  headings: Remarks,
+  others: Remarks,
+  blank: Shape,
+) {
+  (place, separator) = (each(0..=3), each(",", ";", "\t", "|"))
+  names = headings.filter(remark => remark.is_csv).map(remark => remark.text) + ["notes"]
+  remarks = others.filter(remark => remark.is_csv).map(remark => remark.text) + [""]
+  var text = row_text(columns, names.join(separator), place, separator) + "\n"
+  for at, remark in remarks {
+    other = List.filled(names.size, remark).join(separator)
+    text += row_text(["{at}", "-19.2", "16"], other, place, separator) + "\n"
+    text += List.filled(blank, " "[..]).join(separator) + "\n"
+  }
+
+  expect read_rows(text, columns).map(row => columns.map(column => row.text(column)).join(" "))
+    == List.filled_by(remarks.size, at => "{at} -19.2 16")
+}
