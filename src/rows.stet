@@ -1,6 +1,7 @@
 // Reads the rows of a CSV file that a person typed, and says which line is at fault.
 import csv
 
+const separators: List<csv.Separator> = [',', ';', '\t', '|']
 const min_numbers_in_row = 3  // A route's row has three, and a sheet's has four.
 
 // `line` is none if the fault is in the file as a whole.
@@ -17,44 +18,75 @@ pub fn read_rows(text: Str, columns: [Str]) -> List<Row> {
 }
 
 fn parse_rows(text: Str, columns: [Str]) -> List<Row> {
-  separator = csv.guess_separator(text)
-  var reader = csv.named_reader(text, separator)
-  refuse_swallowed_rows(reader.names, reader.line, separator)
-  reader.rename_columns(name => name.trim().lower_ascii())
-  if columns.first_where(column => not reader.names.any(name => name == column)) is some(missing) {
-    fail BadInput {
-      line: none,
-      message: "no {missing} column: the first row must name {columns.join(", ")}",
-    }
-  }
+  separator = separator_of(text, columns)
+  var reader = csv.reader(text, separator)
+  headings = read_headings(edit reader)
+  refuse_swallowed_rows(reader, separator)
+  places = columns.map(column => place_of(column, headings, columns, reader.line))
 
   var rows = List<Row>()
-  while reader.next() {
-    if reader.row.all(cell => cell.is_blank()) { continue }
-    refuse_swallowed_rows(reader.row, reader.line, separator)
+  while next_filled_row(edit reader) {
+    if reader.row.size != headings.size {
+      fail csv.ParseError { line: reader.line, kind: :wrong_cell_count }
+    }
+
+    refuse_swallowed_rows(reader, separator)
     var cells = Map<Text, Text>()
-    for at, name in reader.names { cells[name] = reader.row[at].trim() }
+    for at, column in columns { cells[column] = reader.row[places[at]].trim() }
     rows.push(Row { line: reader.line, cells })
   }
 
   rows
 }
 
-// Two stray quotes, such as ditto marks, make one valid cell of all the rows between them. A remark
-// may run over several lines too, but it doesn't hold a whole row's separators and numbers.
-fn refuse_swallowed_rows(cells: [Text], line: Int, separator: csv.Separator) {
-  var separators = 0, numbers = 0
-  for cell in cells {
-    if not cell.has('\n') { continue }
-    for part in cell.lines() {
-      pieces = part.split(separator).list()
-      separators += pieces.size - 1
-      numbers += pieces.count(is_number)
-    }
+// The one that sets the columns' headings apart. If none does, a guess serves to say what's wrong.
+fn separator_of(text: Str, columns: [Str]) -> csv.Separator {
+  for separator in separators {
+    var reader = csv.reader(text, separator)
+    headings = read_headings(edit reader) catch _ { continue }
+    if columns.all(column => headings.has(column)) { return separator }
   }
 
-  if separators >= cells.size - 1 and numbers >= min_numbers_in_row {
-    fail BadInput { line, message: "a quote here takes in the next row: is it a ditto mark?" }
+  csv.guess_separator(text)
+}
+
+fn read_headings(edit reader: csv.Reader) -> List<Text> {
+  if not next_filled_row(edit reader) { return [] }
+  reader.row.map(cell => cell.trim().lower_ascii())
+}
+
+fn next_filled_row(edit reader: csv.Reader) -> Bool {
+  while reader.next() {
+    if reader.row.any(cell => not cell.is_blank()) { return true }
+  }
+
+  false
+}
+
+fn place_of(column: Str, headings: [Text], columns: [Str], line: Size) -> Int {
+  if headings.count(heading => heading == column) > 1 {
+    fail csv.ParseError { line, kind: :duplicate_column }
+  }
+
+  headings.find_where(heading => heading == column) else fail BadInput {
+    line: none,
+    message: "no {column} column: the first row must name {columns.join(", ")}",
+  }
+}
+
+// Two stray quotes, such as ditto marks, make one valid cell of all the rows between them. A remark
+// may run over several lines too, but it doesn't hold a whole row's separators and numbers.
+fn refuse_swallowed_rows(reader: csv.Reader, separator: csv.Separator) {
+  for cell in reader.row {
+    if not cell.has('\n') { continue }
+    pieces = cell.split(separator).list()
+    numbers = pieces.sum(piece => piece.lines().count(is_number))
+    if pieces.size >= reader.row.size and numbers >= min_numbers_in_row {
+      fail BadInput {
+        line: reader.line,
+        message: "a quote here takes in the next row: is it a ditto mark?",
+      }
+    }
   }
 }
 

@@ -61,3 +61,16 @@ test "other columns and empty rows change nothing" (
   expect read_rows(text, columns).map(row => columns.map(column => row.text(column)).join(" "))
     == List.filled_by(remarks.size, at => "{at} -19.2 16")
 }
+
+test "a column that's read can't be named twice, and a row can't be short or long" {
+  expect read_rows("odometer_km,latitude,longitude,Latitude\n1,0,0,0", columns) fails BadInput {
+    line: some(1),
+    message: "two columns have the same name",
+  }
+
+  row = each("1,0,0", "1,0,0,a,b")
+  expect read_rows("odometer_km,latitude,longitude,notes\n\n{row}", columns) fails BadInput {
+    line: some(3),
+    message: "a row has a different number of cells than the header",
+  }
+}
