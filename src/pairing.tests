@@ -123,3 +123,8 @@ test "neither the rows' order nor the rangers' changes the herds" (first: Notes,
   expect outline(first, second) == outline(first.reversed(), second)
   expect outline(first, second) == outline(second, first)
 }
+
+test "a herd isn't counted twice for a difference in its name that can't be seen" {
+  name = each("grant's\u{a0}gazelle", "grant's gazelle\u{200b}", "grant\u{2019}s gazelle")
+  expect rows(["1,grant's gazelle,4,100,90"], ["1,{name},4,100,90"]) == "1:1"
+}
