@@ -25,3 +25,22 @@ test "different species have nothing in common" {
   expect common("kudu/nyala", "eland") is none
   expect common("wildebeest", "black wildebeest") is none
 }
+
+fn chars_where(is_wanted: fn(Char) -> Bool) -> List<Char> {
+  List.filled_by(0x110000, code => u32(code)).filter_map(code => Char.of(code)).filter(is_wanted)
+}
+
+test "every kind of space is a space" {
+  for space in chars_where(c => c.is_space()) {
+    expect Species.read("{space}roan{space}{space}antelope{space}/{space}sable")?.text()
+      == "roan antelope/sable"
+  }
+}
+
+test "a character that can't be seen is refused, or makes no difference" {
+  for hidden in chars_where(c => unicode.is_default_ignorable(c)) {
+    name = Species.read("{hidden} e{hidden}\u{301}land {hidden} bull{hidden}")
+    expect name == if hidden.is_unsafe_to_print() { none } else { Species.read("éland bull") }
+    expect Species.read("{hidden}") is none
+  }
+}
