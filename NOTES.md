@@ -21,7 +21,7 @@
 - Two sightings can be a split of the other ranger's one if each is that near it, and their sum is closer to its count than either alone, and within a factor of 1.5. Its nearest neighbours are tried first. If it has over 30 possible splits, the rest are left untried, and the report warns of a crowd. A herd split in three leaves a part as a herd of its own.
 - One ranger's sightings merge only as such a split, so a herd that a ranger noted twice is counted twice.
 - Of all the possible pairs and splits, the set that fits best overall is chosen. Where similar herds are too crowded to try every set, the report says so, and gives the best that was found. Even there, two sightings that could pair are never both left alone.
-- Species are compared whatever their case and spacing, and otherwise exactly: "gnu" isn't "wildebeest". A herd takes the names that all its sightings allow. A name with a control character is refused.
+- Species are compared whatever their case, spacing, invisible characters and style of apostrophe (' or ’), and otherwise exactly: "gnu" isn't "wildebeest". A herd takes the names that all its sightings allow. A tab or a line break in a name is a space, and a name with any other control character or a direction mark is refused.
 - A herd's distance from the road is the mean of its sightings'. Each is measured to the nearest point of the road within twice the noted distance's drive. A herd on a band's edge is in the further band.
 - A detection rate is shown with its counts even where there's too little overlap for an estimate.
 - A route's odometer never goes back. A waypoint that repeats the last one's reading or position is skipped.

@@ -23,7 +23,7 @@ pub spec fn Species.example(self) -> Text {
 
 // Returns none if a name is blank, or has a character that would spoil a terminal or the map.
 pub fn Species.read(text: Str) -> Species? {
-  var names = text.split('/').map(name => unicode.name_key(name).words().list().join(" "))
+  var names = text.split('/').map(plain_name)
   if names.any(name => name.is_empty() or name.chars.any(c => c.is_unsafe_to_print())) {
     return none
   }
@@ -32,6 +32,17 @@ pub fn Species.read(text: Str) -> Species? {
   names.sort()
   names.dedup()
   Species { names }
+}
+
+// The same for any two ways of typing a name that look alike, whatever their case and spacing.
+fn plain_name(typed: Str) -> Text {
+  var visible = ""
+  for c in typed.replace("’", "'").chars {
+    // What's unsafe is kept, so that the name is refused.
+    if c.is_unsafe_to_print() or not unicode.is_default_ignorable(c) { visible.push_char(c) }
+  }
+
+  unicode.words(unicode.name_key(visible)).join(" ")
 }
 
 pub fn Species.text(self) -> Text {
