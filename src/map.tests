@@ -36,3 +36,8 @@ test "names can't break the markup" {
 
 expect [0.2, 1.9, 2.0, 49.0, 50.0, 1500.0].map(limit => round_length(limit))
   == [1, 1, 2, 20, 50, 1000]
+
+test "a character that XML forbids doesn't spoil the map" {
+  forbidden = each("\u{fffe}", "\u{ffff}")
+  expect not drawn(["5,kudu{forbidden},1,100,90"], [], [0]).contains(forbidden)
+}
