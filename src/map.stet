@@ -56,7 +56,7 @@ pub fn route_map(route: Route, herds: [Herd], names: Names) -> Text {
     <g transform="translate({margin} {height - legend_height / 2.0})" font-size="13">{legend(frame, names)}</g>
     </svg>
     """
-  "{svg.text()}\n"
+  "{svg.xml()}\n"
 }
 
 // A dot that grows with the herd, and a line from where each ranger was to where they placed it.
