@@ -149,6 +149,15 @@ test "the list of herds points back to the sheets' lines" with scenarios {
   })
 }
 
+test "the list keeps the signs of a position south of the equator" with scenarios {
+  with_tool(() => {
+    write_file("route.csv", "odometer_km,latitude,longitude\n0,-19.2,15.9\n20,-19.38,15.9\n")
+    write_file("ann.csv", "{sheet_header}10,kudu,4,0,0")
+    expect count("--herds herds.csv").exit_code == 0
+    expect read_file("herds.csv")?.contains(`"-19.29000","15.90000"`) == true
+  })
+}
+
 fn entries_at(cell: Str, sheet: [Entry]) -> List<Entry> {
   cell.words().filter_map(word => word.to_int()).map(line => sheet[line - 2])
 }

@@ -29,6 +29,19 @@ test "the second ranger's herds and lines have their own colour, as the legend s
     and svg.contains("{second_colour}\">● only c<")
 }
 
+test "a dot lies between its sightings, and each line starts where its ranger was" {
+  svg = drawn(["5,kudu,1,1000,90"], ["6,kudu,1,2000,90"], [0, 0])
+  expect svg.contains(`x1="50" y1="500" x2="140" y2="500"`)
+  expect svg.contains(`x1="50" y1="410" x2="230" y2="410"`)
+  expect svg.contains(`cx="185" cy="455"`)
+}
+
+test "the scale bar is as long as it says" {
+  // The route's 10 km take 900 pixels.
+  svg = drawn([], [], [])
+  expect svg.contains(">1 km<") and svg.contains(`<line x1="810" x2="900"`)
+}
+
 test "names can't break the markup" {
   svg = drawn(["5,<script>,1,100,90"], [], [0])
   expect svg.contains("&lt;script&gt;") and svg.contains("only a&amp;b")

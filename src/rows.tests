@@ -5,6 +5,7 @@ table Remark | text: Str            | is_csv: Bool {
   number     | "21"                 | true
   list       | "\"1, 2, 3, 4\""     | true
   two_lines  | "\"bulls, 2\n3, 1\"" | true
+  long_list  | "\"bull, cow, calf,\nand 2 more, by the dam\"" | true
   ditto      | "\""                 | false
   opening    | "\"big bull"         | false
   closing    | "horns of 50\""      | false
