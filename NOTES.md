@@ -1,6 +1,8 @@
 # Notes
 
 ## Open questions about the spec
+- **Should the report warn, or give no estimate, where herds of one species are dense?** It does neither, though false pairs then make the estimate low. README.md has the figures. A tighter `--tolerance` helps, until it parts true pairs and makes the estimate high, so the default is best set from real sheets.
+- **Should a route be refused if its positions contradict its odometer?** It isn't. A lost minus sign puts a leg thousands of kilometres away, and herds on it can be counted twice. Refusing needs a limit that allows for GPS error and coarse readings.
 - **What is a bearing measured from?** True north, unless `--bearings-from vehicle` is given. The report says which was used.
 - **Which species are compatible?** Those that could be the same animal. A ranger in doubt writes `kudu/nyala` or `unknown`.
 - **Whose size counts when the rangers disagree?** The larger, since a hidden animal is likelier than an imagined one.
@@ -20,7 +22,7 @@
 - Two sightings can pair if their places on the map are within `--tolerance`, plus a quarter of their mean distance, plus a tenth of the road between them, and neither count is over three times the other.
 - Two sightings can be a split of the other ranger's one if each is that near it, and their sum is closer to its count than either alone, and within a factor of 1.5. Its nearest neighbours are tried first. If it has over 30 possible splits, the rest are left untried, and the report warns of a crowd. A herd split in three leaves a part as a herd of its own.
 - One ranger's sightings merge only as such a split, so a herd that a ranger noted twice is counted twice.
-- Of all the possible pairs and splits, the set that fits best overall is chosen. Where similar herds are too crowded to try every set, the report says so, and gives the best that was found. Even there, two sightings that could pair are never both left alone.
+- Of all the possible pairs and splits, the set that fits best overall is chosen. So a split that fits poorly can lose to a close pair with one of its parts. Where similar herds are too crowded to try every set, the report says so, and gives the best that was found. Even there, two sightings that could pair are never both left alone.
 - Species are compared whatever their case, spacing, invisible characters and style of apostrophe (' or ’), and otherwise exactly: "gnu" isn't "wildebeest". A herd takes the names that all its sightings allow. A tab or a line break in a name is a space, and a name with any other control character or a direction mark is refused.
 - A herd's distance from the road is the mean of its sightings'. Each is measured to the nearest point of the road within twice the noted distance's drive. A herd on a band's edge is in the further band.
 - A detection rate is shown with its counts even where there's too little overlap for an estimate.
@@ -28,4 +30,5 @@
 - Readings and distances are rounded to the metre. A size is 1 to a billion, a distance at most 20,000 km, and a reading at most 10,000,000 km.
 - One bad row stops the count, with its file and line. A sheet with only its headings is a ranger who saw nothing.
 - A quoted cell may run over several lines, but it's refused if it also holds as many separators as a row, with three numbers among them. That's what two ditto marks (`"`) make of the row between them.
+- The list is saved before the map is checked or saved, so it stays saved if the map is refused.
 - Rangers are named after their files, and the same file can't be both sheets.

@@ -30,7 +30,8 @@ The example is a simulated drive. Its report has these lines:
 The three files are CSV with a heading row. Columns may be in any order, and others are ignored.
 
 The route has `odometer_km`, `latitude` and `longitude`, in driving order. The road is taken to run
-straight between waypoints, so give one at each bend.
+straight between waypoints, so give one at each bend. Check it on the map, since a mistyped
+position isn't noticed.
 
 Each ranger's sheet has a row for each sighting, in any order:
 
@@ -60,6 +61,12 @@ In each band, missed herds = (seen only by one) × (seen only by the other) / (s
 which is Chapman's formula. Missed animals are those herds times the mean size of the band's herds
 that only one ranger saw. This assumes that the rangers worked independently. A herd that's hidden
 from both, as in thick bush, leaves no trace in the overlap, so the estimate tends to be low.
+
+It's lower still where herds of one species are close together, and the report doesn't warn of that.
+Two neighbours that were each seen by one ranger get paired, which overstates the overlap and the
+detection rates. On simulated drives with one species, the estimate is about 20% low at 5 herds a
+kilometre, and 40% low at 10, while the seen herds are within 5%. The standard error leaves this out.
+
 NOTES.md has the rules for pairing.
 
 ## What's proved, and what's only tested
@@ -88,10 +95,11 @@ The proofs stop at those figures. Only tested:
   with a plain model, which is told which sightings were put together. Positions have examples only.
 - That a herd is no more than a pair or a split, and which splits are possible. The possible pairs
   and splits are compared with trying every two and three sightings, and the search for the best of
-  them with trying every choice.
+  them with trying every choice. Either may fall short only where the report warns of a crowd.
 - Whether the right sightings are paired. On each of ten simulated drives of 20,000 herds, at least
   99% of the seen herds are rebuilt exactly, and the estimate of missed herds is within 9% of the
-  truth, and usually below it. That simulation's rangers are independent, and its herds stand still.
+  truth, and usually below it. That simulation has two herds a kilometre, of six species. Its rangers
+  are independent, and its herds stand still.
 
 Checked at run time: an output is never saved over an input. It's proved that no file is changed
 without that check against all three inputs. Another program could still swap a file between the

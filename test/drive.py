@@ -33,13 +33,13 @@ def save(name, header, rows):
         csv.writer(file, lineterminator="\n").writerows([header, *rows])
 
 
-def simulate(km, herd_count, seed):
+def simulate(km, herd_count, seed, names=tuple(TYPICAL_SIZES)):
     """Writes route.csv, ann.csv and ben.csv. Returns (size, ann's lines, ben's lines) for each herd."""
     rng = random.Random(seed)
     road = winding_road(km, rng)
     sheets, truth = ([], []), []
     for at in sorted(rng.randrange(5, len(road) - 5) for _ in range(herd_count)):
-        species = rng.choice(list(TYPICAL_SIZES))
+        species = rng.choice(names)
         size = max(1, round(TYPICAL_SIZES[species] * rng.lognormvariate(0, 0.6)))
         offset = rng.triangular(0, 600, 0) * rng.choice([-1, 1])
         east = road[at][0] + offset * math.cos(road[at][2])

@@ -66,7 +66,20 @@ def check_drive(seed, estimate_error):
         assert numbers_after(label, swapped) == numbers_after(label, report), label
 
 
+def check_dense_drive(herds_per_km, estimate_error):
+    """Neighbours of one species get paired by mistake. README.md says how far that lowers the estimate."""
+    print(f"{herds_per_km} herds of zebra a kilometre")
+    truth = drive.simulate(km=20_000 // herds_per_km, herd_count=20_000, seed=1, names=["zebra"])
+    missed = sum(1 for _, ann, ben in truth if not ann and not ben)
+    report = count("ann.csv", "ben.csv")
+    expect_near("seen herds", numbers_after("total seen", report)[0], len(truth) - missed, 0.05)
+    expect_near("missed herds", numbers_after("total missed", report)[0], missed, estimate_error)
+
+
 # The estimate's error is partly chance, and the first drive is a lucky one.
 check_drive(seed=1, estimate_error=0.01)
 for seed in range(2, 11):
     check_drive(seed, estimate_error=0.09)
+
+check_dense_drive(herds_per_km=5, estimate_error=0.25)
+check_dense_drive(herds_per_km=10, estimate_error=0.45)
