@@ -34,7 +34,7 @@ pub fn Species.read(text: Str) -> Species? {
   Species { names }
 }
 
-// The same for any two ways of typing a name that look alike, whatever their case and spacing.
+// Evens out a name's case, spacing and apostrophes, and drops the characters that can't be seen.
 fn plain_name(typed: Str) -> Text {
   var visible = ""
   for c in typed.replace("’", "'").chars {
