@@ -20,6 +20,8 @@ const ben = """
   10.4,Zebra,8,300,180
   """
 
+const route_header = "odometer_km,latitude,longitude\n"
+
 fn with_tool(scene: fn()) {
   files = [
     ("route.csv", "{route_text}"),
@@ -283,6 +285,35 @@ test "mistakes are reported, and nothing is counted" with scenarios {
     expect count("--tolerance -1").exit_code == 2
     write_file("ben.csv", "{sheet_header}1,kudu,4,50,90\n2,kudu,4,50,400\n")
     expect count() == refusal(1, `ben.csv:3: bearing must be a number from -180 to 360, not "400"`)
+  })
+}
+
+test "a route that has lost a minus sign is refused, and nothing is saved" with scenarios {
+  waypoints = "0,-24.000,31.5\n1,-24.009,31.5\n2,24.018,31.5\n3,-24.027,31.5\n"
+  with_tool(() => {
+    write_file("route.csv", "{route_header}{waypoints}")
+    write_file("ann.csv", "{sheet_header}1.0,zebra,12,150,120")
+    write_file("ben.csv", "{sheet_header}1.1,zebra,12,130,80")
+    expect count("--herds herds.csv --map map.svg")
+      == refusal(1, "route.csv:4: this position is too far from line 3's for the distance driven")
+    expect read_file("herds.csv") is none and read_file("map.svg") is none
+
+    write_file("route.csv", route_header + waypoints.replace(",24", ",-24"))
+    expect count().stdout.contains("total seen      1        1       12\n")
+  })
+}
+
+test "a skipped waypoint isn't checked, and no leg starts from it" with scenarios {
+  start = "{route_header}0,-24.000,31.5\n1,-24.009,31.5\n"
+  with_tool(() => {
+    write_file("ann.csv", "{sheet_header}0.5,zebra,12,150,90")
+    write_file("ben.csv", "{sheet_header}0.5,zebra,11,160,90")
+    write_file("route.csv", "{start}1,24.009,31.5\n2,-24.0291,31.5\n")
+    expect count().stdout.contains("total seen      1        1       12\n")
+
+    write_file("route.csv", "{start}1,-24.015,31.5\n2,-24.0294,31.5\n")
+    expect count()
+      == refusal(1, "route.csv:5: this position is too far from line 3's for the distance driven")
   })
 }
 
