@@ -12,6 +12,12 @@ pub data Waypoint { odometer: Odometer, position: Position }
 // The road runs straight from each waypoint to the next, and neighbours differ in both their
 // reading and their position, so every leg has a heading.
 pub type Route { pub readonly waypoints: List<Waypoint> } where waypoints.size >= 2
+  // No leg is longer on the map than the drive along it could explain.
+  claim every at in 1..@waypoints.size { is_drivable(@waypoints[at - 1], @waypoints[at]) }
+
+spec fn is_drivable(from: Waypoint, to: Waypoint) -> Bool {
+  from.position.distance_to(to.position) <= 1.25 * F64(to.odometer - from.odometer) + 1000.0
+}
 
 pub fn read_odometer(row: Row) -> Odometer {
   km = row.number("odometer_km", 0, max_odometer_km)

@@ -61,3 +61,58 @@ test "other columns and empty rows can't get a route refused" {
   )
   expect Route.read(text).waypoints == corner().waypoints[..2]
 }
+
+fn too_far(line: Int, from_line: Int) -> BadInput {
+  BadInput {
+    line,
+    message: "this position is too far from line {from_line}'s for the distance driven",
+  }
+}
+
+fn refusal_of(text: Str) -> BadInput? {
+  _ = Route.read(text) catch e { return e }
+  none
+}
+
+const metres_per_degree = 111_195.08
+
+test "a leg may be 1.25 times the distance driven, plus 1,000 m, in any direction" {
+  (km, limit) = each(("0.001", 1001.25), ("1", 2250.0), ("400", 501_000.0))
+  excess = each(-1000.0, -0.1, 0.1)
+  degrees = (limit + excess) / metres_per_degree
+  (start, end) = each(
+    ("0,0", "{degrees},0"),
+    ("-24,31", "{-24.0 - degrees},31"),
+    ("0,0", "0,{-degrees}"),
+    ("0,180", "0,{degrees - 180.0}"),  // Over the date line.
+  )
+  expect refusal_of("{header}0,{start}\n{km},{end}\n")
+    == if excess > 0.0 { too_far(3, 2) } else { none }
+}
+
+// A row that's some kilometres on from the last, and some hundredths of a degree further north.
+type Few = Int where 0 <= it <= 3
+type Shift = Int where -4 <= it <= 4
+data Move { km: Few, north: Shift, is_after_blank: Bool }
+type Moves = List<Move> where it.size <= 8
+
+test "a route is refused just if a leg is too long, and the first is named" (moves: Moves) {
+  var text = "{header}0,0,0\n1,0.01,0\n", km = 1, north = 1
+  var kept: List<(Int, Int, Int)> = [(km, north, 3)], refusals = List<BadInput>()
+  for move in moves {
+    km += move.km
+    north += move.north
+    if move.is_after_blank { text += "\n" }
+    text += "{km},{F64(north) / 100.0},0\n"
+
+    line = text.lines().size
+    (last_km, last_north, last_line) = kept[kept.size - 1]
+    if km == last_km or north == last_north { continue }
+    kept.push((km, north, line))
+    if 1112 * (north - last_north).abs() > 1250 * (km - last_km) + 1000 {
+      refusals.push(too_far(line, last_line))
+    }
+  }
+
+  expect refusal_of(text) == refusals.first()
+}
