@@ -2,7 +2,6 @@
 
 ## Open questions about the spec
 - **Should the report warn, or give no estimate, where herds of one species are dense?** It does neither, though false pairs then make the estimate low. README.md has the figures. A tighter `--tolerance` helps, until it parts true pairs and makes the estimate high, so the default is best set from real sheets.
-- **Should a route be refused if its positions contradict its odometer?** It isn't. A lost minus sign puts a leg thousands of kilometres away, and herds on it can be counted twice. Refusing needs a limit that allows for GPS error and coarse readings.
 - **What is a bearing measured from?** True north, unless `--bearings-from vehicle` is given. The report says which was used.
 - **Which species are compatible?** Those that could be the same animal. A ranger in doubt writes `kudu/nyala` or `unknown`.
 - **Whose size counts when the rangers disagree?** The larger, since a hidden animal is likelier than an imagined one.
@@ -17,6 +16,7 @@
 5. A distance band with too little overlap gets no estimate, and adds nothing to the estimated total.
 6. A herd that both rangers noted is counted once, even if one split it in two or saw it later around a bend.
 7. The rangers' sheets and the route are never overwritten.
+8. No count is made on a route with a leg that's longer than the limit in README.md.
 
 ## Other rules
 - Two sightings can pair if their places on the map are within `--tolerance`, plus a quarter of their mean distance, plus a tenth of the road between them, and neither count is over three times the other.
@@ -26,7 +26,7 @@
 - Species are compared whatever their case, spacing, invisible characters and style of apostrophe (' or ’), and otherwise exactly: "gnu" isn't "wildebeest". A herd takes the names that all its sightings allow. A tab or a line break in a name is a space, and a name with any other control character or a direction mark is refused.
 - A herd's distance from the road is the mean of its sightings'. Each is measured to the nearest point of the road within twice the noted distance's drive. A herd on a band's edge is in the further band.
 - A detection rate is shown with its counts even where there's too little overlap for an estimate.
-- A route's odometer never goes back. A waypoint that repeats the last one's reading or position is skipped.
+- A route's odometer never goes back. A waypoint that repeats the last one's reading or position is skipped, and isn't checked against the limit on a leg: the leg runs between the waypoints that are kept. Only the first leg that's too long is named.
 - Readings and distances are rounded to the metre. A size is 1 to a billion, a distance at most 20,000 km, and a reading at most 10,000,000 km.
 - One bad row stops the count, with its file and line. A sheet with only its headings is a ranger who saw nothing.
 - A quoted cell may run over several lines, but it's refused if it also holds as many separators as a row, with three numbers among them. That's what two ditto marks (`"`) make of the row between them.

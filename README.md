@@ -30,8 +30,10 @@ The example is a simulated drive. Its report has these lines:
 The three files are CSV with a heading row. Columns may be in any order, and others are ignored.
 
 The route has `odometer_km`, `latitude` and `longitude`, in driving order. The road is taken to run
-straight between waypoints, so give one at each bend. Check it on the map, since a mistyped
-position isn't noticed.
+straight between waypoints, so give one at each bend. A route is refused if two neighbouring
+waypoints are further apart on the map than 1.25 times the distance driven between them, plus
+1,000 metres. The message names both lines, since either may be the wrong one. A smaller slip can't
+be told from a real position, so still check the route on the map.
 
 Each ranger's sheet has a row for each sighting, in any order:
 
@@ -70,6 +72,10 @@ kilometre, and 40% low at 10, while the seen herds are within 5%. The standard e
 NOTES.md has the rules for pairing.
 
 ## What's proved, and what's only tested
+Proved of the route: no count is made on one that has a leg over the limit, by the program's own
+measure of distance. That measure, that a route within the limit is accepted, and the lines that a
+refusal names are only tested.
+
 Proved, for any sightings once they've been read and placed, in every run that finishes:
 - Every sighting is in exactly one combined herd, under the ranger who noted it.
 - Sightings of incompatible species are never in the same herd.

@@ -4,6 +4,11 @@ import ./rows { BadInput, Row, read_rows }
 
 const max_odometer_km = 10_000_000  // Seven digits, which is all that an odometer shows.
 
+// A leg may be this much longer on the map than on the odometer, for GPS error and for readings in
+// whole kilometres.
+const leg_stretch = 1.25
+const leg_slack_metres = 1000.0
+
 // A reading, in metres.
 pub type Odometer = Int where 0 <= it <= max_odometer_km * 1000
 
@@ -29,7 +34,7 @@ type Kilometres = Decimal(3)
 pub fn km_text(metres: Int) -> Text { Kilometres.units(metres).text().without_trailing_zeros() }
 
 pub fn Route.read(text: Str) -> Route {
-  var waypoints = List<Waypoint>(), latest = 0
+  var waypoints = List<Waypoint>(), latest = 0, last_line = 0
   for row in read_rows(text, ["odometer_km", "latitude", "longitude"]) {
     odometer = read_odometer(row)
     position = Position(row.number("latitude", -90, 90), row.number("longitude", -180, 180))
@@ -39,10 +44,22 @@ pub fn Route.read(text: Str) -> Route {
 
     latest = odometer
 
-    // A GPS track repeats a reading at a stop, and a position when it loses its fix.
-    is_repeat =
-      waypoints.last() is some(last) and (last.odometer == odometer or last.position == position)
-    if not is_repeat { waypoints.push(Waypoint { odometer, position }) }
+    if waypoints.last() is some(last) {
+      // A GPS track repeats a reading at a stop, and a position when it loses its fix.
+      if last.odometer == odometer or last.position == position { continue }
+
+      limit = leg_stretch * F64(odometer - last.odometer) + leg_slack_metres
+      is_within_limit = last.position.distance_to(position) <= limit
+      if not is_within_limit {
+        fail BadInput {
+          line: row.line,
+          message: "this position is too far from line {last_line}'s for the distance driven",
+        }
+      }
+    }
+
+    waypoints.push(Waypoint { odometer, position })
+    last_line = row.line
   }
 
   if waypoints.size < 2 {
