@@ -219,6 +219,70 @@ test "a band that's one herd short is left out of the rows and of the total" wit
   })
 }
 
+// Runs the scene with these rows on the sheets, and a road that runs south for 10 km.
+fn with_sheets(first: [Str], second: [Str], scene: fn()) {
+  with_tool(() => {
+    write_file("route.csv", "{route_header}0,-24.00,31.5\n10,-24.09,31.5\n")
+    write_file("ann.csv", sheet_header + first.join("\n"))
+    write_file("ben.csv", sheet_header + second.join("\n"))
+    scene()
+  })
+}
+
+test "an estimate ends with a warning if close herds could pair another way" with scenarios {
+  first = [
+    "1,zebra,10,50,90", "1.1,zebra,20,50,90", "4,kudu,4,60,270", "7,impala,30,250,90",
+    "9,giraffe,2,40,90",
+  ]
+  second = ["1,zebra,9,60,90", "1.1,zebra,21,60,90", "4,kudu,4,50,270", "8,kudu,3,70,90"]
+  expected = """
+    from road    herds  std. error  animals
+    0-100 m        0.3         0.6        1
+    these bands    0.3         0.6        1
+    No estimate for 100-200 m, 200-400 m, 400+ m: too little overlap. A band needs 2 herds seen by both.
+    The estimate may be low: 67% (2/3) of the herds seen by both could be paired another way.
+
+    """
+  sheets = each("ann.csv ben.csv", "ben.csv ann.csv")
+  with_sheets(first, second, () => {
+    result = run_command("route.csv {sheets} --min-overlap 2")
+    expect result.exit_code == 0 and result.stdout.contains("total seen      6        3       70\n")
+    expect result.stdout.ends_with(expected)
+    expect run_command("route.csv {sheets}").stdout
+      .ends_with("No estimate: too little overlap. No band has 7 herds seen by both.\n")
+  })
+}
+
+test "the warning needs more than a quarter of the herds seen by both" with scenarios {
+  // The zebra are doubtful, and the kudu too if their neighbour could be kudu. The split isn't.
+  (neighbour, warning) = each(
+    ("nyala", ""),
+    (
+      "unknown",
+      "The estimate may be low: 50% (2/4) of the herds seen by both could be paired another way.\n",
+    ),
+  )
+  beside_kudu = "5,{neighbour},4,80,270"
+  first = [
+    "1,zebra,10,50,90",
+    "1.1,zebra,20,50,90",
+    "3,impala,20,60,90",
+    "5,kudu,4,60,270",
+    beside_kudu[..],
+    "7,impala,30,70,90",
+  ]
+  second = [
+    "1,zebra,10,60,90", "3,impala,9,60,80", "3,impala,11,60,100", "5,kudu,4,50,270",
+    "7,impala,30,80,90", "7,impala,5,90,90",
+  ]
+  with_sheets(first, second, () => {
+    output = count("--min-overlap 4").stdout
+    expect output.contains("total seen      7        4       93\n")
+    expect output.contains("these bands    0.4         0.7        4\n")
+    expect output.ends_with("A band needs 4 herds seen by both.\n{warning}")
+  })
+}
+
 test "the map is saved, but not over the list of herds" with scenarios {
   with_tool(() => {
     expect count("--herds herds.csv --map map.svg") == count()
