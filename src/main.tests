@@ -2,7 +2,7 @@
 import server/scenarios {
   CommandResult, check_all_or_nothing, read_file, run_command, start_command, write_file,
 }
-import ./model { Entry, Group }
+import ./model { Entry, Group, Reach }
 import ./samples { route_text, sheet_header }
 
 // A split, a herd seen around the bend, a doubtful species, and a herd that each saw alone.
@@ -169,12 +169,14 @@ type SmallOverlap = Int where 1 <= it <= 6
 test "the report, the list and the map agree with a plain model" (
   seed: u64,
   min_overlap: SmallOverlap,
+  reach: Reach,
 ) with scenarios {
   (first, second) = model.random_sheets(seed)
   with_tool(() => {
     write_file("ann.csv", sheet_header + first.map(entry => entry.row()).join(""))
     write_file("ben.csv", sheet_header + second.map(entry => entry.row()).join(""))
-    output = count("--min-overlap {min_overlap} --herds herds.csv --map map.svg").stdout
+    options = "--min-overlap {min_overlap} --tolerance {reach.tolerance} --max-lag {reach.max_lag}"
+    output = count("{options} --herds herds.csv --map map.svg").stdout
     list = read_file("herds.csv") else panic("the list is saved")
     svg = read_file("map.svg") else panic("the map is saved")
 
@@ -194,7 +196,10 @@ test "the report, the list and the map agree with a plain model" (
     crowds = lines.filter_map(
       line => line.cut(':').0.strip_prefix("Check the herds from km ").map(at => "{at}")
     )
-    expect lines[1..] == model.report_lines(groups, crowds, min_overlap)
+    expect lines[1..] == model.report_lines(groups, crowds, min_overlap, reach)
+
+    swapped = run_command("route.csv ben.csv ann.csv {options}").stdout
+    expect swapped.cut_text("ESTIMATED").1 == output.cut_text("ESTIMATED").1
   })
 }
 

@@ -8,6 +8,14 @@ pub data Entry { hectometre: Int, species: Text, size: Int, distance: Int, line:
 
 pub data Group { ann: List<Entry>, ben: List<Entry> }
 
+// With these options, no two entries are within 10 cm of the limit for a pair, so the model's flat
+// map and the command's globe agree. With a tolerance of 100, some are exactly on it.
+pub table Reach | tolerance: Int | max_lag: Int {
+  usual         | 101            | 1000
+  tight         | 51             | 100
+  abreast       | 201            | 0
+}
+
 const labels: List<Text> = ["kudu", "kudu", "nyala", "kudu/nyala", "unknown"]
 
 // Both rangers' entries, which often agree, and often lie on the edge of a band.
@@ -64,7 +72,7 @@ pub fn Group.map_title(self, number: Int) -> Text {
 }
 
 // The report's lines from SEEN on, with no blank ones and with single spaces.
-pub fn report_lines(groups: [Group], crowds: [Text], min_overlap: Int) -> List<Text> {
+pub fn report_lines(groups: [Group], crowds: [Text], min_overlap: Int, reach: Reach) -> List<Text> {
   bands = [(0, 100), (100, 200), (200, 400), (400, 1000)].map(((from, to)) => Strip {
     name: if from == 400 { "400+ m" } else { "{from}-{to} m" },
     groups: groups.filter(group => from <= group.from_road() < to),
@@ -72,7 +80,12 @@ pub fn report_lines(groups: [Group], crowds: [Text], min_overlap: Int) -> List<T
 
   warnings =
     crowds.map(at => "Check the herds from km {at}: they're too crowded to try every pairing.")
-  seen_lines(groups) + warnings + detection_lines(bands) + estimate_lines(bands, min_overlap)
+  has_estimate = bands.any(band => band.counts().0 >= min_overlap)
+  seen_lines(groups)
+    + warnings
+    + detection_lines(bands)
+    + estimate_lines(bands, min_overlap)
+    + if has_estimate { doubt_lines(groups, reach) } else { [] }
 }
 
 fn seen_lines(groups: [Group]) -> List<Text> {
@@ -174,4 +187,30 @@ fn unseen_line(label: Str, bands: [Strip]) -> Text {
   error = F64(bands.sum(band => band.unseen().variance)).sqrt() / 10.0
   animals = bands.sum(band => band.unseen().animals)
   "{label} {tenths / 10}.{tenths % 10} {error.to_fixed(1)} {animals}"
+}
+
+fn could_pair(ann: Entry, ben: Entry, reach: Reach) -> Bool {
+  road = 100 * (ann.hectometre - ben.hectometre).abs()
+  gap = F64(road).hypot(F64(ann.distance - ben.distance))
+  road <= reach.max_lag
+    and gap <= F64(reach.tolerance) + F64(ann.distance + ben.distance) / 8.0 + F64(road) / 10.0
+    and [ann.species, ben.species].sorted() != ["kudu", "nyala"]
+    and max(ann.size, ben.size) <= 3 * min(ann.size, ben.size)
+}
+
+// Tries each of ann's entries with each of ben's.
+fn doubt_lines(groups: [Group], reach: Reach) -> List<Text> {
+  var doubtful = Set<Int>()
+  for one, anns in groups {
+    for other, bens in groups {
+      if one != other and anns.ann.any(ann => bens.ben.any(ben => could_pair(ann, ben, reach))) {
+        doubtful.extend([one, other].filter(at => groups[at].is_shared()))
+      }
+    }
+  }
+
+  shared = groups.count(group => group.is_shared())
+  if F64(doubtful.size) / F64(shared) <= 0.25 { return [] }
+  share = rate(doubtful.size, shared)
+  ["The estimate may be low: {share} of the herds seen by both could be paired another way."]
 }
