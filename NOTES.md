@@ -1,7 +1,6 @@
 # Notes
 
 ## Open questions about the spec
-- **Should the report warn, or give no estimate, where herds of one species are dense?** It does neither, though false pairs then make the estimate low. README.md has the figures. A tighter `--tolerance` helps, until it parts true pairs and makes the estimate high, so the default is best set from real sheets.
 - **What is a bearing measured from?** True north, unless `--bearings-from vehicle` is given. The report says which was used.
 - **Which species are compatible?** Those that could be the same animal. A ranger in doubt writes `kudu/nyala` or `unknown`.
 - **Whose size counts when the rangers disagree?** The larger, since a hidden animal is likelier than an imagined one.
@@ -17,6 +16,8 @@
 6. A herd that both rangers noted is counted once, even if one split it in two or saw it later around a bend.
 7. The rangers' sheets and the route are never overwritten.
 8. No count is made on a route with a leg that's longer than the limit in README.md.
+9. The warning that the estimate may be low appears exactly when its rule in README.md says, and changes no figure.
+10. Swapping the two rangers changes neither that warning nor its counts.
 
 ## Other rules
 - Two sightings can pair if their places on the map are within `--tolerance`, plus a quarter of their mean distance, plus a tenth of the road between them, and neither count is over three times the other.

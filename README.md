@@ -64,10 +64,20 @@ which is Chapman's formula. Missed animals are those herds times the mean size o
 that only one ranger saw. This assumes that the rangers worked independently. A herd that's hidden
 from both, as in thick bush, leaves no trace in the overlap, so the estimate tends to be low.
 
-It's lower still where herds of one species are close together, and the report doesn't warn of that.
-Two neighbours that were each seen by one ranger get paired, which overstates the overlap and the
-detection rates. On simulated drives with one species, the estimate is about 20% low at 5 herds a
-kilometre, and 40% low at 10, while the seen herds are within 5%. The standard error leaves this out.
+It's lower still where herds of one species are close together. Two neighbours that were each seen
+by one ranger get paired, which overstates the overlap and the detection rates. On simulated drives
+with one species, the estimate is about 20% low at 5 herds a kilometre, and 40% low at 10, while the
+seen herds are within 5%. The standard error leaves this out, so the report warns of it.
+
+A herd that both rangers saw is doubtful if any of its sightings could pair with one of the other
+ranger's that's in a different herd, whoever saw that herd. That goes by place, lag, species and
+counts, with the options given, and possible splits don't count. If any band has an estimate, and
+more than a quarter of the herds seen by both are doubtful, the report ends with a line like this:
+
+    The estimate may be low: 67% (2/3) of the herds seen by both could be paired another way.
+
+Its counts are for the whole drive, including bands with no estimate. It changes no figure, nor the
+exit code. An estimate with no warning can still be low.
 
 NOTES.md has the rules for pairing.
 

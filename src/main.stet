@@ -6,6 +6,7 @@ import io
 import printf
 import system
 import ./detection { Edges }
+import ./doubt { doubt_about }
 import ./estimate { Estimate, MinOverlap }
 import ./listing
 import ./map
@@ -124,11 +125,12 @@ fn run(options: Options) {
   }
 
   bands = options.bands.bands()
+  estimate = Estimate(combined.herds, bands, options.min_overlap)
   sections = [
     report.heading(route, options.bearings_from),
     report.seen_section(combined, names),
     report.detection_section(combined.herds, bands, names),
-    report.estimate_section(Estimate(combined.herds, bands, options.min_overlap)),
+    report.estimate_section(estimate, doubt_about(estimate, combined.herds, tolerances)),
   ]
   io.with_stdout(add => add(sections.join("\n"))) catch e {
     fail Failure.write_failed("the output is incomplete: {e.text()}")

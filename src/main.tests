@@ -205,12 +205,14 @@ test "the report, the list and the map agree with a plain model" (
 
 test "a band that's one herd short is left out of the rows and of the total" with scenarios {
   // Both see 7 herds near the road and 6 further off, and in each band each sees 2 more alone.
+  // The 6 are each 100 m from one of the 7, so the warning counts herds in both bands.
   shared = List.filled_by(13, at => "{at % 7 + 1},gnu,5,{50 + at / 7 * 100},270\n").join("")
   expected = """
     from road    herds  std. error  animals
     0-100 m        0.5         0.8        2
     these bands    0.5         0.8        2
     No estimate for 100-200 m, 200-400 m, 400+ m: too little overlap. A band needs 7 herds seen by both.
+    The estimate may be low: 92% (12/13) of the herds seen by both could be paired another way.
 
     """
   with_tool(() => {

@@ -124,6 +124,14 @@ pub fn find_matches(first: [Sighting], second: [Sighting], tolerances: Tolerance
   Candidates { matches, crowded }
 }
 
+// True if `find_matches` would pair these two, were they on different sheets.
+pub fn is_possible_pair(one: Sighting, other: Sighting, tolerances: Tolerances) -> Bool {
+  (one.odometer - other.odometer).abs() <= tolerances.lag
+    and size_misfit(one.size, other.size, pair_size_percent) is not none
+    and one.species.common_with(other.species) is not none
+    and position_misfit(one, other, tolerances) is not none
+}
+
 // Returns them nearest first. `base` is the index of the sheet's first sighting.
 fn neighbours_of(
   sighting: Sighting,

@@ -1,6 +1,7 @@
 // The count as text for a terminal.
 import unicode
-import ./detection { Band, overlap_in }
+import ./detection { Band, Rate, overlap_in }
+import ./doubt { Doubt }
 import ./estimate { Estimate, Missed }
 import ./herds { Herd, animals_in }
 import ./pairing { Pairing }
@@ -73,7 +74,7 @@ pub fn detection_section(herds: [Herd], bands: [Band], names: Names) -> Text {
   "DETECTION (a ranger's rate is their share of the herds that the other saw)\n{table_text(rows)}"
 }
 
-pub fn estimate_section(estimate: Estimate) -> Text {
+pub fn estimate_section(estimate: Estimate, doubt: Doubt?) -> Text {
   title = "ESTIMATED (missed by both rangers, and not included in the seen totals)"
   needed = "{estimate.min_overlap.with_noun("herd", "herds")} seen by both"
   total =
@@ -93,6 +94,11 @@ pub fn estimate_section(estimate: Estimate) -> Text {
   var text = "{title}\n{table_text(rows)}"
   if not thin.is_empty() {
     text += "No estimate for {thin.join(", ")}: too little overlap. A band needs {needed}.\n"
+  }
+
+  if doubt is some(counts) {
+    share = Rate { seen: counts.doubtful, out_of: counts.by_both }.text()
+    text += "The estimate may be low: {share} of the herds seen by both could be paired another way.\n"
   }
 
   text
