@@ -103,6 +103,9 @@ Proved, for any sightings once they've been read and placed, in every run that f
 - A band gets an estimate exactly when its overlap reaches the minimum. Its missed herds, their
   variance and its missed animals follow the formulas, rounded. The total is the sum of just those
   bands, and there's none if no band has an estimate.
+- The warning that the estimate may be low is called for exactly when its rule says, with the right
+  two counts, and swapping the rangers changes neither it nor them. This too takes distances as the
+  program measures them. Printing it, with its percentage, is only tested.
 
 The proofs stop at those figures. Only tested:
 - Reading the options and the files, and placing sightings on the map.

@@ -6,7 +6,7 @@ import ./earth { Position, centre_of }
 import ./sightings { Sighting }
 import ./species { Species }
 
-type Ranger = first | second
+pub type Ranger = first | second
 
 // One herd, with each ranger's sightings of it.
 pub type Herd {
@@ -59,6 +59,13 @@ fn Herd.joined_by(self, ranger: Ranger, sighting: Sighting) -> Herd? {
 pub fn Herd.mirrored(self) -> Herd { Herd { species: @species, first: @second, second: @first } }
 
 pub fn Herd.sightings(self) -> List<Sighting> { @first + @second }
+
+pub fn Herd.sightings_by(self, ranger: Ranger) -> [Sighting] {
+  match ranger {
+    :first => @first
+    :second => @second
+  }
+}
 
 pub fn Herd.is_seen_by_both(self) -> Bool { @first.size > 0 and @second.size > 0 }
 

@@ -126,9 +126,12 @@ pub fn find_matches(first: [Sighting], second: [Sighting], tolerances: Tolerance
 
 // True if `find_matches` would pair these two, were they on different sheets.
 pub fn is_possible_pair(one: Sighting, other: Sighting, tolerances: Tolerances) -> Bool {
+  claim result == can_pair(one, other, tolerances)
+
+  _species = one.species.common_with(other.species) else return false
+  prove _species.allows(_species.example())
   (one.odometer - other.odometer).abs() <= tolerances.lag
     and size_misfit(one.size, other.size, pair_size_percent) is not none
-    and one.species.common_with(other.species) is not none
     and position_misfit(one, other, tolerances) is not none
 }
 

@@ -1,5 +1,6 @@
 // Rules about the count as a whole. Each function runs the real code, and is proved to return true.
 import ./detection { Band, Edges, Overlap, each_herd_is_in_one_band, overlap_in }
+import ./doubt { doubt_about, doubtful_in, is_doubtful }
 import ./estimate { Estimate, MinOverlap }
 import ./herds { Herd, animals_in }
 import ./matches { Tolerances, can_pair }
@@ -196,4 +197,48 @@ spec fn are_mirrored(one: Overlap, other: Overlap) -> Bool {
     and one.lone_animals == other.lone_animals
     and one.only_first == other.only_second
     and one.only_second == other.only_first
+}
+
+pub fn swapping_keeps_the_warning(
+  first: [Sighting],
+  second: [Sighting],
+  tolerances: Tolerances,
+  bands: [Band],
+  min_overlap: MinOverlap,
+) -> Bool {
+  claim result
+
+  (forward, backward) = combine_both_ways(first, second, tolerances)
+  one = Estimate(forward, bands, min_overlap)
+  other = Estimate(backward, bands, min_overlap)
+  prove every at in 0..bands.size {
+    one.by_band[at].overlap.both == other.by_band[at].overlap.both
+  } by {
+    spec ours = one.by_band[at].overlap
+    spec theirs = other.by_band[at].overlap
+    mirroring_mirrors_a_band(forward, backward, bands[at], ours, theirs)
+    mirroring_mirrors_a_band(backward, forward, bands[at], theirs, ours)
+  }
+
+  proof mirroring_keeps_sums(forward, backward)
+  proof mirroring_keeps_sums(backward, forward)
+  proof mirroring_keeps_doubts(forward, backward, tolerances)
+  proof mirroring_keeps_doubts(backward, forward, tolerances)
+  doubt_about(one, forward, tolerances) == doubt_about(other, backward, tolerances)
+}
+
+proof fn mirroring_keeps_doubts(one: [Herd], other: [Herd], tolerances: Tolerances) {
+  claim if one == mirrored(other) {
+    doubtful_in(one, tolerances) == doubtful_in(other, tolerances)
+  }
+
+  if one == mirrored(other) {
+    prove every at in 0..one.size {
+      one[at].first == other[at].second and one[at].second == other[at].first
+    }
+
+    prove every at in 0..one.size {
+      is_doubtful(at, one, tolerances) == is_doubtful(at, other, tolerances)
+    }
+  }
 }
