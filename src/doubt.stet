@@ -61,7 +61,6 @@ fn count_doubtful(herds: [Herd], tolerances: Tolerances) -> Size {
     if not herd.is_seen_by_both() { continue }
     is_in_doubt = herd.first.any(sighting => has_rival(sighting, at, second, tolerances))
       or herd.second.any(sighting => has_rival(sighting, at, first, tolerances))
-    prove is_in_doubt == is_doubtful(at, herds, tolerances)
     if is_in_doubt { doubtful += 1 }
   }
 

@@ -211,18 +211,18 @@ pub fn swapping_keeps_the_warning(
   (forward, backward) = combine_both_ways(first, second, tolerances)
   one = Estimate(forward, bands, min_overlap)
   other = Estimate(backward, bands, min_overlap)
+
+  // The same bands have an estimate, and the same herds are doubtful.
   prove every at in 0..bands.size {
     one.by_band[at].overlap.both == other.by_band[at].overlap.both
   } by {
     spec ours = one.by_band[at].overlap
     spec theirs = other.by_band[at].overlap
     mirroring_mirrors_a_band(forward, backward, bands[at], ours, theirs)
-    mirroring_mirrors_a_band(backward, forward, bands[at], theirs, ours)
   }
 
   proof mirroring_keeps_sums(forward, backward)
   proof mirroring_keeps_sums(backward, forward)
-  proof mirroring_keeps_doubts(forward, backward, tolerances)
   proof mirroring_keeps_doubts(backward, forward, tolerances)
   doubt_about(one, forward, tolerances) == doubt_about(other, backward, tolerances)
 }
@@ -233,10 +233,6 @@ proof fn mirroring_keeps_doubts(one: [Herd], other: [Herd], tolerances: Toleranc
   }
 
   if one == mirrored(other) {
-    prove every at in 0..one.size {
-      one[at].first == other[at].second and one[at].second == other[at].first
-    }
-
     prove every at in 0..one.size {
       is_doubtful(at, one, tolerances) == is_doubtful(at, other, tolerances)
     }
