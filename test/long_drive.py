@@ -9,6 +9,8 @@ import xml.etree.ElementTree
 sys.dont_write_bytecode = True
 import drive
 
+WARNING = "The estimate may be low: "
+
 
 def count(*arguments):
     command = [os.environ["PROGRAM"], "route.csv", *arguments]
@@ -61,6 +63,8 @@ def check_drive(seed, estimate_error):
     expect_near("missed herds", missed_herds, len(missed), estimate_error)
     expect_near("missed animals", missed_animals, sum(missed), estimate_error + 0.07)  # The same undercount.
 
+    assert WARNING not in report, "sparse herds get no warning"
+
     swapped = count("ben.csv", "ann.csv")
     for label in ["total seen", "total missed"]:
         assert numbers_after(label, swapped) == numbers_after(label, report), label
@@ -75,6 +79,19 @@ def check_dense_drive(herds_per_km, estimate_error):
     expect_near("seen herds", numbers_after("total seen", report)[0], len(truth) - missed, 0.05)
     expect_near("missed herds", numbers_after("total missed", report)[0], missed, estimate_error)
 
+    warning = report.splitlines()[-1]
+    assert warning.startswith(WARNING), "the report says that the estimate may be low"
+    assert count("ben.csv", "ann.csv").splitlines()[-1] == warning, "whichever ranger is first"
+
+
+def warnings_in_100_short_drives(herds_per_km):
+    warned = 0
+    for seed in range(100):
+        drive.simulate(km=40, herd_count=40 * herds_per_km, seed=seed, names=["zebra"])
+        warned += WARNING in count("ann.csv", "ben.csv")
+    print(f"{herds_per_km} a kilometre: {warned} of 100 drives of 40 km have a warning")
+    return warned
+
 
 # The estimate's error is partly chance, and the first drive is a lucky one.
 check_drive(seed=1, estimate_error=0.01)
@@ -83,3 +100,6 @@ for seed in range(2, 11):
 
 check_dense_drive(herds_per_km=5, estimate_error=0.25)
 check_dense_drive(herds_per_km=10, estimate_error=0.45)
+
+assert warnings_in_100_short_drives(herds_per_km=1) <= 5
+assert warnings_in_100_short_drives(herds_per_km=5) >= 95
