@@ -1,11 +1,7 @@
 # Notes
 
 ## Open questions about the spec
-- **What is a bearing measured from?** True north, unless `--bearings-from vehicle` is given. The report says which was used.
-- **Which species are compatible?** Those that could be the same animal. A ranger in doubt writes `kudu/nyala` or `unknown`.
-- **Whose size counts when the rangers disagree?** The larger, since a hidden animal is likelier than an imagined one.
-- **How much overlap is sufficient?** Seven herds seen by both in a distance band, the usual rule of thumb for mark and recapture.
-- **Is the estimate by species?** No. Species are pooled, since one drive seldom has enough overlap for each.
+None.
 
 ## Rules that must always hold
 1. Every sighting is in exactly one combined herd: none is lost, and none is counted twice.
@@ -24,7 +20,10 @@
 - Two sightings can be a split of the other ranger's one if each is that near it, and their sum is closer to its count than either alone, and within a factor of 1.5. Its nearest neighbours are tried first. If it has over 30 possible splits, the rest are left untried, and the report warns of a crowd. A herd split in three leaves a part as a herd of its own.
 - One ranger's sightings merge only as such a split, so a herd that a ranger noted twice is counted twice.
 - Of all the possible pairs and splits, the set that fits best overall is chosen. So a split that fits poorly can lose to a close pair with one of its parts. Where similar herds are too crowded to try every set, the report says so, and gives the best that was found. Even there, two sightings that could pair are never both left alone.
+- Species are compatible if they could be the same animal, as `kudu` is with `kudu/nyala` and `unknown`.
 - Species are compared whatever their case, spacing, invisible characters and style of apostrophe (' or ’), and otherwise exactly: "gnu" isn't "wildebeest". A herd takes the names that all its sightings allow. A tab or a line break in a name is a space, and a name with any other control character or a direction mark is refused.
+- Where the rangers disagree on a herd's size, the larger count is taken, since a hidden animal is likelier than an imagined one.
+- Species are pooled in the detection rates and the estimate, since one drive seldom has enough overlap for each.
 - A herd's distance from the road is the mean of its sightings'. Each is measured to the nearest point of the road within twice the noted distance's drive. A herd on a band's edge is in the further band.
 - A detection rate is shown with its counts even where there's too little overlap for an estimate.
 - A route's odometer never goes back. A waypoint that repeats the last one's reading or position is skipped, and isn't checked against the limit on a leg: the leg runs between the waypoints that are kept. Only the first leg that's too long is named.
