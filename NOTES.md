@@ -10,10 +10,14 @@ None.
 4. An animal that's reported as seen was written down by a ranger. Estimates are never added to the seen count.
 5. A distance band with too little overlap gets no estimate, and adds nothing to the estimated total.
 6. A herd that both rangers noted is counted once, even if one split it in two or saw it later around a bend.
-7. The rangers' sheets and the route are never overwritten.
+7. The rangers' sheets, the routes and a survey's `drives.csv` are never overwritten.
 8. No count is made on a route with a leg that's longer than the limit in README.md.
 9. The warning that the estimate may be low appears exactly when its rule in README.md says, and changes no figure.
 10. Swapping the two rangers changes neither that warning nor its counts.
+11. A survey's herds are exactly those of its drives counted one by one.
+12. A density uses only that species' herds, in bands where they have enough overlap, and keeps seen apart from missed.
+13. Reordering the rows or columns of `drives.csv` changes no total, estimate or density.
+14. No survey is counted that lists a sheet twice, by any path, or a path that leaves its folder.
 
 ## Other rules
 - Two sightings can pair if their places on the map are within `--tolerance`, plus a quarter of their mean distance, plus a tenth of the road between them, and neither count is over three times the other.
@@ -23,7 +27,7 @@ None.
 - Species are compatible if they could be the same animal, as `kudu` is with `kudu/nyala` and `unknown`.
 - Species are compared whatever their case, spacing, invisible characters and style of apostrophe (' or ’), and otherwise exactly: "gnu" isn't "wildebeest". A herd takes the names that all its sightings allow. A tab or a line break in a name is a space, and a name with any other control character or a direction mark is refused.
 - Where the rangers disagree on a herd's size, the larger count is taken, since a hidden animal is likelier than an imagined one.
-- Species are pooled in the detection rates and the estimate, since one drive seldom has enough overlap for each.
+- Species are pooled in the detection rates and the estimate, since one drive seldom has enough overlap for each. Only a survey's densities take each species by itself.
 - A herd's distance from the road is the mean of its sightings'. Each is measured to the nearest point of the road within twice the noted distance's drive. A herd on a band's edge is in the further band.
 - A detection rate is shown with its counts even where there's too little overlap for an estimate.
 - A route's odometer never goes back. A waypoint that repeats the last one's reading or position is skipped, and isn't checked against the limit on a leg: the leg runs between the waypoints that are kept. Only the first leg that's too long is named.
@@ -31,4 +35,10 @@ None.
 - One bad row stops the count, with its file and line. A sheet with only its headings is a ranger who saw nothing.
 - A quoted cell may run over several lines, but it's refused if it also holds as many separators as a row, with three numbers among them. That's what two ditto marks (`"`) make of the row between them.
 - The list is saved before the map is checked or saved, so it stays saved if the map is refused.
-- Rangers are named after their files, and the same file can't be both sheets.
+- In a count of three files, rangers are named after their files, and the same file can't be both sheets.
+- `drives.csv` is read like the other files: `route` may be in any case, spaces around a cell are dropped, and a row whose cells are all blank is skipped and gets no number.
+- In a survey, rangers are named as their headings are typed. Headings that differ only in case are repeated, and one that's blank or runs over several lines is wrong.
+- A path leaves the folder if it starts with `/`, if its `..` go above the folder at any point, or if a link takes it outside. A link to another file in the folder is followed.
+- A hard or symbolic link to a sheet is the same sheet. A copy of one isn't noticed.
+- All of `drives.csv` is checked before any file that it lists is read. Only the first mistake is named.
+- In a survey's list of herds, each drive's herds are numbered from 1.
