@@ -12,9 +12,18 @@ pub type Row { pub readonly line: Int, cells: Map<Text, Text> }
 // Finds `columns` by their headings, in any order or case. Other columns and empty rows are
 // skipped.
 pub fn read_rows(text: Str, columns: [Str]) -> List<Row> {
-  parse_rows(text, columns) catch csv.ParseError(e) {
-    fail BadInput { line: e.line, message: "{e.kind.message()}" }
-  }
+  parse_rows(text, columns) catch csv.ParseError(e) { fail bad_csv(e) }
+}
+
+// For a file whose columns aren't all known. Returns its headings as they're typed, and their line.
+pub fn typed_headings(text: Str, known: [Str]) -> (List<Text>, Int) {
+  var reader = csv.reader(text, separator_of(text, known))
+  has_row = next_filled_row(edit reader) catch e { fail bad_csv(e) }
+  if has_row { (reader.row.map(cell => "{cell.trim()}"), reader.line) } else { ([], 1) }
+}
+
+fn bad_csv(error: csv.ParseError) -> BadInput {
+  BadInput { line: error.line, message: "{error.kind.message()}" }
 }
 
 fn parse_rows(text: Str, columns: [Str]) -> List<Row> {
