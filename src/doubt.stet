@@ -3,6 +3,7 @@
 import ./estimate { Estimate }
 import ./herds { Herd, Ranger }
 import ./matches { Tolerances, can_pair, is_possible_pair }
+import ./pairing { Pairing }
 import ./sightings { Sighting }
 
 // How many herds both rangers saw, and how many of those could be paired another way.
@@ -46,6 +47,18 @@ pub fn doubt_about(estimate: Estimate, herds: [Herd], tolerances: Tolerances) ->
   if estimate.total is none { return none }
   doubtful = count_doubtful(herds, tolerances)
   by_both = herds.count(herd => herd.is_seen_by_both())
+  doubt_if_many(doubtful, by_both)
+}
+
+// The same for a survey. Sightings on different drives can't pair, so each is counted by itself.
+pub fn doubt_about_drives(estimate: Estimate, drives: [Pairing], tolerances: Tolerances) -> Doubt? {
+  if estimate.total is none { return none }
+  doubtful = drives.sum(drive => count_doubtful(drive.herds, tolerances))
+  by_both = drives.sum(drive => drive.herds.count(herd => herd.is_seen_by_both()))
+  doubt_if_many(doubtful, by_both)
+}
+
+fn doubt_if_many(doubtful: Size, by_both: Size) -> Doubt? {
   if 4 * doubtful > by_both { Doubt { doubtful, by_both } } else { none }
 }
 
