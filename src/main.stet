@@ -53,26 +53,33 @@ claim never uses save except [run]
 // Each case holds the message for the user.
 type Failure = bad_input(Text) | cannot_start(Text) | write_failed(Text)
 
-fn read_input<T: Owned>(file: cli.File, parse: fn(Str) -> T fails BadInput) -> T {
-  text = io.read_text(file.path()) catch e { fail Failure.cannot_start("{e.unquoted()}") }
-  parse(text) catch e {
-    place = if e.line is some(line) { ":{line}" } else { "" }
-    fail Failure.bad_input("{file.text()}{place}: {e.message}")
-  }
+// A file, and what to call it in a message.
+data NamedFile { path: Path, name: Text }
+
+fn named(file: cli.File) -> NamedFile { NamedFile { path: file.path(), name: file.text() } }
+
+fn bad_input(file: NamedFile, mistake: BadInput) -> Failure {
+  place = if mistake.line is some(line) { ":{line}" } else { "" }
+  :bad_input("{file.name}{place}: {mistake.message}")
 }
 
-fn is_any_of(file: cli.File, others: [cli.File]) -> Bool {
+fn read_input<T: Owned>(file: NamedFile, parse: fn(Str) -> T fails BadInput) -> T {
+  text = io.read_text(file.path) catch e { fail Failure.cannot_start("{e.unquoted()}") }
+  parse(text) catch e { fail bad_input(file, e) }
+}
+
+fn is_any_of(file: cli.File, others: [Path]) -> Bool {
   claim if succeeds and not result {
-    every other in others { io.is_same_file(file.path(), other.path()) returned false }
+    every other in others { io.is_same_file(file.path(), other) returned false }
   }
 
-  others.any(other => io.is_same_file(file.path(), other.path())) catch e {
+  others.any(other => io.is_same_file(file.path(), other)) catch e {
     fail Failure.cannot_start("{e.unquoted()}")
   }
 }
 
 // Refuses an output that is one of the files in use.
-fn save(output: cli.File, in_use: [cli.File], text: Str) {
+fn save(output: cli.File, in_use: [Path], text: Str) {
   claim before io.save_or_print(path, _) {
     path == output.path() and is_any_of(output, in_use) returned false
   }
@@ -101,23 +108,27 @@ fn stem(path: Str) -> Str { (path.cut_last('/').1 else path).trim_suffix(".csv")
 
 fn run(options: Options) {
   claim before save(_, in_use, _) {
-    in_use.has(options.route) and in_use.has(options.first) and in_use.has(options.second)
+    in_use.has(options.route.path())
+      and in_use.has(options.first.path())
+      and in_use.has(options.second.path())
   }
 
-  route = read_input(options.route, text => Route.read(text))
-  first = read_input(options.first, text => read_sightings(text, route, options.bearings_from))
-  second = read_input(options.second, text => read_sightings(text, route, options.bearings_from))
-  if is_any_of(options.first, [options.second]) {
+  route = read_input(named(options.route), text => Route.read(text))
+  first =
+    read_input(named(options.first), text => read_sightings(text, route, options.bearings_from))
+  second =
+    read_input(named(options.second), text => read_sightings(text, route, options.bearings_from))
+  if is_any_of(options.first, [options.second.path()]) {
     fail Failure.cannot_start("the two sheets are the same file")
   }
 
   tolerances = Tolerances { position: options.tolerance, lag: options.max_lag }
   combined = pairing.combine(first, second, tolerances)
   names = names_of(options.first.text(), options.second.text())
-  var in_use: List<cli.File> = [options.route, options.first, options.second]
+  var in_use: List<Path> = [options.route.path(), options.first.path(), options.second.path()]
   if options.herds is some(file) {
     save(file, in_use, listing.herds_csv(combined.herds))
-    in_use.push(file)
+    in_use.push(file.path())
   }
 
   if options.map is some(file) {
