@@ -1,12 +1,15 @@
 // gamecount ROUTE FIRST SECOND
+// gamecount --survey FOLDER
 //
 // The command line and the files. The other modules only compute.
 import cli
+import file_details
 import io
 import printf
 import system
 import ./detection { Edges }
-import ./doubt { doubt_about }
+import ./doubt { Doubt, doubt_about, doubt_about_drives }
+import ./drive_list { DriveList, leaves_folder }
 import ./estimate { Estimate, MinOverlap }
 import ./listing
 import ./map
@@ -16,14 +19,17 @@ import ./report { Names }
 import ./route { Odometer, Route }
 import ./rows { BadInput }
 import ./sightings { BearingOrigin, Metres, read_sightings }
+import ./survey { Drive, Survey }
 
 // Combines two rangers' sightings along one route, and estimates the herds that both missed.
 // ROUTE is a CSV file with the columns odometer_km, latitude and longitude. FIRST and SECOND are
 // the rangers' sheets, with the columns odometer_km, species, size, distance_m and bearing.
+// Give either those three files, or --survey.
 data Options {
-  route: cli.File,
-  first: cli.File,
-  second: cli.File,
+  route: cli.File?,
+  first: cli.File?,
+  second: cli.File?,
+  survey: cli.File?,  // count the drives in FOLDER/drives.csv together, and give densities
   herds: cli.File?,  // save the combined herds as CSV
   map: cli.File?,  // save the route map as SVG
   bearings_from: BearingOrigin = :north,  // what a bearing of 0 points at
@@ -37,6 +43,7 @@ Options is cli.Cli {
   route as "ROUTE",
   first as "FIRST",
   second as "SECOND",
+  survey as "--survey FOLDER",
   herds as "--herds FILE",
   map as "--map FILE",
   bearings_from as "--bearings-from",
@@ -46,9 +53,11 @@ Options is cli.Cli {
   min_overlap as "--min-overlap HERDS"
 }
 
-// Only `save` changes a file, and only `run` calls it.
+fn Options.tolerances(self) -> Tolerances { Tolerances { position: @tolerance, lag: @max_lag } }
+
+// Only `save` changes a file, and only `count_drive` calls it.
 claim never uses files except [files.read, save]
-claim never uses save except [run]
+claim never uses save except [count_drive]
 
 // Each case holds the message for the user.
 type Failure = bad_input(Text) | cannot_start(Text) | write_failed(Text)
@@ -68,12 +77,12 @@ fn read_input<T: Owned>(file: NamedFile, parse: fn(Str) -> T fails BadInput) -> 
   parse(text) catch e { fail bad_input(file, e) }
 }
 
-fn is_any_of(file: cli.File, others: [Path]) -> Bool {
+fn is_any_of(file: Path, others: [Path]) -> Bool {
   claim if succeeds and not result {
-    every other in others { io.is_same_file(file.path(), other) returned false }
+    every other in others { io.is_same_file(file, other) returned false }
   }
 
-  others.any(other => io.is_same_file(file.path(), other)) catch e {
+  others.any(other => io.is_same_file(file, other)) catch e {
     fail Failure.cannot_start("{e.unquoted()}")
   }
 }
@@ -81,12 +90,12 @@ fn is_any_of(file: cli.File, others: [Path]) -> Bool {
 // Refuses an output that is one of the files in use.
 fn save(output: cli.File, in_use: [Path], text: Str) {
   claim before io.save_or_print(path, _) {
-    path == output.path() and is_any_of(output, in_use) returned false
+    path == output.path() and is_any_of(path, in_use) returned false
   }
 
   claim never uses files except [files.read, io.save_or_print]
 
-  if is_any_of(output, in_use) {
+  if is_any_of(output.path(), in_use) {
     fail Failure.cannot_start("{output.text()} is already used by this count")
   }
 
@@ -106,26 +115,34 @@ fn names_of(first: Str, second: Str) -> Names {
 
 fn stem(path: Str) -> Str { (path.cut_last('/').1 else path).trim_suffix(".csv") }
 
-fn run(options: Options) {
+data DriveFiles { route: NamedFile, first: NamedFile, second: NamedFile }
+
+fn read_drive(files: DriveFiles, origin: BearingOrigin) -> Drive {
+  route = read_input(files.route, text => Route.read(text))
+  first = read_input(files.first, text => read_sightings(text, route, origin))
+  second = read_input(files.second, text => read_sightings(text, route, origin))
+  Drive { route, first, second }
+}
+
+fn print_report(sections: [Text], doubt: Doubt?) {
+  io.with_stdout(add => add(sections.join("\n") + report.warning(doubt))) catch e {
+    fail Failure.write_failed("the output is incomplete: {e.text()}")
+  }
+}
+
+fn count_drive(files: DriveFiles, options: Options) {
   claim before save(_, in_use, _) {
-    in_use.has(options.route.path())
-      and in_use.has(options.first.path())
-      and in_use.has(options.second.path())
+    in_use.has(files.route.path) and in_use.has(files.first.path) and in_use.has(files.second.path)
   }
 
-  route = read_input(named(options.route), text => Route.read(text))
-  first =
-    read_input(named(options.first), text => read_sightings(text, route, options.bearings_from))
-  second =
-    read_input(named(options.second), text => read_sightings(text, route, options.bearings_from))
-  if is_any_of(options.first, [options.second.path()]) {
+  Drive { route, first, second } = read_drive(files, options.bearings_from)
+  if is_any_of(files.first.path, [files.second.path]) {
     fail Failure.cannot_start("the two sheets are the same file")
   }
 
-  tolerances = Tolerances { position: options.tolerance, lag: options.max_lag }
-  combined = pairing.combine(first, second, tolerances)
-  names = names_of(options.first.text(), options.second.text())
-  var in_use: List<Path> = [options.route.path(), options.first.path(), options.second.path()]
+  combined = pairing.combine(first, second, options.tolerances())
+  names = names_of(files.first.name, files.second.name)
+  var in_use: List<Path> = [files.route.path, files.first.path, files.second.path]
   if options.herds is some(file) {
     save(file, in_use, listing.herds_csv(combined.herds))
     in_use.push(file.path())
@@ -139,12 +156,106 @@ fn run(options: Options) {
   estimate = Estimate(combined.herds, bands, options.min_overlap)
   sections = [
     report.heading(route, options.bearings_from),
-    report.seen_section(combined, names),
+    report.seen_section(combined.herds, report.crowds(combined), names),
     report.detection_section(combined.herds, bands, names),
-    report.estimate_section(estimate, doubt_about(estimate, combined.herds, tolerances)),
+    report.estimate_section(estimate),
   ]
-  io.with_stdout(add => add(sections.join("\n"))) catch e {
-    fail Failure.write_failed("the output is incomplete: {e.text()}")
+  print_report(sections, doubt_about(estimate, combined.herds, options.tolerances()))
+}
+
+fn name_in(folder: NamedFile, path: Str) -> Text { "{folder.name.trim_suffix("/")}/{path}" }
+
+// Finds the file that a line of drives.csv names.
+fn find_file(folder: NamedFile, path: Str, line: Int) -> NamedFile {
+  name = name_in(folder, path)
+  found = file_details.resolve_inside(folder.path, path, :follow) catch e {
+    // A link that leads outside is denied, but so is a subfolder that the user may not enter.
+    if e.reason is :denied and passes_a_link(folder.path, path) { fail leaves_folder(line, path) }
+    fail Failure.cannot_start(io.Error { ..e, path: name }.unquoted())
+  }
+
+  NamedFile { path: found, name }
+}
+
+fn passes_a_link(folder: Path, path: Str) -> Bool {
+  names = path.split('/').list()
+  for count in 1..=names.size {
+    step = names[..count].join("/")
+    stat = io.stat_no_follow(file_details.resolve_inside(folder, step, :keep_link)) catch _ { none }
+    if stat?.kind == :link { return true }
+  }
+
+  false
+}
+
+// Finds each drive's files, and refuses a sheet that's listed twice.
+fn find_drives(folder: NamedFile, list: DriveList) -> List<DriveFiles> {
+  var drives = List<DriveFiles>(), line_by_sheet = Map<(Int, Int), Int>()
+  for listed in list.drives {
+    files = DriveFiles {
+      route: find_file(folder, listed.route, listed.line),
+      first: find_file(folder, listed.first, listed.line),
+      second: find_file(folder, listed.second, listed.line),
+    }
+
+    for sheet in [files.first, files.second] {
+      found = io.stat(sheet.path) catch e { fail Failure.cannot_start("{e.unquoted()}") }
+      stat = found else continue  // A missing sheet is refused when it's read.
+      if line_by_sheet.get((stat.device, stat.inode)) is some(earlier) {
+        fail BadInput {
+          line: listed.line,
+          message: "{sheet.name} is already listed on line {earlier}",
+        }
+      }
+
+      line_by_sheet[(stat.device, stat.inode)] = listed.line
+    }
+
+    drives.push(files)
+  }
+
+  drives
+}
+
+fn count_survey(folder: NamedFile, options: Options) {
+  path = folder.path.inside("drives.csv") else panic("an argument is never an empty path")
+  list_file = NamedFile { path, name: name_in(folder, "drives.csv") }
+  list = read_input(list_file, text => DriveList.read(text))
+  drives = find_drives(folder, list) catch BadInput(e) { fail bad_input(list_file, e) }
+  survey =
+    Survey(drives.map(files => read_drive(files, options.bearings_from)), options.tolerances())
+
+  bands = options.bands.bands()
+  estimate = Estimate(survey.herds, bands, options.min_overlap)
+  sections = [
+    report.survey_heading(survey, options.bearings_from),
+    report.seen_section(survey.herds, report.survey_crowds(survey), list.names),
+    report.detection_section(survey.herds, bands, list.names),
+    report.estimate_section(estimate),
+  ]
+  print_report(sections, doubt_about_drives(estimate, survey.pairings, options.tolerances()))
+}
+
+fn wrong_command(message: Str) -> Failure { :cannot_start("{message} (see --help)") }
+
+// cli takes each of the three files to be optional, so its own message would mislead.
+fn wrong_file_count(too: Str) -> Failure {
+  wrong_command("too {too} arguments for ROUTE FIRST SECOND: expected 3")
+}
+
+fn run(options: Options) {
+  if options.survey is some(folder) {
+    if options.route is not none { fail wrong_command("--survey replaces ROUTE FIRST SECOND") }
+    if options.map is not none { fail wrong_command("--survey can't be used with --map") }
+    count_survey(named(folder), options)
+  } else if (options.route, options.first, options.second)
+      is (some(route), some(first), some(second)) {
+    count_drive(
+      DriveFiles { route: named(route), first: named(first), second: named(second) },
+      options,
+    )
+  } else {
+    fail wrong_file_count("few")
   }
 }
 
@@ -153,15 +264,23 @@ fn report_error(exit_code: u8, message: Str) -> u8 {
   io.report(exit_code, "gamecount: {system.unquoted_line(message)}")
 }
 
+fn report_failure(failure: Failure) -> u8 {
+  match failure {
+    :bad_input(message) => report_error(1, message)
+    :cannot_start(message) => report_error(2, message)
+    :write_failed(message) => report_error(3, message)
+  }
+}
+
 fn main() -> u8 {
-  options = cli.read<Options>("gamecount") catch e { return cli.report(e) }
-  run(options) catch failure {
-    return match failure {
-      :bad_input(message) => report_error(1, message)
-      :cannot_start(message) => report_error(2, message)
-      :write_failed(message) => report_error(3, message)
+  options = cli.read<Options>("gamecount") catch e {
+    return if e.reason is :too_many {
+      report_failure(wrong_file_count("many"))
+    } else {
+      cli.report(e)
     }
   }
 
+  run(options) catch failure { return report_failure(failure) }
   0
 }

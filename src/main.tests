@@ -407,3 +407,192 @@ test "a reader that goes away ends the tool with 141" with scenarios {
     expect process.wait_for_exit(1m) == 141
   })
 }
+
+test "a count needs its three files, and a survey takes none of them and no map" with scenarios {
+  (arguments, message) = each(
+    ("", "too few arguments for ROUTE FIRST SECOND: expected 3"),
+    ("route.csv ann.csv", "too few arguments for ROUTE FIRST SECOND: expected 3"),
+    ("route.csv ann.csv ben.csv x", "too many arguments for ROUTE FIRST SECOND: expected 3"),
+    ("--survey . route.csv", "--survey replaces ROUTE FIRST SECOND"),
+    ("--survey . route.csv ann.csv ben.csv", "--survey replaces ROUTE FIRST SECOND"),
+    ("--survey . --map map.svg", "--survey can't be used with --map"),
+  )
+  with_tool(() => {
+    expect run_command(arguments) == refusal(2, "{message} (see --help)")
+  })
+}
+
+const two_drives = """
+  route,ann,ben
+  north.csv,mon/ann.csv,mon/ben.csv
+  river.csv,tue/ann.csv,tue/ben.csv
+  """
+
+// Writes a day's two sheets, from rows with spaces between them.
+fn write_day(day: Str, first: Str, second: Str) {
+  write_file("counts/{day}/ann.csv", sheet_header + first.words().list().join("\n"))
+  write_file("counts/{day}/ben.csv", sheet_header + second.words().list().join("\n"))
+}
+
+// Runs the scene with a survey of two drives in the folder counts.
+fn with_survey(scene: fn()) {
+  with_tool(() => {
+    write_file("counts/drives.csv", two_drives)
+    write_file("counts/north.csv", "{route_header}0,-24.000,31.5\n5,-23.955,31.5\n")
+    write_file("counts/river.csv", "{route_header}120,-24.2,31.6\n125.5,-24.2495,31.6\n")
+    write_day(
+      "mon",
+      """
+        0.5,impala,12,50,90 1.0,impala,8,60,270 1.5,impala,6,40,90 2.0,impala,20,70,90
+        2.5,zebra,7,150,90 3.0,impala,5,30,270 4.5,impala,9,50,270
+        """,
+      """
+        0.5,impala,10,50,90 1.0,impala,8,60,270 2.0,impala,9,70,90 2.0,impala,10,70,90
+        2.5,zebra,7,150,90 3.0,impala,5,30,270 3.5,impala,4,80,90
+        """,
+    )
+    write_day(
+      "tue",
+      """
+        120.5,impala,15,60,90 121.5,impala,7,40,270 123.5,impala,10,80,270 124.0,impala,9,150,90
+        125.0,kudu,3,50,90
+        """,
+      """
+        120.5,impala,14,60,90 121.5,impala,7,40,270 122.5,impala,11,70,90 123.5,impala,12,80,270
+        124.0,impala,9,150,90
+        """,
+    )
+    scene()
+  })
+}
+
+fn run_survey(options: Str = "") -> CommandResult { run_command("--survey counts {options}") }
+
+const survey_report = """
+  Game count of 2 drives, 10.5 km in all, with bearings from true north
+
+  SEEN
+  species     herds  by both  animals
+  impala         12        8      118
+  kudu            1        0        3
+  zebra           1        1        7
+  total seen     14        9      128
+
+  ann noted 111 animals in 12 sightings.
+  ben noted 106 animals in 12 sightings.
+  One of them split 1 herd in two.
+
+  DETECTION (a ranger's rate is their share of the herds that the other saw)
+  from road  both  only ann  only ben  ann's rate  ben's rate
+  0-100 m       7         3         2   78% (7/9)  70% (7/10)
+  100-200 m     2         0         0  100% (2/2)  100% (2/2)
+  200-400 m     0         0         0           -           -
+  400+ m        0         0         0           -           -
+
+  ESTIMATED (missed by both rangers, and not included in the seen totals)
+  from road    herds  std. error  animals
+  0-100 m        0.8         1.1        5
+  these bands    0.8         1.1        5
+  No estimate for 100-200 m, 200-400 m, 400+ m: too little overlap. A band needs 7 herds seen by both.
+
+  """
+
+test "a survey counts its drives together" with scenarios {
+  with_survey(() => {
+    expect run_survey() == CommandResult { stdout: survey_report }
+  })
+}
+
+test "a survey's rangers are named and ordered by their columns" with scenarios {
+  rows = "tue/ben.csv,river.csv,tue/ann.csv\nmon/ben.csv,north.csv,mon/ann.csv\n"
+  rangers = """
+    Ben noted 106 animals in 12 sightings.
+    Ann noted 111 animals in 12 sightings.
+    One of them split 1 herd in two.
+
+    DETECTION (a ranger's rate is their share of the herds that the other saw)
+    from road  both  only Ben  only Ann  Ben's rate  Ann's rate
+    0-100 m       7         2         3  70% (7/10)   78% (7/9)
+
+    """
+  before = survey_report.cut_text("ann noted").0
+  after = survey_report.cut_text("70% (7/10)\n").1 else panic("the report has that rate")
+  with_survey(() => {
+    write_file("counts/drives.csv", "Ben,route,Ann\n{rows}")
+    expect run_survey() == CommandResult { stdout: "{before}{rangers}{after}" }
+  })
+}
+
+test "the options reach each drive of a survey" with scenarios {
+  with_survey(() => {
+    write_file("counts/drives.csv", "route,ann,ben\nriver.csv,tue/ann.csv,tue/ben.csv")
+    write_day("tue", "121,gnu,5,100,0", "121.1,gnu,5,0,0")
+    output = run_survey("--bearings-from vehicle --tolerance 0").stdout
+    expect output.starts_with(
+      "Game count of 1 drive, 5.5 km in all, with bearings from the vehicle's heading\n"
+    )
+    expect output.contains("total seen      1 ")
+    expect run_survey("--tolerance 0").stdout.contains("total seen      2 ")
+    expect run_survey("--tolerance 200").stdout.contains("total seen      1 ")
+    expect run_survey("--tolerance 200 --max-lag 99").stdout.contains("total seen      2 ")
+  })
+}
+
+test "a crowd in a survey is pointed out with its drive" with scenarios {
+  crowd = "123,gnu,5,50,90 ".repeat(14)
+  with_survey(() => {
+    write_day("tue", crowd, crowd)
+    expect run_survey().stdout.lines().filter(line => line.starts_with("Check"))
+      == ["Check the herds from km 123 in drive 2: they're too crowded to try every pairing."]
+  })
+}
+
+test "a sheet can't be listed twice" with scenarios {
+  (path, line) =
+    each(("mon/ben.csv", 2), ("tue/../mon/ben.csv", 2), ("./mon//ann.csv", 2), ("tue/ann.csv", 3))
+  with_survey(() => {
+    write_file("counts/drives.csv", two_drives.replace("tue/ben.csv", path))
+    expect run_survey()
+      == refusal(1, "counts/drives.csv:3: counts/{path} is already listed on line {line}")
+  })
+}
+
+test "a survey's other files are refused as in a count of three" with scenarios {
+  (path, exit_code, message) = each(
+    ("../route.csv", 1, "drives.csv:3: ../route.csv leaves the survey's folder"),
+    ("lake.csv", 2, "lake.csv: no such file or folder"),
+    ("wed/../river.csv", 2, "wed/../river.csv: no such file or folder"),
+    ("mon", 2, "mon: it's a folder"),
+    ("jump.csv", 1, "jump.csv:3: this position is too far from line 2's for the distance driven"),
+    ("north.csv", 1, `tue/ann.csv:2: odometer_km must be on the route, from 0 to 5, not "120.5"`),
+  )
+  with_survey(() => {
+    write_file("counts/jump.csv", "{route_header}0,-24.000,31.5\n5,23.955,31.5\n")
+    write_file("counts/drives.csv", two_drives.replace("river.csv", path))
+    expect run_survey() == refusal(u8(exit_code), "counts/{message}")
+  })
+}
+
+test "a missing list or sheet, or a locked subfolder, is a file that can't be read" with scenarios {
+  with_survey(() => {
+    expect run_command("--survey counts/mon/")
+      == refusal(2, "counts/mon/drives.csv: no such file or folder")
+    write_file("counts/drives.csv", two_drives.replace("ben.csv", "cy.csv"))
+    expect run_survey() == refusal(2, "counts/mon/cy.csv: no such file or folder")
+
+    file_details.chmod("counts/mon", 0)
+    expect run_survey() == refusal(2, "counts/mon/ann.csv: access is denied")
+  })
+}
+
+test "a damaged list of drives is counted or refused" (at: u16, byte: u8?) with scenarios {
+  var bytes = concat([two_drives])
+  index = Int(at) % bytes.size
+  if byte is some(new_byte) { bytes[index] = new_byte } else { bytes.truncate(index) }
+  with_survey(() => {
+    write_file("counts/drives.csv", bytes)
+    result = run_survey()
+    expect result.exit_code is 0 | 1 | 2
+    expect result.stdout.is_empty() == (result.exit_code != 0)
+  })
+}

@@ -8,21 +8,40 @@ import ./pairing { Pairing }
 import ./route { Route, km_text }
 import ./seen { Seen }
 import ./sightings { BearingOrigin, Sighting }
+import ./survey { Survey }
 
 // What to call each ranger. The names are safe to print.
 pub data Names { first: Text, second: Text }
 
 pub fn heading(route: Route, origin: BearingOrigin) -> Text {
-  zero = match origin {
-    :north => "true north"
-    :vehicle => "the vehicle's heading"
-  }
-
-  "Game count from km {km_text(route.start())} to {km_text(route.end())}, with bearings from {zero}\n"
+  "Game count from km {km_text(route.start())} to {km_text(route.end())}, {bearings_text(origin)}\n"
 }
 
-pub fn seen_section(pairing: Pairing, names: Names) -> Text {
-  herds = pairing.herds
+pub fn survey_heading(survey: Survey, origin: BearingOrigin) -> Text {
+  drives = survey.pairings.size.with_noun("drive", "drives")
+  "Game count of {drives}, {km_text(survey.metres)} km in all, {bearings_text(origin)}\n"
+}
+
+table bearings_text(origin: BearingOrigin) -> Str {
+  :north   => "with bearings from true north"
+  :vehicle => "with bearings from the vehicle's heading"
+}
+
+// Where each crowd begins.
+pub fn crowds(pairing: Pairing) -> List<Text> {
+  pairing.crowded.map(odometer => "km {km_text(odometer)}")
+}
+
+pub fn survey_crowds(survey: Survey) -> List<Text> {
+  var places = List<Text>()
+  for at, pairing in survey.pairings {
+    for place in crowds(pairing) { places.push("{place} in drive {at + 1}") }
+  }
+
+  places
+}
+
+pub fn seen_section(herds: [Herd], crowded: [Text], names: Names) -> Text {
   total = seen.total_of(herds)
   var rows: List<List<Text>> = [["species", "herds", "by both", "animals"]]
   for (species, subtotal) in seen.by_species(herds) {
@@ -38,8 +57,8 @@ pub fn seen_section(pairing: Pairing, names: Names) -> Text {
     text += "One of them split {total.splits.with_noun("herd", "herds")} in two.\n"
   }
 
-  for odometer in pairing.crowded {
-    text += "Check the herds from km {km_text(odometer)}: they're too crowded to try every pairing.\n"
+  for place in crowded {
+    text += "Check the herds from {place}: they're too crowded to try every pairing.\n"
   }
 
   text
@@ -74,7 +93,7 @@ pub fn detection_section(herds: [Herd], bands: [Band], names: Names) -> Text {
   "DETECTION (a ranger's rate is their share of the herds that the other saw)\n{table_text(rows)}"
 }
 
-pub fn estimate_section(estimate: Estimate, doubt: Doubt?) -> Text {
+pub fn estimate_section(estimate: Estimate) -> Text {
   title = "ESTIMATED (missed by both rangers, and not included in the seen totals)"
   needed = "{estimate.min_overlap.with_noun("herd", "herds")} seen by both"
   total =
@@ -96,12 +115,14 @@ pub fn estimate_section(estimate: Estimate, doubt: Doubt?) -> Text {
     text += "No estimate for {thin.join(", ")}: too little overlap. A band needs {needed}.\n"
   }
 
-  if doubt is some(counts) {
-    share = Rate { seen: counts.doubtful, out_of: counts.by_both }.text()
-    text += "The estimate may be low: {share} of the herds seen by both could be paired another way.\n"
-  }
-
   text
+}
+
+// The report's last line, if there's a doubt.
+pub fn warning(doubt: Doubt?) -> Text {
+  counts = doubt else return ""
+  share = Rate { seen: counts.doubtful, out_of: counts.by_both }.text()
+  "The estimate may be low: {share} of the herds seen by both could be paired another way.\n"
 }
 
 fn missed_row(label: Str, missed: Missed) -> List<Text> {

@@ -1,10 +1,10 @@
 import ./detection { Edges }
 import ./doubt { Doubt, doubt_about_drives }
 import ./estimate { Estimate, MinOverlap }
-import ./samples { sheet }
+import ./samples { route_text, sheet }
 
 fn drive(first: [Str], second: [Str]) -> Drive {
-  Drive { metres: 20_000, first: sheet(first), second: sheet(second) }
+  Drive { route: Route.read(route_text), first: sheet(first), second: sheet(second) }
 }
 
 // Both rangers see each of these herds.

@@ -45,5 +45,33 @@ for input in route.csv ann.csv ben.csv; do
   done
 done
 
+mkdir counts
+cp route.csv ann.csv ben.csv counts
+
+# Counts a survey of one drive, with this as ben's sheet.
+survey_with() {
+  printf 'route,ann,ben\nroute.csv,ann.csv,%s\n' "$2" > counts/drives.csv
+  expect_exit "$1" "$PROGRAM" --survey counts
+}
+
+# A link is followed within a survey's folder, but it can't list a sheet twice or lead outside.
+ln -s ben.csv counts/inside
+survey_with 0 inside
+expect_text out 'total seen      1        1        5'
+
+ln -s ann.csv counts/soft
+ln counts/ann.csv counts/hard
+for name in soft hard; do
+  survey_with 1 "$name"
+  expect_text err "counts/drives.csv:2: counts/$name is already listed on line 2"
+done
+
+ln -s ../ben.csv counts/outside
+ln -s "$PWD" counts/above
+for name in outside above/ben.csv "$PWD/ben.csv"; do
+  survey_with 1 "$name"
+  expect_text err "counts/drives.csv:2: $name leaves the survey's folder"
+done
+
 expect_exit 0 "$PROGRAM" --help
 expect_text out usage
