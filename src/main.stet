@@ -55,9 +55,9 @@ Options is cli.Cli {
 
 fn Options.tolerances(self) -> Tolerances { Tolerances { position: @tolerance, lag: @max_lag } }
 
-// Only `save` changes a file, and only `count_drive` calls it.
+// Only `save` changes a file, and only the two kinds of count call it.
 claim never uses files except [files.read, save]
-claim never uses save except [count_drive]
+claim never uses save except [count_drive, count_survey]
 
 // Each case holds the message for the user.
 type Failure = bad_input(Text) | cannot_start(Text) | write_failed(Text)
@@ -117,6 +117,8 @@ fn stem(path: Str) -> Str { (path.cut_last('/').1 else path).trim_suffix(".csv")
 
 data DriveFiles { route: NamedFile, first: NamedFile, second: NamedFile }
 
+fn DriveFiles.paths(self) -> List<Path> { [@route.path, @first.path, @second.path] }
+
 fn read_drive(files: DriveFiles, origin: BearingOrigin) -> Drive {
   route = read_input(files.route, text => Route.read(text))
   first = read_input(files.first, text => read_sightings(text, route, origin))
@@ -142,7 +144,7 @@ fn count_drive(files: DriveFiles, options: Options) {
 
   combined = pairing.combine(first, second, options.tolerances())
   names = names_of(files.first.name, files.second.name)
-  var in_use: List<Path> = [files.route.path, files.first.path, files.second.path]
+  var in_use = files.paths()
   if options.herds is some(file) {
     save(file, in_use, listing.herds_csv(combined.herds))
     in_use.push(file.path())
@@ -224,6 +226,10 @@ fn count_survey(folder: NamedFile, options: Options) {
   drives = find_drives(folder, list) catch BadInput(e) { fail bad_input(list_file, e) }
   survey =
     Survey(drives.map(files => read_drive(files, options.bearings_from)), options.tolerances())
+  if options.herds is some(file) {
+    in_use = [list_file.path] + drives.flat_map(files => files.paths())
+    save(file, in_use, listing.survey_csv(survey.pairings))
+  }
 
   bands = options.bands.bands()
   estimate = Estimate(survey.herds, bands, options.min_overlap)

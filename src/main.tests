@@ -569,7 +569,8 @@ test "a survey's other files are refused as in a count of three" with scenarios 
   with_survey(() => {
     write_file("counts/jump.csv", "{route_header}0,-24.000,31.5\n5,23.955,31.5\n")
     write_file("counts/drives.csv", two_drives.replace("river.csv", path))
-    expect run_survey() == refusal(u8(exit_code), "counts/{message}")
+    expect run_survey("--herds herds.csv") == refusal(u8(exit_code), "counts/{message}")
+    expect read_file("herds.csv") is none
   })
 }
 
@@ -594,5 +595,34 @@ test "a damaged list of drives is counted or refused" (at: u16, byte: u8?) with 
     result = run_survey()
     expect result.exit_code is 0 | 1 | 2
     expect result.stdout.is_empty() == (result.exit_code != 0)
+  })
+}
+
+test "a survey's list of herds is each drive's own, after the drive's number" with scenarios {
+  with_survey(() => {
+    expect run_survey("--herds counts/herds.csv") == run_survey()
+
+    var expected = List<Text>()
+    for (number, route, day) in [(1, "north", "mon"), (2, "river", "tue")] {
+      files = "counts/{route}.csv counts/{day}/ann.csv counts/{day}/ben.csv"
+      expect run_command("{files} --herds own.csv").exit_code == 0
+      own = read_file("own.csv") else panic("the list is saved")
+      lines = own.lines()
+      if number == 1 { expected.push("drive,{lines[0]}") }
+      for line in lines[1..] { expected.push("\"{number}\",{line}") }
+    }
+
+    expect expected.size == 15
+    expect read_file("counts/herds.csv") == "{expected.join("\n")}\n"
+  })
+}
+
+test "no file of a survey is overwritten" with scenarios {
+  name = each("drives.csv", "north.csv", "river.csv", "mon/ann.csv", "tue/ben.csv")
+  output = each("counts/{name}", "counts/tue/../{name}")
+  with_survey(() => {
+    before = read_file("counts/{name}")
+    expect run_survey("--herds {output}") == refusal(2, "{output} is already used by this count")
+    expect read_file("counts/{name}") == before
   })
 }

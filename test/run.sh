@@ -73,5 +73,18 @@ for name in outside above/ben.csv "$PWD/ben.csv"; do
   expect_text err "counts/drives.csv:2: $name leaves the survey's folder"
 done
 
+# A survey's files are refused as an output under any of their names too.
+survey_with 0 inside
+for input in drives.csv route.csv ann.csv ben.csv; do
+  cp "counts/$input" before
+  ln -sf "counts/$input" soft
+  ln -f "counts/$input" hard
+  for name in soft hard "$PWD/counts/$input"; do
+    expect_exit 2 "$PROGRAM" --survey counts --herds "$name"
+    expect_text err 'is already used by this count'
+    cmp before "counts/$input"
+  done
+done
+
 expect_exit 0 "$PROGRAM" --help
 expect_text out usage
