@@ -63,7 +63,10 @@ fn missed_from(overlap: Overlap, min_overlap: MinOverlap) -> Missed? {
   }
 }
 
-fn rounded_ratio(dividend: i128, divisor: i128) -> i128 { (2 * dividend + divisor) / (2 * divisor) }
+// Halves are rounded up.
+pub fn rounded_ratio(dividend: i128, divisor: i128) -> i128 {
+  (2 * dividend + divisor) / (2 * divisor)
+}
 
 // `missed` is none if the band has too little overlap.
 pub data BandEstimate { band: Band, overlap: Overlap, missed: Missed? }

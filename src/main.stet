@@ -238,6 +238,7 @@ fn count_survey(folder: NamedFile, options: Options) {
     report.seen_section(survey.herds, report.survey_crowds(survey), list.names),
     report.detection_section(survey.herds, bands, list.names),
     report.estimate_section(estimate),
+    report.density_section(survey, options.bands, options.min_overlap),
   ]
   print_report(sections, doubt_about_drives(estimate, survey.pairings, options.tolerances()))
 }

@@ -1,8 +1,9 @@
 // The count as text for a terminal.
 import unicode
-import ./detection { Band, Rate, overlap_in }
+import ./density { Strip, strips_by_species, uncertain_animals }
+import ./detection { Band, Edges, Rate, overlap_in }
 import ./doubt { Doubt }
-import ./estimate { Estimate, Missed }
+import ./estimate { Estimate, MinOverlap, Missed }
 import ./herds { Herd, animals_in }
 import ./pairing { Pairing }
 import ./route { Route, km_text }
@@ -116,6 +117,47 @@ pub fn estimate_section(estimate: Estimate) -> Text {
   }
 
   text
+}
+
+pub fn density_section(survey: Survey, edges: Edges, min_overlap: MinOverlap) -> Text {
+  var rows: List<List<Text>> = [["species", "strip", "seen", "missed", "seen/km2", "missed/km2"]]
+  var thin = List<Text>()
+  for (species, found) in strips_by_species(survey.herds, edges, min_overlap) {
+    if found is some(strip) {
+      rows.push(density_row(species.text(), strip, survey.metres))
+    } else {
+      thin.push(species.text())
+    }
+  }
+
+  var text = "DENSITY (animals in each species' strip, on both sides of the road)\n"
+  if rows.size > 1 { text += table_text(rows) }
+  if not thin.is_empty() {
+    text += "No density for {thin.join(", ")}: too little overlap.\n"
+  }
+
+  left_out = uncertain_animals(survey.herds)
+  if left_out > 0 {
+    text += "Left out: {left_out.with_noun("animal", "animals")} of uncertain species.\n"
+  }
+
+  text
+}
+
+fn density_row(label: Str, strip: Strip, driven: Int) -> List<Text> {
+  [
+    label,
+    "{strip.metres} m",
+    "{strip.seen}",
+    "{strip.missed}",
+    hundredths_text(strip.hundredths_per_km2(strip.seen, driven)),
+    hundredths_text(strip.hundredths_per_km2(strip.missed, driven)),
+  ]
+}
+
+// A density can be too large for a Decimal.
+fn hundredths_text(hundredths: i128) -> Text {
+  "{hundredths / 100}.{Int(hundredths % 100).zero_pad(2)}"
 }
 
 // The report's last line, if there's a doubt.

@@ -45,6 +45,9 @@ fn plain_name(typed: Str) -> Text {
   unicode.words(unicode.name_key(visible)).join(" ")
 }
 
+// False for a choice, and for "unknown".
+pub fn Species.is_certain(self) -> Bool { @names.size == 1 }
+
 pub fn Species.text(self) -> Text {
   if @names.is_empty() { "unknown" } else { @names.join("/") }
 }
