@@ -164,6 +164,19 @@ fn entries_at(cell: Str, sheet: [Entry]) -> List<Entry> {
   cell.words().filter_map(word => word.to_int()).map(line => sheet[line - 2])
 }
 
+fn write_entries(name: Str, entries: [Entry]) {
+  write_file(name, sheet_header + entries.map(entry => entry.row()).join(""))
+}
+
+fn plain_lines(output: Str) -> List<Text> {
+  output.lines().map(line => line.words().list().join(" ")).filter(line => line != "")
+}
+
+fn crowds_in(output: Str) -> List<Text> {
+  output.lines()
+    .filter_map(line => line.cut(':').0.strip_prefix("Check the herds from km ").map(at => "{at}"))
+}
+
 type SmallOverlap = Int where 1 <= it <= 6
 
 test "the report, the list and the map agree with a plain model" (
@@ -173,8 +186,8 @@ test "the report, the list and the map agree with a plain model" (
 ) with scenarios {
   (first, second) = model.random_sheets(seed)
   with_tool(() => {
-    write_file("ann.csv", sheet_header + first.map(entry => entry.row()).join(""))
-    write_file("ben.csv", sheet_header + second.map(entry => entry.row()).join(""))
+    write_entries("ann.csv", first)
+    write_entries("ben.csv", second)
     options = "--min-overlap {min_overlap} --tolerance {reach.tolerance} --max-lag {reach.max_lag}"
     output = count("{options} --herds herds.csv --map map.svg").stdout
     list = read_file("herds.csv") else panic("the list is saved")
@@ -192,11 +205,8 @@ test "the report, the list and the map agree with a plain model" (
 
     expect groups.flat_map(group => group.ann).sorted_by(entry => entry.line) == first
     expect groups.flat_map(group => group.ben).sorted_by(entry => entry.line) == second
-    lines = output.lines().map(line => line.words().list().join(" ")).filter(line => line != "")
-    crowds = lines.filter_map(
-      line => line.cut(':').0.strip_prefix("Check the herds from km ").map(at => "{at}")
-    )
-    expect lines[1..] == model.report_lines(groups, crowds, min_overlap, reach)
+    expect plain_lines(output)[1..]
+      == model.report_lines(groups, crowds_in(output), min_overlap, reach)
 
     swapped = run_command("route.csv ben.csv ann.csv {options}").stdout
     expect swapped.cut_text("ESTIMATED").1 == output.cut_text("ESTIMATED").1
@@ -803,5 +813,46 @@ test "no file of a survey is overwritten" with scenarios {
     before = read_file("counts/{name}")
     expect run_survey("--herds {output}") == refusal(2, "{output} is already used by this count")
     expect read_file("counts/{name}") == before
+  })
+}
+
+type FewSeeds = List<u64> where 1 <= it.size <= 3
+
+test "a survey agrees with a plain model of its drives, in any order of rows and columns" (
+  seeds: FewSeeds,
+  min_overlap: SmallOverlap,
+  reach: Reach,
+) with scenarios {
+  options = "--min-overlap {min_overlap} --tolerance {reach.tolerance} --max-lag {reach.max_lag}"
+  with_tool(() => {
+    // The model is told the herds and the crowds of each drive, counted by itself.
+    var drives = List<List<Group>>(), driven = 0, crowds = List<Text>()
+    for at, seed in seeds {
+      (first, second) = model.random_sheets(seed)
+      write_entries("{at}/ann.csv", first)
+      write_entries("{at}/ben.csv", second)
+      write_file("{at}/route.csv", "{route_header}0,0,0\n10,0.089932,0\n1{at}.5,0.09,0\n")
+      driven += 105 + 10 * at
+
+      own = run_command("{at}/route.csv {at}/ann.csv {at}/ben.csv {options} --herds own.csv").stdout
+      crowds += crowds_in(own).map(km => "{km} in drive {at + 1}")
+      list = read_file("own.csv") else panic("the list is saved")
+      drives.push(list.replace("\"", "").lines()[1..].map(row => {
+        cells = row.split(',').list()
+        Group { ann: entries_at(cells[9], first), ben: entries_at(cells[10], second) }
+      }))
+    }
+
+    rows = List.filled_by(seeds.size, at => "{at}/route.csv,{at}/ann.csv,{at}/ben.csv")
+    write_file("drives.csv", "route,ann,ben\n{rows.join("\n")}")
+    output = run_command("--survey . {options}").stdout
+    expect plain_lines(output)[1..]
+      == model.survey_lines(drives, driven, crowds, min_overlap, reach)
+
+    reordered = rows.reversed().map(row => row.split(',').list().reversed().join(","))
+    write_file("drives.csv", "ben,ann,route\n{reordered.join("\n")}")
+    other = run_command("--survey . {options}").stdout
+    expect other.cut_text("ben noted").0 == output.cut_text("ann noted").0
+    expect other.cut_text("ESTIMATED").1 == output.cut_text("ESTIMATED").1
   })
 }

@@ -73,19 +73,35 @@ pub fn Group.map_title(self, number: Int) -> Text {
 
 // The report's lines from SEEN on, with no blank ones and with single spaces.
 pub fn report_lines(groups: [Group], crowds: [Text], min_overlap: Int, reach: Reach) -> List<Text> {
-  bands = [(0, 100), (100, 200), (200, 400), (400, 1000)].map(((from, to)) => Strip {
+  count_lines(groups, crowds, min_overlap) + doubt_lines([copy groups], min_overlap, reach)
+}
+
+// The same for a survey whose drives add up to this many hectometres.
+pub fn survey_lines(
+  drives: [List<Group>],
+  driven: Int,
+  crowds: [Text],
+  min_overlap: Int,
+  reach: Reach,
+) -> List<Text> {
+  groups = drives.flat_map(drive => drive)
+  count_lines(groups, crowds, min_overlap)
+    + density_lines(groups, driven, min_overlap)
+    + doubt_lines(drives, min_overlap, reach)
+}
+
+fn count_lines(groups: [Group], crowds: [Text], min_overlap: Int) -> List<Text> {
+  bands = bands_of(groups)
+  warnings =
+    crowds.map(at => "Check the herds from km {at}: they're too crowded to try every pairing.")
+  seen_lines(groups) + warnings + detection_lines(bands) + estimate_lines(bands, min_overlap)
+}
+
+fn bands_of(groups: [Group]) -> List<Strip> {
+  [(0, 100), (100, 200), (200, 400), (400, 1000)].map(((from, to)) => Strip {
     name: if from == 400 { "400+ m" } else { "{from}-{to} m" },
     groups: groups.filter(group => from <= group.from_road() < to),
   })
-
-  warnings =
-    crowds.map(at => "Check the herds from km {at}: they're too crowded to try every pairing.")
-  has_estimate = bands.any(band => band.counts().0 >= min_overlap)
-  seen_lines(groups)
-    + warnings
-    + detection_lines(bands)
-    + estimate_lines(bands, min_overlap)
-    + if has_estimate { doubt_lines(groups, reach) } else { [] }
 }
 
 fn seen_lines(groups: [Group]) -> List<Text> {
@@ -199,7 +215,7 @@ fn could_pair(ann: Entry, ben: Entry, reach: Reach) -> Bool {
 }
 
 // Tries each of ann's entries with each of ben's.
-fn doubt_lines(groups: [Group], reach: Reach) -> List<Text> {
+fn count_doubtful(groups: [Group], reach: Reach) -> Int {
   var doubtful = Set<Int>()
   for one, anns in groups {
     for other, bens in groups {
@@ -209,8 +225,61 @@ fn doubt_lines(groups: [Group], reach: Reach) -> List<Text> {
     }
   }
 
+  doubtful.size
+}
+
+fn doubt_lines(drives: [List<Group>], min_overlap: Int, reach: Reach) -> List<Text> {
+  groups = drives.flat_map(drive => drive)
+  if bands_of(groups).all(band => band.counts().0 < min_overlap) { return [] }
+
+  doubtful = drives.sum(drive => count_doubtful(drive, reach))
   shared = groups.count(group => group.is_shared())
-  if F64(doubtful.size) / F64(shared) <= 0.25 { return [] }
-  share = rate(doubtful.size, shared)
+  if F64(doubtful) / F64(shared) <= 0.25 { return [] }
+  share = rate(doubtful, shared)
   ["The estimate may be low: {share} of the herds seen by both could be paired another way."]
+}
+
+fn density_lines(groups: [Group], driven: Int, min_overlap: Int) -> List<Text> {
+  var rows = List<Text>(), thin = List<Text>()
+  for species in ["kudu", "nyala"] {
+    own = groups.filter(group => group.species() == species)
+    bands = bands_of(own)
+    var strip = 0, seen = 0, missed = 0
+    for at, far_edge in [100, 200, 400] {
+      if bands[at].counts().0 < min_overlap { break }
+      strip = far_edge
+      seen += bands[at].groups.sum(group => group.animals())
+      missed += bands[at].unseen().animals
+    }
+
+    if strip > 0 {
+      hectares = 2 * strip / 100 * driven
+      densities = "{per_km2(seen, hectares)} {per_km2(missed, hectares)}"
+      rows.push("{species} {strip} m {seen} {missed} {densities}")
+    } else if own.size > 0 {
+      thin.push(species)
+    }
+  }
+
+  var lines: List<Text> = ["DENSITY (animals in each species' strip, on both sides of the road)"]
+  if rows.size > 0 {
+    lines += ["species strip seen missed seen/km2 missed/km2"] + rows
+  }
+
+  if thin.size > 0 {
+    lines.push("No density for {thin.join(", ")}: too little overlap.")
+  }
+
+  uncertain = groups.filter(group => group.species() is "kudu/nyala" | "unknown")
+  if uncertain.size > 0 {
+    animals = uncertain.sum(group => group.animals()).with_noun("animal", "animals")
+    lines.push("Left out: {animals} of uncertain species.")
+  }
+
+  lines
+}
+
+fn per_km2(animals: Int, hectares: Int) -> Text {
+  hundredths = nearest(10_000 * animals, hectares)
+  "{hundredths / 100}.{hundredths / 10 % 10}{hundredths % 10}"
 }
