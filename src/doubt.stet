@@ -52,6 +52,13 @@ pub fn doubt_about(estimate: Estimate, herds: [Herd], tolerances: Tolerances) ->
 
 // The same for a survey. Sightings on different drives can't pair, so each is counted by itself.
 pub fn doubt_about_drives(estimate: Estimate, drives: [Pairing], tolerances: Tolerances) -> Doubt? {
+  spec in_doubt = drives.sum(drive => doubtful_in(drive.herds, tolerances))
+  spec shared =
+    drives.sum(drive => drive.herds.count(herd => herd.first.size > 0 and herd.second.size > 0))
+  claim (result is not none)
+    == (estimate.by_band.any(row => row.missed is not none) and 4 * in_doubt > shared)
+  claim if result is some(doubt) { doubt.doubtful == in_doubt and doubt.by_both == shared }
+
   if estimate.total is none { return none }
   doubtful = drives.sum(drive => count_doubtful(drive.herds, tolerances))
   by_both = drives.sum(drive => drive.herds.count(herd => herd.is_seen_by_both()))

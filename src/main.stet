@@ -220,16 +220,24 @@ fn find_drives(folder: NamedFile, list: DriveList) -> List<DriveFiles> {
 }
 
 fn count_survey(folder: NamedFile, options: Options) {
+  claim before save(_, protected, _) {
+    every read_input(file, _) returned _ { protected.has(file.path) }
+  }
+
   path = folder.path.inside("drives.csv") else panic("an argument is never an empty path")
   list_file = NamedFile { path, name: name_in(folder, "drives.csv") }
   list = read_input(list_file, text => DriveList.read(text))
-  drives = find_drives(folder, list) catch BadInput(e) { fail bad_input(list_file, e) }
-  survey =
-    Survey(drives.map(files => read_drive(files, options.bearings_from)), options.tolerances())
-  if options.herds is some(file) {
-    in_use = [list_file.path] + drives.flat_map(files => files.paths())
-    save(file, in_use, listing.survey_csv(survey.pairings))
+  listed = find_drives(folder, list) catch BadInput(e) { fail bad_input(list_file, e) }
+  var drives = List<Drive>(), in_use: List<Path> = [list_file.path]
+  for files in listed {
+    invariant every read_input(file, _) returned _ { in_use.has(file.path) }
+
+    in_use += files.paths()
+    drives.push(read_drive(files, options.bearings_from))
   }
+
+  survey = Survey(drives, options.tolerances())
+  if options.herds is some(file) { save(file, in_use, listing.survey_csv(survey.pairings)) }
 
   bands = options.bands.bands()
   estimate = Estimate(survey.herds, bands, options.min_overlap)
