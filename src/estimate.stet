@@ -22,7 +22,7 @@ pub spec fn Missed.follows_from(self, overlap: Overlap) -> Bool {
     and @animals == nearest(a * b * overlap.lone_animals, (m + 1) * (a + b))
 }
 
-spec fn nearest(dividend: Int, divisor: Int) -> Int {
+pub spec fn nearest(dividend: Int, divisor: Int) -> Int {
   if divisor <= 0 { 0 } else { (2 * dividend + divisor) / (2 * divisor) }
 }
 
