@@ -88,6 +88,37 @@ pub fn combine_both_ways(
   (forward, backward)
 }
 
+pub proof fn different_sheets_are_mirrored(
+  first: [Sighting],
+  second: [Sighting],
+  tolerances: Tolerances,
+  forward: [Herd],
+  backward: [Herd],
+) {
+  require forward == combine(first, second, tolerances).herds
+  require backward == combine(second, first, tolerances).herds
+
+  claim if first.sorted() != second.sorted() {
+    forward == mirrored(backward) or backward == mirrored(forward)
+  }
+
+  claim if first.is_empty() and second.is_empty() { forward.is_empty() }
+
+  spec one = first.sorted()
+  spec other = second.sorted()
+  prove sheet_key(one) <= sheet_key(other) or sheet_key(other) <= sheet_key(one)
+  prove if sheet_key(one) <= sheet_key(other) and sheet_key(other) <= sheet_key(one) {
+    one == other
+  }
+
+  prove accounts_for(forward, first, second)
+  if forward.size > 0 {
+    spec sighting = (forward[0].first + forward[0].second)[0]
+    prove forward[0].first.count_of(sighting) + forward[0].second.count_of(sighting) > 0
+    prove first.count_of(sighting) + second.count_of(sighting) > 0
+  }
+}
+
 pub fn mirrored(herds: [Herd]) -> List<Herd> { herds.map(herd => herd.mirrored()) }
 
 // Line numbers are compared last, so that the order of a sheet's rows can't matter either.
