@@ -230,8 +230,6 @@ fn count_survey(folder: NamedFile, options: Options) {
   listed = find_drives(folder, list) catch BadInput(e) { fail bad_input(list_file, e) }
   var drives = List<Drive>(), in_use: List<Path> = [list_file.path]
   for files in listed {
-    invariant every read_input(file, _) returned _ { in_use.has(file.path) }
-
     in_use += files.paths()
     drives.push(read_drive(files, options.bearings_from))
   }

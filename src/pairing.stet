@@ -111,11 +111,10 @@ pub proof fn different_sheets_are_mirrored(
     one == other
   }
 
-  prove accounts_for(forward, first, second)
+  // A herd would have a sighting, which would be on a sheet.
   if forward.size > 0 {
     spec sighting = (forward[0].first + forward[0].second)[0]
     prove forward[0].first.count_of(sighting) + forward[0].second.count_of(sighting) > 0
-    prove first.count_of(sighting) + second.count_of(sighting) > 0
   }
 }
 

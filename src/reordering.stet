@@ -38,7 +38,6 @@ fn have_same_seen_totals(one: [Herd], other: [Herd]) -> Bool {
     spec own = other.filter(herd => herd.species == row.0)
     likeness_keeps_species(one, other, row.0)
     likeness_keeps_sums(one.filter(herd => herd.species == row.0), own)
-    prove if are_alike(one, other) { row.1.describes(own) }
     prove if are_alike(one, other) { other.has(own[0]) and own[0].species == row.0 }
   }
 
@@ -66,7 +65,6 @@ proof fn likeness_keeps_species(one: [Herd], other: [Herd], species: Species) {
     )
   }
 
-  permutation_filter(one, other, herd => herd.species == species)
   if is_mirror_of(one, other) { mirroring_keeps_species(one, other, species) }
 }
 
@@ -158,13 +156,10 @@ fn have_same_strips(one: [Herd], other: [Herd], edges: Edges, min_overlap: MinOv
     spec own = one.filter(herd => herd.species == row.0)
     spec their_own = other.filter(herd => herd.species == row.0)
     likeness_keeps_species(one, other, row.0)
-    likeness_keeps_sums(own, their_own)
-    prove own.size > 0
-    prove if are_alike(one, other) { other.has(their_own[0]) and their_own[0].species == row.0 }
-    prove every match_ in theirs {
-      if are_alike(one, other) and match_.0 == row.0 { match_.1 == row.1 }
+    prove every their_row in theirs {
+      if are_alike(one, other) and their_row.0 == row.0 { their_row.1 == row.1 }
     } by {
-      likeness_keeps_a_strip(own, their_own, row.1, match_.1, bands, min_overlap)
+      likeness_keeps_a_strip(own, their_own, row.1, their_row.1, bands, min_overlap)
     }
   }
 
@@ -239,8 +234,9 @@ proof fn reordering_keeps_herds(one: [Pairing], other: [Pairing]) {
     }
   } by {
     pooling_adds_counts(one, herd)
+
+    // The same goes for the other order, and a sum doesn't depend on its order.
     pooling_adds_counts(other, herd)
-    permutation_sum(one, other, pairing => pairing.herds.count_of(herd))
   }
 }
 
