@@ -41,4 +41,5 @@ None.
 - A path leaves the folder if it starts with `/`, if its `..` go above the folder at any point, or if a link takes it outside. A link to another file in the folder is followed.
 - A hard or symbolic link to a sheet is the same sheet. A copy of one isn't noticed.
 - All of `drives.csv` is checked before any file that it lists is read. Only the first mistake is named.
+- A count in a sentence has commas, as in "Left out: 7,219 animals", and one in a table has none.
 - In a survey's list of herds, each drive's herds are numbered from 1.

@@ -3,7 +3,8 @@
 Two rangers ride one counting route, and each notes the herds they see. `gamecount` places both
 sheets on the map and pairs them, allowing for a herd that one ranger split in two or saw later
 around a bend. It prints the combined count, each ranger's detection rate by distance, and an
-estimate of the herds that both missed.
+estimate of the herds that both missed. It can also count a survey of several drives, and give each
+species' density.
 
     stet build
     tmp/main example/route.csv example/ann.csv example/ben.csv --herds tmp/herds.csv --map tmp/map.svg
@@ -47,6 +48,7 @@ Each ranger's sheet has a row for each sighting, in any order:
 
 | Option | Default | Does |
 |-|-|-|
+| `--survey FOLDER` | | counts a survey, in place of the three files |
 | `--herds FILE` | | saves the combined herds as CSV, with the lines of the sheets that each came from |
 | `--map FILE` | | saves an SVG map, whose herds are numbered as in that list |
 | `--bearings-from vehicle` | `north` | takes 0 as straight ahead, and 90 as to the right |
@@ -82,6 +84,53 @@ and 98% at five. An estimate with no warning can still be low.
 
 NOTES.md has the rules for pairing.
 
+## A survey
+One drive seldom has enough overlap for a species, so the same two rangers' drives can be counted
+together.
+
+    tmp/main --survey example --bands 200,400 --herds tmp/herds.csv
+
+The folder's `drives.csv` has exactly three columns, in any order: `route`, and one headed with each
+ranger's name. Each row is a drive, numbered from 1, and its paths are relative to the folder.
+
+    route,ann,ben
+    route.csv,ann.csv,ben.csv
+    route.csv,day2/ann.csv,day2/ben.csv
+
+A route may be driven again. But a sheet that's listed twice, by any path, is a mistake in
+`drives.csv`. So is a path that leaves the folder, a blank cell, wrong or repeated headings, or no
+drives. Then nothing is printed or saved but the message.
+
+Each drive is paired by itself, with the options given. The herds of all the drives are then counted
+and estimated together, and the warning adds up each drive's two counts. `--herds` saves each drive's
+own list in turn, with a first column `drive`. A survey has no `--map`. Its report has one more
+section, before any warning:
+
+    Game count of 2 drives, 50 km in all, with bearings from true north
+    ...
+    DENSITY (animals in each species' strip, on both sides of the road)
+    species     strip  seen  missed  seen/km2  missed/km2
+    wildebeest  200 m   375       0     18.75        0.00
+    No density for gemsbok, giraffe, kudu, springbok, zebra: too little overlap.
+    Left out: 65 animals of uncertain species.
+
+- A species' herds are those whose combined species is that one name. Those that remain a choice or
+  `unknown` are left out, at any distance.
+- Its strip runs out from the road, band by band, and stops before the first band where fewer than
+  `--min-overlap` of its own herds were seen by both. It never includes the last band, which has no
+  far edge. If the first band falls short, the species has no density.
+- `seen` is its animals in the strip. `missed` adds up the rounded missed animals of each of the
+  strip's bands, worked out from this species' herds alone.
+- Each is divided by the area, which is twice the strip times the length of all the drives, including
+  those where it wasn't seen. A drive's length is between the two readings in its own report's
+  heading. Halves are rounded up.
+
+Mind these limits when you set a quota:
+- A herd that's seen on two drives counts in both, so the seen totals aren't a population.
+- A density holds only near the road. Animals may be scarcer or commoner beyond the strip.
+- A density that barely has enough overlap tends to be high, since a lucky count is likelier to reach
+  the minimum.
+
 ## What's proved, and what's only tested
 Proved of the route: no count is made on one that has a leg over the limit, by the program's own
 measure of distance. That measure, that a route within the limit is accepted, and the lines that a
@@ -108,8 +157,23 @@ Proved, for any sightings once they've been read and placed, in every run that f
   two counts, and swapping the rangers changes neither it nor them. This too takes distances as the
   program measures them. Printing it, with its percentage, is only tested.
 
+Proved of a survey, on the same terms:
+- Its herds are exactly those of its drives counted one by one, in order, so each sighting is in just
+  one. The totals and the estimate are worked out by the same proved code as a drive's.
+- The warning is called for exactly when the sums of the drives' counts say, with those sums.
+- Each species that's certain gets its strip, and its seen and missed animals, by the rules above,
+  from its own herds alone. All other herds' animals are left out. The division by the area is
+  rounded as above.
+- Reordering the drives changes no seen total, species' row, estimate or strip, nor the animals in a
+  strip or left out, nor the length. Nor does swapping the rangers' columns. For a swap, a drive whose
+  two sheets have the very same sightings on the same lines is only tested.
+
 The proofs stop at those figures. Only tested:
-- Reading the options and the files, and placing sightings on the map.
+- Reading the options and the files, and placing sightings on the map. That includes finding the
+  mistakes in `drives.csv`.
+- The order of a survey's densities, that each is printed from the right figures, and that reordering
+  `drives.csv` keeps the warning. Generated surveys are compared with the plain model too. On a
+  simulated survey of 500 drives, the densities add up to within 10% of the truth.
 - The detection rates, the standard error as the root of the variance, and all that's printed or
   saved. On generated drives, the figures in the report, the list and the map's titles are compared
   with a plain model, which is told which sightings were put together. Positions have examples only.
@@ -122,5 +186,5 @@ The proofs stop at those figures. Only tested:
   are independent, and its herds stand still.
 
 Checked at run time: an output is never saved over an input. It's proved that no file is changed
-without that check against all three inputs. Another program could still swap a file between the
-check and the save.
+without that check against all three inputs, or in a survey against each file that was read. Another
+program could still swap a file between the check and the save.
