@@ -1,7 +1,7 @@
 # Notes
 
 ## Open questions about the spec
-None.
+- What if one mark is on incompatible species, such as a kudu and a zebra? The ticket on marks makes them one herd "however much their rows differ", but SPEC.md says that such sightings never merge (rule 2). Rule 2 is kept: the mark is refused as a mistake in a sheet, for the rangers to correct the species or the mark. Should one ranger's species win instead?
 
 ## Rules that must always hold
 1. Every sighting is in exactly one combined herd: none is lost, and none is counted twice.
@@ -18,14 +18,21 @@ None.
 12. A density uses only that species' herds, in bands where they have enough overlap, and keeps seen apart from missed.
 13. Reordering the rows or columns of `drives.csv` changes no total, estimate or density.
 14. No survey is counted that lists a sheet twice, by any path, or a path that leaves its folder.
+15. Sheets with no marks count exactly as they did before there were marks.
+16. A marked herd holds all of its drive's sightings with its mark, and no others.
+17. No count is made with a mark that's on only one sheet, or that would break rule 2.
 
 ## Other rules
+- Only unmarked sightings are paired by the program, just as if the marked rows weren't on the sheets. The next four rules are about them alone.
 - Two sightings can pair if their places on the map are within `--tolerance`, plus a quarter of their mean distance, plus a tenth of the road between them, and neither count is over three times the other.
 - Two sightings can be a split of the other ranger's one if each is that near it, and their sum is closer to its count than either alone, and within a factor of 1.5. Its nearest neighbours are tried first. If it has over 30 possible splits, the rest are left untried, and the report warns of a crowd. A herd split in three leaves a part as a herd of its own.
 - One ranger's sightings merge only as such a split, so a herd that a ranger noted twice is counted twice.
 - Of all the possible pairs and splits, the set that fits best overall is chosen. So a split that fits poorly can lose to a close pair with one of its parts. Where similar herds are too crowded to try every set, the report says so, and gives the best that was found. Even there, two sightings that could pair are never both left alone.
 - Species are compatible if they could be the same animal, as `kudu` is with `kudu/nyala` and `unknown`.
 - Species are compared whatever their case, spacing, invisible characters and style of apostrophe (' or ’), and otherwise exactly: "gnu" isn't "wildebeest". A herd takes the names that all its sightings allow. A tab or a line break in a name is a space, and a name with any other control character or a direction mark is refused.
+- A mark's sightings must all allow one name, so `kudu/nyala`, `nyala/eland` and `eland/kudu` can't share a mark.
+- The spaces that are dropped around a mark include tabs and no-break spaces. The heading `same_herd` is read like the others: in any case, and refused if it's there twice.
+- A drive's marks are checked once both of its sheets are read. Only one wrong mark is named, at the first line that has it.
 - Where the rangers disagree on a herd's size, the larger count is taken, since a hidden animal is likelier than an imagined one.
 - Species are pooled in the detection rates and the estimate, since one drive seldom has enough overlap for each. Only a survey's densities take each species by itself.
 - A herd's distance from the road is the mean of its sightings'. Each is measured to the nearest point of the road within twice the noted distance's drive. A herd on a band's edge is in the further band.
