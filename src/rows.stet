@@ -1,5 +1,6 @@
 // Reads the rows of a CSV file that a person typed, and says which line is at fault.
 import csv
+import unicode
 
 const separators: List<csv.Separator> = [',', ';', '\t', '|']
 const min_numbers_in_row = 3  // A route's row has three, and a sheet's has four.
@@ -10,9 +11,9 @@ pub data BadInput { line: Int?, message: Text }
 pub type Row { pub readonly line: Int, cells: Map<Text, Text> }
 
 // Finds `columns` by their headings, in any order or case. Other columns and empty rows are
-// skipped.
-pub fn read_rows(text: Str, columns: [Str]) -> List<Row> {
-  parse_rows(text, columns) catch csv.ParseError(e) { fail bad_csv(e) }
+// skipped. An `optional` column is read too, if it's there.
+pub fn read_rows(text: Str, columns: [Str], optional: [Str] = []) -> List<Row> {
+  parse_rows(text, columns, optional) catch csv.ParseError(e) { fail bad_csv(e) }
 }
 
 // For a file whose columns aren't all known. Returns its headings as they're typed, and their line.
@@ -26,12 +27,13 @@ fn bad_csv(error: csv.ParseError) -> BadInput {
   BadInput { line: error.line, message: "{error.kind.message()}" }
 }
 
-fn parse_rows(text: Str, columns: [Str]) -> List<Row> {
+fn parse_rows(text: Str, columns: [Str], optional: [Str]) -> List<Row> {
   separator = separator_of(text, columns)
   var reader = csv.reader(text, separator)
   headings = read_headings(edit reader)
   refuse_swallowed_rows(reader, separator)
-  places = columns.map(column => place_of(column, headings, columns, reader.line))
+  wanted = columns + optional.filter(column => headings.has(column))
+  places = wanted.map(column => place_of(column, headings, columns, reader.line))
 
   var rows = List<Row>()
   while next_filled_row(edit reader) {
@@ -41,7 +43,7 @@ fn parse_rows(text: Str, columns: [Str]) -> List<Row> {
 
     refuse_swallowed_rows(reader, separator)
     var cells = Map<Text, Text>()
-    for at, column in columns { cells[column] = reader.row[places[at]].trim() }
+    for at, column in wanted { cells[column] = reader.row[places[at]].trim() }
     rows.push(Row { line: reader.line, cells })
   }
 
@@ -103,6 +105,11 @@ fn is_number(text: Str) -> Bool { text.trim().to_float() is not none }
 
 pub fn Row.text(self, column: Str) -> Text {
   @cells.get(column) else panic("only the columns that were asked for are read")
+}
+
+// It's empty if the cell is blank, or the file has no such column.
+pub fn Row.optional_text(self, column: Str) -> Text {
+  if @cells.get(column) is some(text) { unicode.trim(text) } else { "" }
 }
 
 pub fn Row.bad_cell(self, column: Str, expected: Str) -> BadInput {

@@ -13,6 +13,13 @@ pub fn sheet(rows: [Str]) -> List<Sighting> {
   read_sightings("{sheet_header}{rows.join("\n")}", Route.read(route_text), :north)
 }
 
+pub const marked_header = "odometer_km,species,size,distance_m,bearing,same_herd\n"
+
+// Reads rows such as "1.5,kudu,4,200,90,A".
+pub fn marked_sheet(rows: [Str]) -> List<Sighting> {
+  read_sightings("{marked_header}{rows.join("\n")}", Route.read(route_text), :north)
+}
+
 // Few values, so that generated sightings often compete and tie.
 pub table Kind | text: Str {
   kudu         | "kudu"

@@ -21,14 +21,18 @@ pub data Sighting {
   distance: Metres,  // From the vehicle, as the ranger noted it.
   position: Position,
   off_road: Metres,  // From the nearest point of the road.
+  mark: Text,        // Shared by sightings that the rangers know were one herd, or else empty.
   line: Int,
 }
 
 pub Sighting is Ordered
 
+pub fn Sighting.is_marked(self) -> Bool { @mark != "" }
+
 pub fn read_sightings(text: Str, route: Route, origin: BearingOrigin) -> List<Sighting> {
-  read_rows(text, ["odometer_km", "species", "size", "distance_m", "bearing"])
-    .map(row => read_sighting(row, route, origin))
+  read_rows(text, ["odometer_km", "species", "size", "distance_m", "bearing"], optional: [
+    "same_herd",
+  ]).map(row => read_sighting(row, route, origin))
 }
 
 fn read_sighting(row: Row, route: Route, origin: BearingOrigin) -> Sighting {
@@ -53,7 +57,8 @@ fn read_sighting(row: Row, route: Route, origin: BearingOrigin) -> Sighting {
 
   // Twice the distance reaches past a bend, to where the road passes the herd.
   off_road = to_metres(route.distance_from_road(position, odometer, 2 * distance))
-  Sighting { odometer, species, size, distance, position, off_road, line: row.line }
+  mark = row.optional_text("same_herd")
+  Sighting { odometer, species, size, distance, position, off_road, mark, line: row.line }
 }
 
 fn read_size(text: Str) -> HerdSize? { HerdSize.of(try text.to_int()) }

@@ -1,5 +1,5 @@
 import ./rows { BadInput }
-import ./samples { route_text, sheet, sheet_header }
+import ./samples { marked_sheet, route_text, sheet, sheet_header }
 
 test "a sighting is placed by its distance and bearing" {
   kudu = sheet(["2,Kudu,4,200,30"])[0]
@@ -80,4 +80,43 @@ test "two ditto marks don't swallow the row between them" {
     line: some(3),
     ..,
   }
+}
+
+test "a mark is any text, without the spaces around it" {
+  (cell, mark) = each(
+    (" A ", "A"),
+    ("a", "a"),
+    ("07", "07"),
+    ("\tby  the dam\u{a0}", "by  the dam"),
+    (`"1, left"`, "1, left"),
+  )
+  expect marked_sheet(["1,kudu,4,100,90,{cell}"])[0].mark == "{mark}"
+}
+
+test "a blank cell is no mark, and the same as having no column" {
+  blank = each("", "  ", "\u{a0}", `""`)
+  expect marked_sheet(["1,kudu,4,100,90,{blank}"]) == sheet(["1,kudu,4,100,90"])
+  expect not sheet(["1,kudu,4,100,90"])[0].is_marked()
+}
+
+test "the column of marks may be anywhere and in any case, but only once" {
+  route = Route.read(route_text)
+  expect read_sightings("Same_Herd,{sheet_header}A,1,kudu,4,100,90", route, :north)[0].mark == "A"
+  expect read_sightings("same_herd,same_herd,{sheet_header}", route, :north) fails BadInput {
+    line: some(1),
+    message: "two columns have the same name",
+  }
+
+  expect read_sightings("same_herd,species,size,distance_m,bearing", route, :north) fails BadInput {
+    line: none,
+    message: "no odometer_km column: the first row must name odometer_km, species, size, distance_m, bearing",
+  }
+}
+
+test "ditto marks under a mark are refused" {
+  expect marked_sheet([
+    "1,kudu,4,100,90,A",
+    `2,kudu,5,100,90,"`,
+    `3,kudu,6,100,90,"`,
+  ]) fails BadInput { line: some(3), .. }
 }
