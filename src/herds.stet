@@ -43,6 +43,15 @@ fn Herd.new(ranger: Ranger, sighting: Sighting) -> Herd {
   }
 }
 
+// One herd of all these sightings. Returns none if there's no species that they could all be.
+pub fn Herd.of(first: [Sighting], second: [Sighting]) -> Herd? {
+  require first.size > 0
+
+  var species = first[0].species
+  for sighting in first + second { species = try species.common_with(sighting.species) }
+  Herd { species, first: copy first, second: copy second }
+}
+
 // Returns none if the sighting is of an incompatible species.
 fn Herd.joined_by(self, ranger: Ranger, sighting: Sighting) -> Herd? {
   claim (result is not none)

@@ -13,6 +13,7 @@ import ./drive_list { DriveList, leaves_folder }
 import ./estimate { Estimate, MinOverlap }
 import ./listing
 import ./map
+import ./marks
 import ./matches { Tolerances }
 import ./pairing
 import ./report { Names }
@@ -123,6 +124,10 @@ fn read_drive(files: DriveFiles, origin: BearingOrigin) -> Drive {
   route = read_input(files.route, text => Route.read(text))
   first = read_input(files.first, text => read_sightings(text, route, origin))
   second = read_input(files.second, text => read_sightings(text, route, origin))
+  _ = marks.marked_herds(first, second) catch e {
+    fail bad_input(if e.ranger == :first { files.first } else { files.second }, e.mistake)
+  }
+
   Drive { route, first, second }
 }
 

@@ -3,7 +3,7 @@ import server/scenarios {
   CommandResult, check_all_or_nothing, read_file, run_command, start_command, write_file,
 }
 import ./model { Entry, Group, Reach }
-import ./samples { route_text, sheet_header }
+import ./samples { marked_header, route_text, sheet_header }
 
 // A split, a herd seen around the bend, a doubtful species, and a herd that each saw alone.
 const ann = """
@@ -854,5 +854,63 @@ test "a survey agrees with a plain model of its drives, in any order of rows and
     other = run_command("--survey . {options}").stdout
     expect other.cut_text("ben noted").0 == output.cut_text("ann noted").0
     expect other.cut_text("ESTIMATED").1 == output.cut_text("ESTIMATED").1
+  })
+}
+
+// Writes a sheet that has the column same_herd, from rows with spaces between them.
+fn write_marked(name: Str, rows: Str) {
+  write_file(name, marked_header + rows.words().list().join("\n"))
+}
+
+// Runs the scene with these rows on the sheets, and a road that runs north for 5 km.
+fn with_marks(first: Str, second: Str, scene: fn()) {
+  with_tool(() => {
+    write_file("route.csv", "{route_header}0,-24.000,31.5\n5,-23.955,31.5\n")
+    write_marked("ann.csv", first)
+    write_marked("ben.csv", second)
+    scene()
+  })
+}
+
+test "a mark that's on one sheet is refused, and nothing is saved" with scenarios {
+  sheets = each("ann.csv ben.csv", "ben.csv ann.csv")
+  with_marks(
+    "1.0,impala,12,50,90,A 2.0,zebra,6,50,90,B",
+    "1.0,impala,12,50,90,A 2.0,zebra,6,50,90,",
+    () => {
+      expect run_command("route.csv {sheets} --herds herds.csv --map map.svg")
+        == refusal(1, `ann.csv:3: same_herd "B" isn't on the other ranger's sheet`)
+      expect read_file("herds.csv") is none and read_file("map.svg") is none
+    },
+  )
+}
+
+test "a mark on incompatible species is refused, and nothing is saved" with scenarios {
+  with_marks("1,impala,12,50,90, 2,kudu,6,50,90,A", "2,zebra,6,50,90,A", () => {
+    expect count("--herds herds.csv --map map.svg")
+      == refusal(1, `ann.csv:3: same_herd "A" is on species that can't be one herd: kudu, zebra`)
+    expect read_file("herds.csv") is none and read_file("map.svg") is none
+  })
+}
+
+// Runs the scene with a survey in the folder counts. On its first drive, a herd is marked A.
+fn with_marked_survey(days: [Str], scene: fn()) {
+  with_tool(() => {
+    rows = days.map(day => "route.csv,{day}/ann.csv,{day}/ben.csv\n")
+    write_file("counts/drives.csv", "route,ann,ben\n{rows.join("")}")
+    write_file("counts/route.csv", "{route_header}0,-24.000,31.5\n5,-23.955,31.5\n")
+    write_marked("counts/mon/ann.csv", "1.0,impala,4,60,90,A")
+    write_marked("counts/mon/ben.csv", "1.0,impala,13,60,90,A")
+    scene()
+  })
+}
+
+test "a mark on another drive's sheet doesn't make up for a missing one" with scenarios {
+  with_marked_survey(["mon", "tue"], () => {
+    write_day("tue", "1.0,impala,30,60,90", "")
+    write_marked("counts/tue/ben.csv", "1.0,impala,5,60,90,A")
+    expect run_survey("--min-overlap 2 --herds herds.csv")
+      == refusal(1, `counts/tue/ben.csv:2: same_herd "A" isn't on the other ranger's sheet`)
+    expect read_file("herds.csv") is none
   })
 }
