@@ -78,7 +78,13 @@ pub fn Herd.sightings_by(self, ranger: Ranger) -> [Sighting] {
 
 pub fn Herd.is_seen_by_both(self) -> Bool { @first.size > 0 and @second.size > 0 }
 
-pub fn Herd.is_split(self) -> Bool { @first.size > 1 or @second.size > 1 }
+// True if the rangers matched it by hand.
+pub fn Herd.is_marked(self) -> Bool {
+  @first.any(sighting => sighting.is_marked()) or @second.any(sighting => sighting.is_marked())
+}
+
+// True if the program took it for a herd that one ranger split in two.
+pub fn Herd.is_split(self) -> Bool { not @is_marked() and (@first.size > 1 or @second.size > 1) }
 
 pub fn animals_in(sightings: [Sighting]) -> Int { sightings.sum(sighting => sighting.size) }
 

@@ -914,3 +914,161 @@ test "a mark on another drive's sheet doesn't make up for a missing one" with sc
     expect read_file("herds.csv") is none
   })
 }
+
+test "a marked herd may be in any number of parts, and isn't called a split" with scenarios {
+  first = "1.0,impala,30,80,90,A 3.0,zebra,6,150,270,"
+  second = "1.0,impala,10,80,90,A 1.0,impala,10,70,90,A 1.0,impala,10,90,90,A 3.0,zebra,6,150,270,"
+  expected = """
+    Game count from km 0 to 5, with bearings from true north
+
+    SEEN
+    species     herds  by both  animals
+    impala          1        1       30
+    zebra           1        1        6
+    total seen      2        2       36
+
+    ann noted 36 animals in 2 sightings.
+    ben noted 36 animals in 4 sightings.
+    They matched 1 herd by hand.
+
+    DETECTION (a ranger's rate is their share of the herds that the other saw)
+    from road  both  only ann  only ben  ann's rate  ben's rate
+    0-100 m       1         0         0  100% (1/1)  100% (1/1)
+    100-200 m     1         0         0  100% (1/1)  100% (1/1)
+    200-400 m     0         0         0           -           -
+    400+ m        0         0         0           -           -
+
+    ESTIMATED (missed by both rangers, and not included in the seen totals)
+    No estimate: too little overlap. No band has 7 herds seen by both.
+
+    """
+  with_marks(first, second, () => { expect count() == CommandResult { stdout: expected } })
+}
+
+test "a mark beats the limits on counts, places and lag" with scenarios {
+  second = """
+    same_herd,odometer_km,species,size,distance_m,bearing
+     A ,3.5,giraffe,2,450,270
+    a,0.5,kudu,13,60,90
+    """
+  expected = """
+    Game count from km 0 to 5, with bearings from true north
+
+    SEEN
+    species     herds  by both  animals
+    giraffe         1        1        3
+    kudu            1        1       13
+    total seen      2        2       16
+
+    ann noted 7 animals in 2 sightings.
+    ben noted 15 animals in 2 sightings.
+    They matched 2 herds by hand.
+
+    DETECTION (a ranger's rate is their share of the herds that the other saw)
+    from road  both  only ann  only ben  ann's rate  ben's rate
+    0-100 m       1         0         0  100% (1/1)  100% (1/1)
+    100-200 m     0         0         0           -           -
+    200-400 m     1         0         0  100% (1/1)  100% (1/1)
+    400+ m        0         0         0           -           -
+
+    ESTIMATED (missed by both rangers, and not included in the seen totals)
+    No estimate: too little overlap. No band has 7 herds seen by both.
+
+    """
+  with_marks("0.5,kudu,4,60,90,a 2.0,giraffe,3,50,90,A", "", () => {
+    write_file("ben.csv", second)
+    expect count() == CommandResult { stdout: expected }
+  })
+}
+
+test "an unmarked sighting never joins a marked herd, but pairs as usual" with scenarios {
+  first = "1.0,impala,12,50,90,x 2.0,zebra,5,150,90,7 2.0,zebra,9,160,90,7 4.0,impala,20,70,90,"
+  second = """
+    1.0,impala,12,50,90, 1.3,impala,11,250,90,x 2.0,zebra,8,150,90,7 2.0,zebra,8,170,90,7
+    4.0,impala,9,70,90, 4.0,impala,10,70,90,
+    """
+  expected = """
+    Game count from km 0 to 5, with bearings from true north
+
+    SEEN
+    species     herds  by both  animals
+    impala          3        2       44
+    zebra           1        1       16
+    total seen      4        3       60
+
+    ben noted 58 animals in 6 sightings.
+    ann noted 46 animals in 4 sightings.
+    One of them split 1 herd in two.
+    They matched 2 herds by hand.
+
+    DETECTION (a ranger's rate is their share of the herds that the other saw)
+    from road  both  only ben  only ann  ben's rate  ann's rate
+    0-100 m       1         1         0  100% (1/1)   50% (1/2)
+    100-200 m     2         0         0  100% (2/2)  100% (2/2)
+    200-400 m     0         0         0           -           -
+    400+ m        0         0         0           -           -
+
+    ESTIMATED (missed by both rangers, and not included in the seen totals)
+    No estimate: too little overlap. No band has 7 herds seen by both.
+
+    """
+  with_marks(first, second, () => {
+    expect run_command("route.csv ben.csv ann.csv") == CommandResult { stdout: expected }
+  })
+}
+
+test "each drive of a survey has its own marks" with scenarios {
+  expected = """
+    Game count of 3 drives, 15 km in all, with bearings from true north
+
+    SEEN
+    species     herds  by both  animals
+    impala          4        2       61
+    total seen      4        2       61
+
+    ann noted 42 animals in 3 sightings.
+    ben noted 28 animals in 3 sightings.
+    They matched 2 herds by hand.
+
+    DETECTION (a ranger's rate is their share of the herds that the other saw)
+    from road  both  only ann  only ben  ann's rate  ben's rate
+    0-100 m       2         1         1   67% (2/3)   67% (2/3)
+    100-200 m     0         0         0           -           -
+    200-400 m     0         0         0           -           -
+    400+ m        0         0         0           -           -
+
+    ESTIMATED (missed by both rangers, and not included in the seen totals)
+    from road    herds  std. error  animals
+    0-100 m        0.3         0.7        3
+    these bands    0.3         0.7        3
+    No estimate for 100-200 m, 200-400 m, 400+ m: too little overlap. A band needs 2 herds seen by both.
+
+    DENSITY (animals in each species' strip, on both sides of the road)
+    species  strip  seen  missed  seen/km2  missed/km2
+    impala   100 m    61       3     20.33        1.00
+
+    """
+  with_marked_survey(["mon", "tue", "wed"], () => {
+    write_marked("counts/tue/ann.csv", "1.0,impala,30,60,90,A")
+    write_marked("counts/tue/ben.csv", "1.0,impala,5,60,90,A")
+    write_day("wed", "2.0,impala,8,50,90", "4.0,impala,10,50,270")
+    expect run_survey("--min-overlap 2") == CommandResult { stdout: expected }
+  })
+}
+
+test "a marked herd takes its place along the route in the list and on the map" with scenarios {
+  expected = """
+    herd,odometer_km,species,animals,latitude,longitude,from_road_m,first_count,second_count,first_lines,second_lines
+    1,1,gnu,2,0.00899,0.00045,50,2,0,3,
+    2,2,kudu,9,0.03148,0.00135,150,4,9,2,2 and 3 and 4
+    3,3,gnu,7,0.02698,0.00045,50,0,7,,5
+
+    """
+  with_tool(() => {
+    write_marked("ann.csv", "5,unknown,4,300,90,A 1,gnu,2,50,90,")
+    write_marked("ben.csv", "4,kudu,3,100,90,A 2,kudu,3,100,90,A 3,kudu,3,100,90,A 3,gnu,7,50,90,")
+    expect count("--herds herds.csv --map map.svg").exit_code == 0
+    expect read_file("herds.csv") == expected
+    expect read_file("map.svg")?.contains("<title>Herd 2 at km 2: 9 kudu</title>") == true
+  })
+}

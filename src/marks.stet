@@ -23,6 +23,10 @@ pub fn marked_herds(first: [Sighting], second: [Sighting]) -> List<Herd> {
   herds
 }
 
+pub fn unmarked(sheet: [Sighting]) -> List<Sighting> {
+  sheet.filter(sighting => not sighting.is_marked())
+}
+
 fn by_mark(sheet: [Sighting]) -> Map<Text, List<Sighting>> {
   sheet.filter(sighting => sighting.is_marked()).group_by(sighting => sighting.mark)
 }

@@ -2,6 +2,7 @@
 part proofs/pairing
 
 import ./herds { Herd, accounts_for, gather, joins_labels, keeps_animals, label_agrees }
+import ./marks { marked_herds, unmarked }
 import ./matches {
   Match, Tolerances, can_pair, could_be_one_herd, find_matches, has_pairs_of, is_in_route_order,
   is_near,
@@ -10,7 +11,7 @@ import ./search { is_group, is_matched }
 import ./sightings { Sighting }
 
 pub data Pairing {
-  herds: List<Herd>,   // In order along the route.
+  herds: List<Herd>,   // From `combine`, they're in order along the route.
   crowded: List<Int>,  // Odometer readings from which there were too many pairings to try them all.
 }
 
@@ -44,11 +45,11 @@ pub spec fn joins_only_near(herd: Herd, tolerances: Tolerances) -> Bool {
 }
 
 // Ties are broken by the order of the sheets, so that order comes from what they hold. Which ranger
-// was named first then can't matter.
+// was named first then can't matter. The sheets' marks must have passed `marked_herds`.
 pub fn combine(first: [Sighting], second: [Sighting], tolerances: Tolerances) -> Pairing {
   claim accounts_for(result.herds, first, second), keeps_animals(result.herds, first, second)
   claim leaves_no_pair_apart(result.herds, first, second, tolerances)
-  claim every herd in result.herds { joins_only_near(herd, tolerances) }
+  claim every herd in result.herds { herd.is_marked() or joins_only_near(herd, tolerances) }
   claim if sheet_key(first.sorted()) <= sheet_key(second.sorted()) {
     result.herds == combine_in_order(first.sorted(), second.sorted(), tolerances).herds
   } else {
@@ -120,12 +121,29 @@ pub proof fn different_sheets_are_mirrored(
 
 pub fn mirrored(herds: [Herd]) -> List<Herd> { herds.map(herd => herd.mirrored()) }
 
-// Line numbers are compared last, so that the order of a sheet's rows can't matter either.
+// Line numbers and marked sightings are compared last, so that neither they nor the order of a
+// sheet's rows can sway the pairing.
 fn sheet_key(sheet: [Sighting]) -> (List<Sighting>, List<Sighting>) {
-  (sheet.map(sighting => Sighting { ..sighting, line: 0 }), copy sheet)
+  (unmarked(sheet).map(sighting => Sighting { ..sighting, line: 0 }), copy sheet)
 }
 
 fn combine_in_order(first: [Sighting], second: [Sighting], tolerances: Tolerances) -> Pairing {
+  proved require is_in_route_order(first), is_in_route_order(second)
+
+  claim accounts_for(result.herds, first, second), keeps_animals(result.herds, first, second)
+  claim leaves_no_pair_apart(result.herds, first, second, tolerances)
+  claim every herd in result.herds { herd.is_marked() or joins_only_near(herd, tolerances) }
+
+  by_hand = marked_herds(first, second) catch _ { panic("the marks were checked on reading") }
+  guessed = pair_up(unmarked(first), unmarked(second), tolerances)
+  Pairing {
+    herds: (guessed.herds + by_hand).sorted_by(herd => herd.odometer()),
+    crowded: guessed.crowded,
+  }
+}
+
+// The program's own guess, with the herds in no set order.
+fn pair_up(first: [Sighting], second: [Sighting], tolerances: Tolerances) -> Pairing {
   proved require is_in_route_order(first), is_in_route_order(second)
 
   claim accounts_for(result.herds, first, second), keeps_animals(result.herds, first, second)
@@ -138,8 +156,5 @@ fn combine_in_order(first: [Sighting], second: [Sighting], tolerances: Tolerance
   choice = search.choose(candidates, order)
   herds = gather(first, second, choice.labels)
   proof rule_six_holds(herds, choice.labels, candidates.matches, first, second, tolerances)
-  Pairing {
-    herds: herds.sorted_by(herd => herd.odometer()),
-    crowded: choice.crowded.map(at => odometers[at]),
-  }
+  Pairing { herds, crowded: choice.crowded.map(at => odometers[at]) }
 }

@@ -1,4 +1,4 @@
-import ./samples { Notes, sheet, sheet_of }
+import ./samples { Notes, marked_sheet, sheet, sheet_of }
 
 // For each herd, the rows of each sheet that it holds, counting from 1.
 fn rows(first: [Str], second: [Str]) -> Text {
@@ -127,4 +127,17 @@ test "neither the rows' order nor the rangers' changes the herds" (first: Notes,
 test "a herd isn't counted twice for a difference in its name that can't be seen" {
   name = each("grant's\u{a0}gazelle", "grant's gazelle\u{200b}", "grant\u{2019}s gazelle")
   expect rows(["1,grant's gazelle,4,100,90"], ["1,{name},4,100,90"]) == "1:1"
+}
+
+test "a marked herd doesn't sway how the other sightings are paired" (first: Notes, second: Notes) {
+  // It comes first on one sheet, and last on the other.
+  (ours, theirs) = each(("0", "2"), ("2", "0"))
+  combined = combine(
+    sheet_of(first) + marked_sheet(["{ours},kudu,4,60,90,A", "1.1,kudu,4,60,90,A"]),
+    sheet_of(second) + marked_sheet(["{theirs},kudu,4,60,90,A"]),
+    Tolerances {},
+  )
+  alone = combine(sheet_of(first), sheet_of(second), Tolerances {})
+  expect combined.herds.filter(herd => not herd.is_marked()) == alone.herds
+  expect combined.crowded == alone.crowded
 }

@@ -58,6 +58,10 @@ pub fn seen_section(herds: [Herd], crowded: [Text], names: Names) -> Text {
     text += "One of them split {total.splits.with_noun("herd", "herds")} in two.\n"
   }
 
+  if total.by_hand > 0 {
+    text += "They matched {total.by_hand.with_noun("herd", "herds")} by hand.\n"
+  }
+
   for place in crowded {
     text += "Check the herds from {place}: they're too crowded to try every pairing.\n"
   }

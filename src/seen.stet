@@ -2,12 +2,14 @@
 import ./herds { Herd, size_sum }
 import ./species { Species }
 
-pub data Seen { herds: Int, by_both: Int, splits: Int, animals: Int }
+pub data Seen { herds: Int, by_both: Int, splits: Int, by_hand: Int, animals: Int }
 
 pub spec fn Seen.describes(self, herds: [Herd]) -> Bool {
   @herds == herds.size
     and @by_both == herds.count(herd => herd.first.size > 0 and herd.second.size > 0)
-    and @splits == herds.count(herd => herd.first.size > 1 or herd.second.size > 1)
+    and @splits
+      == herds.count(herd => not herd.is_marked() and (herd.first.size > 1 or herd.second.size > 1))
+    and @by_hand == herds.count(herd => herd.is_marked())
     and @animals == herds.sum(herd => herd.exact_animals())
 }
 
@@ -22,6 +24,7 @@ pub fn total_of(herds: [Herd]) -> Seen {
     herds: herds.size,
     by_both: herds.count(herd => herd.is_seen_by_both()),
     splits: herds.count(herd => herd.is_split()),
+    by_hand: herds.count(herd => herd.is_marked()),
     animals: herds.sum(herd => herd.animals()),
   }
 }
