@@ -17,8 +17,10 @@ pub spec fn is_doubtful(at: Int, herds: [Herd], tolerances: Tolerances) -> Bool 
   0 <= at < herds.size
     and herds[at].first.size > 0
     and herds[at].second.size > 0
+    and not herds[at].is_marked()
     and any elsewhere in 0..herds.size {
       elsewhere != at
+        and not herds[elsewhere].is_marked()
         and (can_pair_across(herds[at].first, herds[elsewhere].second, tolerances)
           or can_pair_across(herds[at].second, herds[elsewhere].first, tolerances))
     }
@@ -78,7 +80,7 @@ fn count_doubtful(herds: [Herd], tolerances: Tolerances) -> Size {
   for at, herd in herds {
     invariant doubtful == range_list(0, at).count(done => is_doubtful(done, herds, tolerances))
 
-    if not herd.is_seen_by_both() { continue }
+    if not herd.is_seen_by_both() or herd.is_marked() { continue }
     is_in_doubt = herd.first.any(sighting => has_rival(sighting, at, second, tolerances))
       or herd.second.any(sighting => has_rival(sighting, at, first, tolerances))
     if is_in_doubt { doubtful += 1 }
@@ -87,21 +89,24 @@ fn count_doubtful(herds: [Herd], tolerances: Tolerances) -> Size {
   doubtful
 }
 
-// One ranger's sightings, in order along the route.
+// One ranger's sightings, in order along the route. Those of marked herds are nobody's rivals.
 fn sheet_of(ranger: Ranger, herds: [Herd]) -> List<Member> {
   claim is_in_route_order(result)
   claim every member in result {
-    0 <= member.herd < herds.size and herds[member.herd].sightings_by(ranger).has(member.sighting)
+    0 <= member.herd < herds.size
+      and not herds[member.herd].is_marked()
+      and herds[member.herd].sightings_by(ranger).has(member.sighting)
   }
 
   claim every at, herd in herds {
     every sighting in herd.sightings_by(ranger) {
-      any member in result { member.herd == at and member.sighting == sighting }
+      herd.is_marked() or any member in result { member.herd == at and member.sighting == sighting }
     }
   }
 
   var sheet = List<Member>()
   for at, herd in herds {
+    if herd.is_marked() { continue }
     for sighting in herd.sightings_by(ranger) { sheet.push(Member { sighting, herd: at }) }
   }
 

@@ -1072,3 +1072,44 @@ test "a marked herd takes its place along the route in the list and on the map" 
     expect read_file("map.svg")?.contains("<title>Herd 2 at km 2: 9 kudu</title>") == true
   })
 }
+
+test "a marked herd is never doubtful, and makes no other herd doubtful" with scenarios {
+  rest = "1.0,impala,20,80,90, 3.0,zebra,6,40,270, 3.0,zebra,12,80,270,"
+  first = "{rest} 4.0,kudu,3,50,90,"
+  second = "{rest} 4.5,kudu,5,50,270,"
+  unmarked = """
+    Game count from km 0 to 5, with bearings from true north
+
+    SEEN
+    species     herds  by both  animals
+    impala          2        2       30
+    kudu            2        0        8
+    zebra           2        2       18
+    total seen      6        4       56
+
+    ann noted 51 animals in 5 sightings.
+    ben noted 53 animals in 5 sightings.
+
+    DETECTION (a ranger's rate is their share of the herds that the other saw)
+    from road  both  only ann  only ben  ann's rate  ben's rate
+    0-100 m       4         1         1   80% (4/5)   80% (4/5)
+    100-200 m     0         0         0           -           -
+    200-400 m     0         0         0           -           -
+    400+ m        0         0         0           -           -
+
+    ESTIMATED (missed by both rangers, and not included in the seen totals)
+    from road    herds  std. error  animals
+    0-100 m        0.2         0.5        1
+    these bands    0.2         0.5        1
+    No estimate for 100-200 m, 200-400 m, 400+ m: too little overlap. A band needs 1 herd seen by both.
+    The estimate may be low: 100% (4/4) of the herds seen by both could be paired another way.
+
+    """
+  marked = unmarked
+    .replace("5 sightings.\n\n", "5 sightings.\nThey matched 1 herd by hand.\n\n")
+    .replace("100% (4/4)", "50% (2/4)")
+  (mark, expected) = each(("", unmarked), ("1", marked))
+  with_marks("1.0,impala,10,40,90,{mark} {first}", "1.0,impala,10,40,90,{mark} {second}", () => {
+    expect count("--min-overlap 1") == CommandResult { stdout: expected }
+  })
+}
