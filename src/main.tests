@@ -165,7 +165,7 @@ fn entries_at(cell: Str, sheet: [Entry]) -> List<Entry> {
 }
 
 fn write_entries(name: Str, entries: [Entry]) {
-  write_file(name, sheet_header + entries.map(entry => entry.row()).join(""))
+  write_file(name, marked_header + entries.map(entry => entry.row()).join(""))
 }
 
 fn plain_lines(output: Str) -> List<Text> {
@@ -184,7 +184,8 @@ test "the report, the list and the map agree with a plain model" (
   min_overlap: SmallOverlap,
   reach: Reach,
 ) with scenarios {
-  (first, second) = model.random_sheets(seed)
+  has_marks = each(false, true)
+  (first, second) = if has_marks { model.marked_sheets(seed) } else { model.random_sheets(seed) }
   with_tool(() => {
     write_entries("ann.csv", first)
     write_entries("ben.csv", second)
@@ -205,6 +206,7 @@ test "the report, the list and the map agree with a plain model" (
 
     expect groups.flat_map(group => group.ann).sorted_by(entry => entry.line) == first
     expect groups.flat_map(group => group.ben).sorted_by(entry => entry.line) == second
+    expect model.follows_marks(groups, first, second)
     expect plain_lines(output)[1..]
       == model.report_lines(groups, crowds_in(output), min_overlap, reach)
 
@@ -824,11 +826,17 @@ test "a survey agrees with a plain model of its drives, in any order of rows and
   reach: Reach,
 ) with scenarios {
   options = "--min-overlap {min_overlap} --tolerance {reach.tolerance} --max-lag {reach.max_lag}"
+  has_marks = each(false, true)
   with_tool(() => {
     // The model is told the herds and the crowds of each drive, counted by itself.
     var drives = List<List<Group>>(), driven = 0, crowds = List<Text>()
     for at, seed in seeds {
-      (first, second) = model.random_sheets(seed)
+      (first, second) = if has_marks {
+        model.marked_sheets(seed)
+      } else {
+        model.random_sheets(seed)
+      }
+
       write_entries("{at}/ann.csv", first)
       write_entries("{at}/ben.csv", second)
       write_file("{at}/route.csv", "{route_header}0,0,0\n10,0.089932,0\n1{at}.5,0.09,0\n")

@@ -4,7 +4,14 @@
 import random
 
 // A herd due east of a road that runs north, so its distance is also its distance from the road.
-pub data Entry { hectometre: Int, species: Text, size: Int, distance: Int, line: Int }
+pub data Entry {
+  hectometre: Int,
+  species: Text,
+  size: Int,
+  distance: Int,
+  line: Int,
+  mark: Text = "",
+}
 
 pub data Group { ann: List<Entry>, ben: List<Entry> }
 
@@ -40,7 +47,36 @@ pub fn random_sheets(seed: u64) -> (List<Entry>, List<Entry>) {
   (sheets[0], sheets[1])
 }
 
-pub fn Entry.row(self) -> Text { "{km(@hectometre)},{@species},{@size},{@distance},90\n" }
+// The same sheets, with up to five marks on entries that may be anywhere and of any size.
+pub fn marked_sheets(seed: u64) -> (List<Entry>, List<Entry>) {
+  (ann, ben) = random_sheets(seed)
+  var rng = random.new(~seed), sheets = [ann, ben]
+  for mark in ["A", "a", "1", "01", "by the dam"] {
+    ruled_out = ["kudu", "nyala"][rng.below(2)]
+    free =
+      sheets.map(sheet => sheet.filter(entry => entry.mark == "" and entry.species != ruled_out))
+    if free.any(entries => entries.is_empty()) or rng.below(3) == 0 { continue }
+    for side, entries in free {
+      for _ in 0..=rng.below(3) {
+        sheets[side][entries[rng.below(entries.size)].line - 2].mark = mark
+      }
+    }
+  }
+
+  (sheets[0], sheets[1])
+}
+
+pub fn Entry.row(self) -> Text {
+  "{km(@hectometre)},{@species},{@size},{@distance},90,{@mark}\n"
+}
+
+// True if each marked entry's group is just the entries that have its mark.
+pub fn follows_marks(groups: [Group], ann: [Entry], ben: [Entry]) -> Bool {
+  groups.all(group => group.entries().all(entry => {
+    expected = (ann + ben).filter(other => other.mark == entry.mark)
+    entry.mark == "" or group.entries() == expected
+  }))
+}
 
 fn km(hectometre: Int) -> Text { "{hectometre / 10}.{hectometre % 10}".trim_suffix(".0") }
 
@@ -51,6 +87,8 @@ fn Group.entries(self) -> List<Entry> { @ann + @ben }
 fn Group.animals(self) -> Int { max(total(@ann), total(@ben)) }
 
 fn Group.is_shared(self) -> Bool { @ann.size > 0 and @ben.size > 0 }
+
+fn Group.is_by_hand(self) -> Bool { @entries()[0].mark != "" }
 
 fn Group.from_road(self) -> Int { @entries().sum(entry => entry.distance) / @entries().size }
 
@@ -114,9 +152,14 @@ fn seen_lines(groups: [Group]) -> List<Text> {
   lines.push(seen_line("total seen", groups))
   lines.push(noted_line("ann", groups.flat_map(group => group.ann)))
   lines.push(noted_line("ben", groups.flat_map(group => group.ben)))
-  splits = groups.count(group => group.entries().size == 3)
+  splits = groups.count(group => group.entries().size == 3 and not group.is_by_hand())
   if splits > 0 {
     lines.push("One of them split {splits.with_noun("herd", "herds")} in two.")
+  }
+
+  by_hand = groups.count(group => group.is_by_hand())
+  if by_hand > 0 {
+    lines.push("They matched {by_hand.with_noun("herd", "herds")} by hand.")
   }
 
   lines
@@ -219,6 +262,7 @@ fn count_doubtful(groups: [Group], reach: Reach) -> Int {
   var doubtful = Set<Int>()
   for one, anns in groups {
     for other, bens in groups {
+      if anns.is_by_hand() or bens.is_by_hand() { continue }
       if one != other and anns.ann.any(ann => bens.ben.any(ben => could_pair(ann, ben, reach))) {
         doubtful.extend([one, other].filter(at => groups[at].is_shared()))
       }
