@@ -123,8 +123,8 @@ pub fn mirrored(herds: [Herd]) -> List<Herd> { herds.map(herd => herd.mirrored()
 
 // Line numbers and marked sightings are compared last, so that neither they nor the order of a
 // sheet's rows can sway the pairing.
-fn sheet_key(sheet: [Sighting]) -> (List<Sighting>, List<Sighting>) {
-  (unmarked(sheet).map(sighting => Sighting { ..sighting, line: 0 }), copy sheet)
+fn sheet_key(sheet: [Sighting]) -> (List<Sighting>, [Sighting]) {
+  (unmarked(sheet).map(sighting => Sighting { ..sighting, line: 0 }), sheet)
 }
 
 fn combine_in_order(first: [Sighting], second: [Sighting], tolerances: Tolerances) -> Pairing {
@@ -135,11 +135,10 @@ fn combine_in_order(first: [Sighting], second: [Sighting], tolerances: Tolerance
   claim every herd in result.herds { herd.is_marked() or joins_only_near(herd, tolerances) }
 
   by_hand = marked_herds(first, second) catch _ { panic("the marks were checked on reading") }
-  guessed = pair_up(unmarked(first), unmarked(second), tolerances)
-  Pairing {
-    herds: (guessed.herds + by_hand).sorted_by(herd => herd.odometer()),
-    crowded: guessed.crowded,
-  }
+  var combined = pair_up(unmarked(first), unmarked(second), tolerances)
+  combined.herds += by_hand
+  combined.herds.sort_by(herd => herd.odometer())
+  combined
 }
 
 // The program's own guess, with the herds in no set order.
