@@ -27,6 +27,10 @@ spec fn all_allow(sightings: [Sighting], name: Text) -> Bool {
   every sighting in sightings { sighting.species.allows(name) }
 }
 
+pub spec fn could_be_one_species(first: [Sighting], second: [Sighting]) -> Bool {
+  any name: Text { all_allow(first, name) and all_allow(second, name) }
+}
+
 pub proof fn incompatible_species_never_share_a_herd(herd: Herd, one: Sighting, other: Sighting) {
   require herd.first.has(one) or herd.second.has(one)
   require herd.first.has(other) or herd.second.has(other)
@@ -47,8 +51,23 @@ fn Herd.new(ranger: Ranger, sighting: Sighting) -> Herd {
 pub fn Herd.of(first: [Sighting], second: [Sighting]) -> Herd? {
   require first.size > 0
 
+  claim (result is not none) == could_be_one_species(first, second)
+  claim if result is some(herd) { herd.first == first and herd.second == second }
+
+  sightings = first + second
   var species = first[0].species
-  for sighting in first + second { species = try species.common_with(sighting.species) }
+  for at, sighting in sightings {
+    invariant every done in sightings[..at] { species.is_within(done.species) }
+    invariant every name: Text {
+      if all_allow(sightings, name) { species.allows(name) }
+    }
+
+    species = try species.common_with(sighting.species)
+  }
+
+  prove species.allows(species.example())
+  prove every at, sighting in first { sightings[at] == sighting }
+  prove every at, sighting in second { sightings[first.size + at] == sighting }
   Herd { species, first: copy first, second: copy second }
 }
 
@@ -80,6 +99,10 @@ pub fn Herd.is_seen_by_both(self) -> Bool { @first.size > 0 and @second.size > 0
 
 // True if the rangers matched it by hand.
 pub fn Herd.is_marked(self) -> Bool {
+  claim result
+    == ((any sighting in @first { sighting.mark != "" })
+      or any sighting in @second { sighting.mark != "" })
+
   @first.any(sighting => sighting.is_marked()) or @second.any(sighting => sighting.is_marked())
 }
 

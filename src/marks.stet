@@ -1,13 +1,68 @@
 // The herds that the rangers matched by hand, by giving their sightings the same mark.
-import ./herds { Herd, Ranger }
+import ./herds { Herd, Ranger, could_be_one_species }
 import ./rows { BadInput }
 import ./sightings { Sighting }
 
 // A mark that can't be a herd, and whose sheet the mistake's line is on.
 pub data BadMark { ranger: Ranger, mistake: BadInput }
 
+// True if both rangers saw the herd, and it holds each sighting with this mark once, and no other.
+pub spec fn is_herd_of(mark: Text, herd: Herd, first: [Sighting], second: [Sighting]) -> Bool {
+  herd.first.size > 0 and herd.second.size > 0 and every sighting: Sighting {
+    herd.first.count_of(sighting)
+        == (if sighting.mark == mark { first.count_of(sighting) } else { 0 })
+      and herd.second.count_of(sighting)
+        == (if sighting.mark == mark { second.count_of(sighting) } else { 0 })
+  }
+}
+
+// Rule 16. A herd that has a marked sighting is that mark's herd.
+pub spec fn follows_marks(herd: Herd, first: [Sighting], second: [Sighting]) -> Bool {
+  (every sighting in herd.first {
+    sighting.mark == "" or is_herd_of(sighting.mark, herd, first, second)
+  })
+    and every sighting in herd.second {
+      sighting.mark == "" or is_herd_of(sighting.mark, herd, first, second)
+    }
+}
+
+// True if the herds hold each marked sighting exactly once, on the right side, and no other.
+pub spec fn accounts_for_marked(herds: [Herd], first: [Sighting], second: [Sighting]) -> Bool {
+  every sighting: Sighting {
+    herds.sum(herd => herd.first.count_of(sighting))
+        == (if sighting.mark != "" { first.count_of(sighting) } else { 0 })
+      and herds.sum(herd => herd.second.count_of(sighting))
+        == (if sighting.mark != "" { second.count_of(sighting) } else { 0 })
+  }
+}
+
+pub spec fn with_mark(mark: Text, sheet: [Sighting]) -> [Sighting] {
+  sheet.filter(sighting => sighting.mark == mark)
+}
+
+// Rule 17. The mark is on both sheets, and its sightings could all be of one species.
+spec fn is_sound(mark: Text, first: [Sighting], second: [Sighting]) -> Bool {
+  with_mark(mark, first).size > 0
+    and with_mark(mark, second).size > 0
+    and could_be_one_species(with_mark(mark, first), with_mark(mark, second))
+}
+
 // One herd for each mark on a drive's two sheets.
 pub fn marked_herds(first: [Sighting], second: [Sighting]) -> List<Herd> {
+  claim succeeds
+    == ((every sighting in first {
+      sighting.mark == "" or is_sound(sighting.mark, first, second)
+    })
+      and every sighting in second {
+        sighting.mark == "" or is_sound(sighting.mark, first, second)
+      })
+
+  claim if succeeds {
+    every herd in result { herd.is_marked() and follows_marks(herd, first, second) }
+  }
+
+  claim if succeeds { accounts_for_marked(result, first, second) }
+
   ours = by_mark(first)
   theirs = by_mark(second)
   for mark, sightings in theirs {
@@ -16,6 +71,16 @@ pub fn marked_herds(first: [Sighting], second: [Sighting]) -> List<Herd> {
 
   var herds = List<Herd>()
   for mark, sightings in ours {
+    invariant every herd in herds { herd.is_marked() and follows_marks(herd, first, second) }
+    invariant every done, _ in ours { _rest.has(done) or is_sound(done, first, second) }
+    invariant every sighting: Sighting {
+      is_done = ours.has(sighting.mark) and not _rest.has(sighting.mark)
+      herds.sum(herd => herd.first.count_of(sighting))
+          == (if is_done { first.count_of(sighting) } else { 0 })
+        and herds.sum(herd => herd.second.count_of(sighting))
+          == (if is_done { second.count_of(sighting) } else { 0 })
+    }
+
     others = theirs.get(mark) else fail on_one_sheet(:first, sightings[0])
     herds.push(Herd.of(sightings, others) else fail mixes_species(sightings, others))
   }
@@ -24,11 +89,32 @@ pub fn marked_herds(first: [Sighting], second: [Sighting]) -> List<Herd> {
 }
 
 pub fn unmarked(sheet: [Sighting]) -> List<Sighting> {
+  claim result == with_mark("", sheet)
+
   sheet.filter(sighting => not sighting.is_marked())
 }
 
 fn by_mark(sheet: [Sighting]) -> Map<Text, List<Sighting>> {
-  sheet.filter(sighting => sighting.is_marked()).group_by(sighting => sighting.mark)
+  claim every sighting in sheet { sighting.mark == "" or result.has(sighting.mark) }
+  claim every mark, group in result {
+    mark != "" and group.size > 0 and group == with_mark(mark, sheet)
+  }
+
+  groups = sheet.filter(sighting => sighting.is_marked()).group_by(sighting => sighting.mark)
+  prove every mark, group in groups { group == with_mark(mark, sheet) } by {
+    dropping_the_unmarked_keeps_a_mark(mark, sheet)
+  }
+
+  groups
+}
+
+proof fn dropping_the_unmarked_keeps_a_mark(mark: Text, sheet: [Sighting]) {
+  claim mark == ""
+    or with_mark(mark, sheet.filter(sighting => sighting.is_marked())) == with_mark(mark, sheet)
+
+  if sheet.size > 0 {
+    dropping_the_unmarked_keeps_a_mark(mark, sheet[..sheet.size - 1])
+  }
 }
 
 fn on_one_sheet(ranger: Ranger, sighting: Sighting) -> BadMark {

@@ -1,8 +1,10 @@
 // Combines the two rangers' sheets into one list of herds.
 part proofs/pairing
 
-import ./herds { Herd, accounts_for, gather, joins_labels, keeps_animals, label_agrees }
-import ./marks { marked_herds, unmarked }
+import ./herds {
+  Herd, accounting_keeps_animals, accounts_for, gather, joins_labels, keeps_animals, label_agrees,
+}
+import ./marks { accounts_for_marked, follows_marks, marked_herds, unmarked, with_mark }
 import ./matches {
   Match, Tolerances, can_pair, could_be_one_herd, find_matches, has_pairs_of, is_in_route_order,
   is_near,
@@ -50,6 +52,7 @@ pub fn combine(first: [Sighting], second: [Sighting], tolerances: Tolerances) ->
   claim accounts_for(result.herds, first, second), keeps_animals(result.herds, first, second)
   claim leaves_no_pair_apart(result.herds, first, second, tolerances)
   claim every herd in result.herds { herd.is_marked() or joins_only_near(herd, tolerances) }
+  claim every herd in result.herds { follows_marks(herd, first, second) }
   claim if sheet_key(first.sorted()) <= sheet_key(second.sorted()) {
     result.herds == combine_in_order(first.sorted(), second.sorted(), tolerances).herds
   } else {
@@ -133,11 +136,14 @@ fn combine_in_order(first: [Sighting], second: [Sighting], tolerances: Tolerance
   claim accounts_for(result.herds, first, second), keeps_animals(result.herds, first, second)
   claim leaves_no_pair_apart(result.herds, first, second, tolerances)
   claim every herd in result.herds { herd.is_marked() or joins_only_near(herd, tolerances) }
+  claim every herd in result.herds { follows_marks(herd, first, second) }
 
   by_hand = marked_herds(first, second) catch _ { panic("the marks were checked on reading") }
   var combined = pair_up(unmarked(first), unmarked(second), tolerances)
+  proof marks_and_guesses_add_up(combined.herds, by_hand, first, second, tolerances)
   combined.herds += by_hand
   combined.herds.sort_by(herd => herd.odometer())
+  proof accounting_keeps_animals(combined.herds, first, second)
   combined
 }
 

@@ -106,6 +106,7 @@ proof fn mirroring_keeps_sums(one: [Herd], other: [Herd]) {
     one.size == other.size
       and one.count(herd => herd.is_seen_by_both()) == other.count(herd => herd.is_seen_by_both())
       and one.count(herd => herd.is_split()) == other.count(herd => herd.is_split())
+      and one.count(herd => herd.is_marked()) == other.count(herd => herd.is_marked())
       and one.sum(herd => herd.exact_animals()) == other.sum(herd => herd.exact_animals())
   }
 }

@@ -38,6 +38,7 @@ fn have_same_seen_totals(one: [Herd], other: [Herd]) -> Bool {
     spec own = other.filter(herd => herd.species == row.0)
     likeness_keeps_species(one, other, row.0)
     likeness_keeps_sums(one.filter(herd => herd.species == row.0), own)
+    prove if are_alike(one, other) { row.1.describes(own) }
     prove if are_alike(one, other) { other.has(own[0]) and own[0].species == row.0 }
   }
 
@@ -51,6 +52,7 @@ proof fn likeness_keeps_sums(one: [Herd], other: [Herd]) {
     one.size == other.size
       and one.count(herd => herd.is_seen_by_both()) == other.count(herd => herd.is_seen_by_both())
       and one.count(herd => herd.is_split()) == other.count(herd => herd.is_split())
+      and one.count(herd => herd.is_marked()) == other.count(herd => herd.is_marked())
       and one.sum(herd => herd.exact_animals()) == other.sum(herd => herd.exact_animals())
       and one.sum(herd => if herd.species.names.size != 1 { herd.exact_animals() } else { 0 })
         == other.sum(herd => if herd.species.names.size != 1 { herd.exact_animals() } else { 0 })

@@ -115,3 +115,25 @@ proof fn placing_gathers(
     }
   }
 }
+
+pub proof fn accounting_keeps_animals(herds: [Herd], first: [Sighting], second: [Sighting]) {
+  require accounts_for(herds, first, second)
+  claim keeps_animals(herds, first, second)
+
+  spec ours = herds.flat_map(herd => herd.first)
+  spec theirs = herds.flat_map(herd => herd.second)
+  pooling_keeps_sums(herds)
+  prove is_permutation(ours, first)
+  prove is_permutation(theirs, second)
+}
+
+proof fn pooling_keeps_sums(herds: [Herd]) {
+  claim accounts_for(herds, herds.flat_map(herd => herd.first), herds.flat_map(herd => herd.second))
+  claim keeps_animals(
+    herds,
+    herds.flat_map(herd => herd.first),
+    herds.flat_map(herd => herd.second),
+  )
+
+  if herds.size > 0 { pooling_keeps_sums(herds[..herds.size - 1]) }
+}

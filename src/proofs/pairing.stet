@@ -74,6 +74,42 @@ proof fn rule_six_holds(
   }
 }
 
+proof fn marks_and_guesses_add_up(
+  guessed: [Herd],
+  by_hand: [Herd],
+  first: [Sighting],
+  second: [Sighting],
+  tolerances: Tolerances,
+) {
+  // From pair_up.
+  require accounts_for(guessed, with_mark("", first), with_mark("", second))
+  require leaves_no_pair_apart(guessed, with_mark("", first), with_mark("", second), tolerances)
+
+  // From marked_herds.
+  require accounts_for_marked(by_hand, first, second)
+  require every herd in by_hand { follows_marks(herd, first, second) }
+
+  claim accounts_for(guessed + by_hand, first, second)
+  claim leaves_no_pair_apart(guessed + by_hand, first, second, tolerances)
+  claim every herd in guessed { follows_marks(herd, first, second) }
+
+  prove every herd in guessed {
+    every sighting in herd.first { sighting.mark == "" }
+  }
+
+  prove every herd in guessed {
+    every sighting in herd.second { sighting.mark == "" }
+  }
+
+  prove every one in first {
+    one.mark == "" or any herd in by_hand { herd.first.has(one) and herd.second.size > 0 }
+  }
+
+  prove every other in second {
+    other.mark == "" or any herd in by_hand { herd.second.has(other) and herd.first.size > 0 }
+  }
+}
+
 proof fn mirroring_keeps_rule_six(
   herds: [Herd],
   first: [Sighting],
@@ -81,8 +117,8 @@ proof fn mirroring_keeps_rule_six(
   tolerances: Tolerances,
 ) {
   require leaves_no_pair_apart(herds, first, second, tolerances)
-  require every herd in herds { joins_only_near(herd, tolerances) }
+  require every herd in herds { herd.is_marked() or joins_only_near(herd, tolerances) }
 
   claim leaves_no_pair_apart(mirrored(herds), second, first, tolerances)
-  claim every herd in mirrored(herds) { joins_only_near(herd, tolerances) }
+  claim every herd in mirrored(herds) { herd.is_marked() or joins_only_near(herd, tolerances) }
 }
