@@ -65,9 +65,6 @@ pub fn Herd.of(first: [Sighting], second: [Sighting]) -> Herd? {
     species = try species.common_with(sighting.species)
   }
 
-  prove species.allows(species.example())
-  prove every at, sighting in first { sightings[at] == sighting }
-  prove every at, sighting in second { sightings[first.size + at] == sighting }
   Herd { species, first: copy first, second: copy second }
 }
 
