@@ -45,6 +45,7 @@ Each ranger's sheet has a row for each sighting, in any order:
 | `size` | the number of animals |
 | `distance_m` | metres from the vehicle to the herd |
 | `bearing` | degrees clockwise from true north, from -180 to 360 |
+| `same_herd` | a mark, as below. The column may be left out |
 
 | Option | Default | Does |
 |-|-|-|
@@ -60,6 +61,27 @@ Each ranger's sheet has a row for each sighting, in any order:
 It exits with 1 for a mistake in a file, 2 for a wrong command line or a file that it can't read,
 and 3 if it can't write its output.
 
+## Marking sightings as one herd
+If the rangers compare sheets and know that certain sightings were one herd, they can give them the
+same mark in the column `same_herd`. **Add marks only after the drive, and change nothing else on the
+sheets,** since the estimate needs independent sightings.
+
+    odometer_km,species,size,distance_m,bearing,same_herd
+    1.0,impala,30,80,90,A
+    3.0,zebra,6,150,270,
+
+If Ben's three rows of 10 impala are marked `A` too, they and Ann's 30 are one herd of 30.
+
+- A mark is any text, compared exactly once the spaces around it are dropped, so `A` isn't `a`. A
+  blank cell is no mark. In a survey, each drive has its own marks.
+- All of a drive's sightings with one mark are one herd, however many they are, and however much their
+  counts, places and readings differ. Unmarked sightings are paired among themselves.
+- A mark must be on both sheets, and its sightings must be able to be one species: `kudu` can share a
+  mark with `kudu/nyala` or `unknown`, but not with `zebra`. Otherwise the count exits with 1 and names
+  a line that has the mark, and nothing else is printed or saved.
+- A marked herd is seen by both, and its animals, place and distance from the road are worked out as
+  for any herd. The report doesn't count it as a split, but says `They matched 2 herds by hand.`
+
 ## The estimate
 In each band, missed herds = (seen only by one) × (seen only by the other) / (seen by both + 1),
 which is Chapman's formula. Missed animals are those herds times the mean size of the band's herds
@@ -73,7 +95,8 @@ seen herds are within 5%. The standard error leaves this out, so the report warn
 
 A herd that both rangers saw is doubtful if any of its sightings could pair with one of the other
 ranger's that's in a different herd, whoever saw that herd. That goes by place, lag, species and
-counts, with the options given, and possible splits don't count. If any band has an estimate, and
+counts, with the options given, and possible splits don't count. A marked herd is never doubtful, and
+makes no other herd doubtful, but it's among those seen by both. If any band has an estimate, and
 more than a quarter of the herds seen by both are doubtful, the report ends with a line like this:
 
     The estimate may be low: 67% (2/3) of the herds seen by both could be paired another way.
@@ -139,12 +162,17 @@ refusal names are only tested.
 Proved, for any sightings once they've been read and placed, in every run that finishes:
 - Every sighting is in exactly one combined herd, under the ranger who noted it.
 - Sightings of incompatible species are never in the same herd.
+- A herd that has a marked sighting is seen by both, and holds all the sightings with that mark and no
+  others.
+- The check on marks refuses a drive exactly when a mark is on only one sheet, or its sightings can't
+  be one species. No count is made with such a mark. The exit code and the line that's named are only
+  tested.
 - Two sightings that could pair, by the rule in NOTES.md, are never both left alone: at least one is
   in a herd that both rangers saw, even in a crowd. Which partner it gets, and that both parts of a
   split join it, are only tested.
-- In a herd, each of one ranger's sightings is within the allowed distance and lag of each of the
-  other's. This and the last proof take the distance between two places as the program measures it,
-  which is only tested. A gap that's on the limit to the last digit may go either way.
+- In an unmarked herd, each of one ranger's sightings is within the allowed distance and lag of each
+  of the other's. This and the last proof take the distance between two places as the program measures
+  it, which is only tested. A gap that's on the limit to the last digit may go either way.
 - Swapping the rangers changes no seen total, no species' row, no band's estimate and not the
   estimated total.
 - The seen animals are at least what either ranger noted, and at most what the two noted together.
@@ -177,9 +205,11 @@ The proofs stop at those figures. Only tested:
 - The detection rates, the standard error as the root of the variance, and all that's printed or
   saved. On generated drives, the figures in the report, the list and the map's titles are compared
   with a plain model, which is told which sightings were put together. Positions have examples only.
-- That a herd is no more than a pair or a split, and which splits are possible. The possible pairs
-  and splits are compared with trying every two and three sightings, and the search for the best of
-  them with trying every choice. Either may fall short only where the report warns of a crowd.
+- That sheets with no marks count as they did before there were marks, and that unmarked sightings
+  are paired just as if the marked rows weren't there.
+- That an unmarked herd is no more than a pair or a split, and which splits are possible. The possible
+  pairs and splits are compared with trying every two and three sightings, and the search for the best
+  of them with trying every choice. Either may fall short only where the report warns of a crowd.
 - Whether the right sightings are paired. On each of ten simulated drives of 20,000 herds, at least
   99% of the seen herds are rebuilt exactly, and the estimate of missed herds is within 9% of the
   truth, and usually below it. That simulation has two herds a kilometre, of six species. Its rangers
