@@ -34,7 +34,8 @@ The route has `odometer_km`, `latitude` and `longitude`, in driving order. The r
 straight between waypoints, so give one at each bend. A route is refused if two neighbouring
 waypoints are further apart on the map than 1.25 times the distance driven between them, plus
 1,000 metres. The message names both lines, since either may be the wrong one. A smaller slip can't
-be told from a real position, so still check the route on the map.
+be told from a real position, so still check the route on the map. A waypoint that repeats the last
+one's reading or position is skipped, and isn't checked.
 
 Each ranger's sheet has a row for each sighting, in any order:
 
@@ -155,65 +156,64 @@ Mind these limits when you set a quota:
   the minimum.
 
 ## What's proved, and what's only tested
-Proved of the route: no count is made on one that has a leg over the limit, by the program's own
-measure of distance. That measure, that a route within the limit is accepted, and the lines that a
-refusal names are only tested.
+The proofs start once the files are read and the sightings are placed, and stop at the figures, before
+they're printed or saved. They hold for every run that finishes. They take distances as the program
+measures them, and bands as it makes them from `--bands`. Both of those are only tested.
 
-Proved, for any sightings once they've been read and placed, in every run that finishes:
+Proved of a drive:
+- No count is made on a route with a leg over the limit. A leg runs between the waypoints that are
+  kept, so this says nothing of one that's skipped.
 - Every sighting is in exactly one combined herd, under the ranger who noted it.
 - Sightings of incompatible species are never in the same herd.
-- A herd that has a marked sighting is seen by both, and holds all the sightings with that mark and no
-  others.
+- A marked herd is seen by both, and holds all the sightings with its mark and no others.
 - The check on marks refuses a drive exactly when a mark is on only one sheet, or its sightings can't
-  be one species. No count is made with such a mark. The exit code and the line that's named are only
-  tested.
-- Two sightings that could pair, by the rule in NOTES.md, are never both left alone: at least one is
-  in a herd that both rangers saw, even in a crowd. Which partner it gets, and that both parts of a
-  split join it, are only tested.
+  be one species. No count is made with such a mark.
+- Two sightings that could pair, by the rule in NOTES.md, are never both left alone, even in a crowd.
+  At least one is in a herd that both rangers saw, though perhaps with another partner. Rounding may
+  decide for two that are exactly at the limit on distance.
 - In an unmarked herd, each of one ranger's sightings is within the allowed distance and lag of each
-  of the other's. This and the last proof take the distance between two places as the program measures
-  it, which is only tested. A gap that's on the limit to the last digit may go either way.
-- Swapping the rangers changes no seen total, no species' row, no band's estimate and not the
-  estimated total.
+  of the other's.
+- Swapping the rangers changes no seen total, species' row or estimate.
 - The seen animals are at least what either ranger noted, and at most what the two noted together.
 - Each species' row counts just the herds of that species, and the rows add up to the total seen.
 - Each herd is in exactly one band, and the bands' counts add up to the herds seen.
 - A band gets an estimate exactly when its overlap reaches the minimum. Its missed herds, their
   variance and its missed animals follow the formulas, rounded. The total is the sum of just those
-  bands, and there's none if no band has an estimate.
-- The warning that the estimate may be low is called for exactly when its rule says, with the right
-  two counts, and swapping the rangers changes neither it nor them. This too takes distances as the
-  program measures them. Printing it, with its percentage, is only tested.
+  bands, and there's no total if no band has an estimate.
+- The warning that the estimate may be low is due exactly when its rule says, and its two counts are
+  right. Swapping the rangers changes neither the warning nor its counts.
 
-Proved of a survey, on the same terms:
-- Its herds are exactly those of its drives counted one by one, in order, so each sighting is in just
-  one. The totals and the estimate are worked out by the same proved code as a drive's.
-- The warning is called for exactly when the sums of the drives' counts say, with those sums.
+Proved of a survey:
+- Its herds are exactly those of its drives counted one by one, so each sighting is in just one. Its
+  totals and its estimate follow the same rules as a drive's.
+- The warning follows its rule, with the drives' counts added up.
 - Each species that's certain gets its strip, and its seen and missed animals, by the rules above,
-  from its own herds alone. All other herds' animals are left out. The division by the area is
-  rounded as above.
-- Reordering the drives changes no seen total, species' row, estimate or strip, nor the animals in a
-  strip or left out, nor the length. Nor does swapping the rangers' columns. For a swap, a drive whose
-  two sheets have the very same sightings on the same lines is only tested.
+  from its own herds alone. The animals left out are just those of uncertain species. The division by
+  the area is rounded as above.
+- Reordering the drives changes no seen total, species' row or estimate, and none of the figures that
+  a density is made from. Nor does swapping the rangers' columns, unless a drive's two sheets have the
+  very same sightings on the same lines. That case is only tested.
 
-The proofs stop at those figures. Only tested:
-- Reading the options and the files, and placing sightings on the map. That includes finding the
-  mistakes in `drives.csv`.
-- The order of a survey's densities, that each is printed from the right figures, and that reordering
-  `drives.csv` keeps the warning. Generated surveys are compared with the plain model too. On a
-  simulated survey of 500 drives, the densities add up to within 10% of the truth.
+Only tested:
+- Reading the options and the files, and passing them to the proved code. That includes which
+  waypoints are skipped, that a good route is accepted, finding the mistakes in `drives.csv`, and each
+  refusal's line and exit code.
+- Each sighting's place and distance from the road, and each drive's length.
 - The detection rates, the standard error as the root of the variance, and all that's printed or
-  saved. On generated drives, the figures in the report, the list and the map's titles are compared
-  with a plain model, which is told which sightings were put together. Positions have examples only.
+  saved. On generated drives and surveys, the figures are compared with a plain model, which is told
+  which sightings were put together. Positions are tested by examples only.
+- That reordering `drives.csv` keeps the warning.
 - That sheets with no marks count as they did before there were marks, and that unmarked sightings
   are paired just as if the marked rows weren't there.
-- That an unmarked herd is no more than a pair or a split, and which splits are possible. The possible
-  pairs and splits are compared with trying every two and three sightings, and the search for the best
-  of them with trying every choice. Either may fall short only where the report warns of a crowd.
+- That an unmarked herd is no more than a pair or a split, that its rangers' counts are close enough,
+  and that both parts of a split join it. The possible pairs and splits are compared with trying every
+  two and three sightings, and the search for the best of them with trying every choice. Either may
+  fall short only where the report warns of a crowd.
 - Whether the right sightings are paired. On each of ten simulated drives of 20,000 herds, at least
   99% of the seen herds are rebuilt exactly, and the estimate of missed herds is within 9% of the
-  truth, and usually below it. That simulation has two herds a kilometre, of six species. Its rangers
-  are independent, and its herds stand still.
+  truth, and usually below it. On a simulated survey of 500 drives, the densities add up to within 10%
+  of the truth. These simulations have two herds a kilometre, of six species. Their rangers are
+  independent, and their herds stand still.
 
 Checked at run time: an output is never saved over an input. It's proved that no file is changed
 without that check against all three inputs, or in a survey against each file that was read. Another
