@@ -43,3 +43,48 @@ give no warning.
 8. **A mark can't settle a disagreement on species.** `A` on Ann's kudu and Ben's nyala exits with 1,
    and the rangers must then change a species, which README.md tells them not to do. This is the open
    question in NOTES.md.
+
+## 2027-01-09, at 81f70bc (a second look, at the same code)
+**No bug found.** Tried on the built program, where the review above didn't look:
+- 4,000 small random drives with no marks, against a separate model that tries every pairing. They had
+  hairpins, both kinds of bearing, latitudes up to 78°, and several tolerances and lags. The pairing
+  was the best, up to rounding, even in the 11 that warned of a crowd. The saved list agreed, and so
+  did the map's scale and north.
+- README.md's figures for close herds, on 2,000 km of one species. The estimate was 21% low at 5 herds
+  a kilometre and 38% low at 10, as it says.
+- Slashes and look-alikes in species, line numbers after blank rows and long remarks, ditto marks with
+  each kind of line end, absolute links within a survey, and the saved list fed back in.
+- 5,000 randomly damaged routes, sheets and lists of drives. Each was counted or refused, with no panic.
+- Size: 5,000 drives took 4 s with only 64 open files allowed, and six kills along the way left the
+  saved list whole. 200 herds a kilometre for 20 km took 1 s, or 3 s with wide tolerances.
+
+### For the owner to decide
+These are new, and the eight above still stand. Worst first. All exit with 0 and give no warning.
+
+9. **A mistyped reading at the end of a route scales every density.** Change the last reading in
+   example/route.csv from `25.0` to `250`, and run `--survey example --bands 200,400`. Wildebeest go
+   from 18.75 to 1.88 a km2, and the only sign is "500 km in all". That leg is 225 km on the odometer
+   and 100 m on the map. Should a leg that's far too short on the map be refused, as a long one is?
+10. **Every slash in a species makes a choice.** Ann's 2 `kudu w/ calf` and Ben's 2 `eland w/ calf` at
+    one spot merge into one herd of 2 `calf`. `impala m/f` and `kudu m/f` merge as `f`. The other way
+    round, 2 `black/white rhino` and the same 2 as `black rhino` count as 4, since the choice is
+    between `black` and `white rhino`. Should README.md say to write each name in full, with no
+    remarks? Should a herd be pointed out whose species no ranger wrote by itself?
+11. **With `--bearings-from vehicle`, a reading at a bend is taken to be after the turn.** The road
+    runs north to km 5 and then east. Ann notes 6 kudu at km 4.9, 300 m dead ahead, and Ben at km 5.0,
+    200 m dead ahead, just before turning. His are placed to the east, and the count is 12. An odometer
+    read to 0.1 km can't say which side of the bend he was on. Likewise, a 2 m sideways wobble in the
+    track at a stop put a herd that was 300 m to the right on the road itself. Neither README.md nor
+    NOTES.md says which leg gives the heading.
+12. **An output can replace a sheet that this count didn't read.** Counting the example's first drive
+    with `--herds example/day2/ann.csv` replaces that sheet, and `--herds example/drives.csv` replaces
+    the list. The user did name the file, and README.md promises only to spare the inputs. But rule 7
+    in NOTES.md says "never". Should the rule be narrowed, or such a file be refused?
+13. **An `unknown` can take a named sighting's partner, and double a species.** Ann notes 4 kudu at
+    100 m. Ben notes 4 kudu at 120 m and 4 `unknown` at 90 m, all on one bearing. The report has 8 kudu
+    and no unknown, though neither ranger noted more than 4. Should agreeing on the name count in a fit?
+14. **The wrong file is counted if it has the right columns.** The saved list passes as a route, and the
+    example's 800 animals become 922. Crossing Ben's two days in example/drives.csv makes 1,422 animals
+    2,146, with rates under 10% near the road.
+15. **One waypoint that's 900 m out passes the check,** as README.md warns. Moving each of the example's
+    251 in turn raised the count in 48 cases, at worst from 800 to 867.
