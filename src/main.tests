@@ -1121,3 +1121,37 @@ test "a marked herd is never doubtful, and makes no other herd doubtful" with sc
     expect count("--min-overlap 1") == CommandResult { stdout: expected }
   })
 }
+
+// Runs the scene with these two sheets, and a road that runs north for 50 km.
+fn with_long_road(first: Str, second: Str, scene: fn()) {
+  with_tool(() => {
+    write_file("route.csv", "{route_header}0,-24.000,31.5\n50,-23.550,31.5\n")
+    write_file("ann.csv", first)
+    write_file("ben.csv", second)
+    scene()
+  })
+}
+
+// The drive is refused whichever ranger is first, alone or in a survey, and nothing is saved.
+fn expect_refusal(message: Str) {
+  for sheets in ["ann.csv ben.csv", "ben.csv ann.csv"] {
+    expect run_command("route.csv {sheets} --herds herds.csv --map map.svg") == refusal(1, message)
+    write_file("drives.csv", "route,one,other\nroute.csv,{sheets.replace(" ", ",")}")
+    expect run_command("--survey . --herds herds.csv") == refusal(1, "./{message}")
+  }
+
+  expect read_file("herds.csv") is none and read_file("map.svg") is none
+}
+
+test "a remark with a slash doesn't merge a kudu with an eland" with scenarios {
+  (ours, theirs) =
+    each(("kudu w/ calf", "eland w/ calf"), ("impala m/f", "kudu m/f"), ("n/a", "N/A"))
+  (first, second) =
+    ("0.5,zebra,6,50,90\n1.0,{ours},2,50,90", "0.5,zebra,6,50,90\n1.0,{theirs},2,50,90")
+  rule = "species must be names in full, with no single letter beside a slash"
+  with_long_road(sheet_header + first, sheet_header + second, () => {
+    expect count() == refusal(1, "ann.csv:3: {rule}, not \"{ours}\"")
+    write_file("ben.csv", sheet_header)
+    expect_refusal("ann.csv:3: {rule}, not \"{ours}\"")
+  })
+}
