@@ -44,3 +44,45 @@ test "a character that can't be seen is refused, or makes no difference" {
     expect Species.read("{hidden}") is none
   }
 }
+
+// What a person might type in a species. A letter stands for a remark, as in "w/" or "(m/f)".
+table Word  | typed: Str  | plain: Str | is_letter: Bool {
+  kudu      | "Kudu"      | "kudu"     | false
+  unknown   | "unknown"   | "unknown"  | false
+  short     | "ox"        | "ox"       | false
+  owner     | "grant’s"   | "grant's"  | false
+  genus     | "T."        | "t."       | false
+  number    | "7"         | "7"        | false
+  accented  | "É"         | "é"        | false
+  chinese   | "象"        | "象"       | false
+  lower     | "w"         | "w"        | true
+  upper     | "M"         | "m"        | true
+  bracketed | "(f"        | "(f"       | true
+  hidden    | "n\u{200b}" | "n"        | true
+}
+
+type Words = List<Word> where 1 <= it.size <= 3
+type Choice = List<Words> where 1 <= it.size <= 3
+
+test "a species is just the names that were typed, unless a slash is beside a letter" (
+  choice: Choice,
+) {
+  (space, slash) = (each(" ", "\u{a0}"), each("/", "/ ", " / ", "\t/\u{a0}"))
+  typed = choice.map(words => words.map(word => word.typed).join(space)).join(slash)
+  names = Set.of(choice.map(words => words.map(word => word.plain).join(" "))).keys().sorted()
+  var has_remark = false
+  for at in 1..choice.size {
+    if choice[at - 1].last()?.is_letter == true or choice[at][0].is_letter { has_remark = true }
+  }
+
+  expect Species.read(typed)?.text()
+    == if has_remark { none } else if names.has("unknown") { "unknown" } else { names.join("/") }
+}
+
+test "no letter beside a slash makes two species one" {
+  for letter in chars_where(c => c is 'a'..='z' | 'A'..='Z') {
+    for remark in [" {letter}/ calf", " cow/{letter}", " ({letter}/{letter})", ",{letter}/calf"] {
+      expect common("kudu{remark}", "eland{remark}") is none
+    }
+  }
+}
