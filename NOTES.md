@@ -21,6 +21,7 @@
 15. Sheets with no marks count exactly as they did before there were marks.
 16. A marked herd holds all of its drive's sightings with its mark, and no others.
 17. No count is made with a mark that's on only one sheet, or that would break rule 2.
+18. No count is made with a species that has a single letter beside a slash.
 
 ## Other rules
 - Only unmarked sightings are paired by the program, just as if the marked rows weren't on the sheets. The next four rules are about them alone.
@@ -30,6 +31,7 @@
 - Of all the possible pairs and splits, the set that fits best overall is chosen. So a split that fits poorly can lose to a close pair with one of its parts. Where similar herds are too crowded to try every set, the report says so, and gives the best that was found. Even there, two sightings that could pair are never both left alone.
 - Species are compatible if they could be the same animal, as `kudu` is with `kudu/nyala` and `unknown`.
 - Species are compared whatever their case, spacing, invisible characters and style of apostrophe (' or ’), and otherwise exactly: "gnu" isn't "wildebeest". A herd takes the names that all its sightings allow. A tab or a line break in a name is a space, and a name with any other control character or a direction mark is refused.
+- A word beside a slash ends at a space or at any of `()[]{},;:"`, so `kudu (m/f)` is refused. Other signs are part of the word, so `grant's/thomson's` and `T. oryx/T. derbianus` are choices.
 - A mark's sightings must all allow one name, so `kudu/nyala`, `nyala/eland` and `eland/kudu` can't share a mark.
 - The spaces that are dropped around a mark include tabs and no-break spaces. The heading `same_herd` is read like the others: in any case, and refused if it's there twice.
 - A drive's marks are checked once both of its sheets are read. Only one wrong mark is named, at the first line that has it.

@@ -48,6 +48,11 @@ Each ranger's sheet has a row for each sighting, in any order:
 | `bearing` | degrees clockwise from true north, from -180 to 360 |
 | `same_herd` | a mark, as below. The column may be left out |
 
+A species is refused if the word just before or just after a slash is a single letter, a to z in
+either case, as in `kudu w/ calf`, `impala m/f` or `n/a`. **Every other slash makes a choice, so write
+each name in full, with no remarks:** `black rhino/white rhino`, and not `black/white rhino` or
+`kudu cow/calf`.
+
 | Option | Default | Does |
 |-|-|-|
 | `--survey FOLDER` | | counts a survey, in place of the three files |

@@ -42,8 +42,7 @@ fn read_sighting(row: Row, route: Route, origin: BearingOrigin) -> Sighting {
     fail row.bad_cell("odometer_km", "on the route, {extent}")
   }
 
-  species = Species.read(row.text("species"))
-    else fail row.bad_cell("species", "a name, names such as kudu/nyala, or unknown")
+  species = Species.read(row.text("species")) catch e { fail row.bad_cell("species", e.expected) }
   size = read_size(row.text("size"))
     else fail row.bad_cell("size", "a whole number from 1 to {max_size.with_commas()}")
   distance = to_metres(row.number("distance_m", 0, max_distance))

@@ -1,6 +1,9 @@
 // What a ranger took a herd for: one species, a choice such as "kudu/nyala", or "unknown".
 import unicode
 
+// What sets a name's words apart. An apostrophe, a hyphen or a full stop is part of a word.
+const word_breaks = ascii_set(`()[]{},;:" `)
+
 // The species that the herd might be, sorted and in lower case. With no names, it might be any.
 pub type Species { pub readonly names: List<Text> }
 pub Species is Ordered, Equal
@@ -21,12 +24,16 @@ pub spec fn Species.example(self) -> Text {
   @names.first() else ""
 }
 
-// Returns none if a name is blank, or has a character that would spoil a terminal or the map.
-pub fn Species.read(text: Str) -> Species? {
+// Why a cell isn't a species, and what it must be instead.
+pub table BadSpecies | expected: Str {
+  unreadable         | "a name, names such as kudu/nyala, or unknown"
+  remark             | "names in full, with no single letter beside a slash"
+}
+
+pub fn Species.read(text: Str) -> Species {
   var names = text.split('/').map(plain_name)
-  if names.any(name => name.is_empty() or name.chars.any(c => c.is_unsafe_to_print())) {
-    return none
-  }
+  if not names.all(is_readable) { fail BadSpecies.unreadable }
+  if has_letter_beside_slash(names) { fail BadSpecies.remark }
 
   if names.any(name => name == "unknown") { return Species { names: [] } }
   names.sort()
@@ -44,6 +51,24 @@ fn plain_name(typed: Str) -> Text {
 
   unicode.words(unicode.name_key(visible)).join(" ")
 }
+
+// False if the name is blank, or has a character that would spoil a terminal or the map.
+fn is_readable(name: Text) -> Bool {
+  not name.is_empty() and not name.chars.any(c => c.is_unsafe_to_print())
+}
+
+// Such a slash is part of a remark, as in "w/ calf" or "m/f", and isn't meant as a choice.
+fn has_letter_beside_slash(names: [Text]) -> Bool {
+  for at in 1..names.size {
+    for word in [words_of(names[at - 1]).last(), words_of(names[at]).first()] {
+      if word is some(letter) and letter.size == 1 and letter[0].is_letter() { return true }
+    }
+  }
+
+  false
+}
+
+fn words_of(name: Str) -> List<Str> { name.split_in(word_breaks).filter(word => word != "") }
 
 // False for a choice, and for "unknown".
 pub fn Species.is_certain(self) -> Bool { @names.size == 1 }

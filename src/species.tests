@@ -1,17 +1,22 @@
+// It's none if the text is refused.
+fn species_of(text: Str) -> Species? {
+  Species.read(text) catch _ { none }
+}
+
 fn common(first: Str, second: Str) -> Text? {
-  (try (try Species.read(first)).common_with(try Species.read(second))).text()
+  (try (try species_of(first)).common_with(try species_of(second))).text()
 }
 
 test "case, spacing and order don't matter" {
-  expect Species.read(" Blue  Wildebeest") == Species.read("blue wildebeest")
-  expect Species.read("ÉLAND") == Species.read("e\u{301}land")
-  expect Species.read("nyala / Kudu/kudu")?.text() == "kudu/nyala"
-  expect Species.read("kudu/Unknown")?.text() == "unknown"
+  expect species_of(" Blue  Wildebeest") == species_of("blue wildebeest")
+  expect species_of("ÉLAND") == species_of("e\u{301}land")
+  expect species_of("nyala / Kudu/kudu")?.text() == "kudu/nyala"
+  expect species_of("kudu/Unknown")?.text() == "unknown"
 }
 
-test "a blank name is refused" { expect Species.read(each("", " ", "kudu/", "/")) is none }
+test "a blank name is refused" { expect species_of(each("", " ", "kudu/", "/")) is none }
 
-test "a control character is refused" { expect Species.read("kudu\u{1}") is none }
+test "a control character is refused" { expect species_of("kudu\u{1}") is none }
 
 test "a doubt is settled by the surer ranger" {
   expect common("kudu/nyala", "kudu") == "kudu"
@@ -32,16 +37,16 @@ fn chars_where(is_wanted: fn(Char) -> Bool) -> List<Char> {
 
 test "every kind of space is a space" {
   for space in chars_where(c => c.is_space()) {
-    expect Species.read("{space}roan{space}{space}antelope{space}/{space}sable")?.text()
+    expect species_of("{space}roan{space}{space}antelope{space}/{space}sable")?.text()
       == "roan antelope/sable"
   }
 }
 
 test "a character that can't be seen is refused, or makes no difference" {
   for hidden in chars_where(c => unicode.is_default_ignorable(c)) {
-    name = Species.read("{hidden} e{hidden}\u{301}land {hidden} bull{hidden}")
-    expect name == if hidden.is_unsafe_to_print() { none } else { Species.read("éland bull") }
-    expect Species.read("{hidden}") is none
+    name = species_of("{hidden} e{hidden}\u{301}land {hidden} bull{hidden}")
+    expect name == if hidden.is_unsafe_to_print() { none } else { species_of("éland bull") }
+    expect species_of("{hidden}") is none
   }
 }
 
@@ -75,7 +80,7 @@ test "a species is just the names that were typed, unless a slash is beside a le
     if choice[at - 1].last()?.is_letter == true or choice[at][0].is_letter { has_remark = true }
   }
 
-  expect Species.read(typed)?.text()
+  expect species_of(typed)?.text()
     == if has_remark { none } else if names.has("unknown") { "unknown" } else { names.join("/") }
 }
 
