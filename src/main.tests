@@ -1155,3 +1155,15 @@ test "a remark with a slash doesn't merge a kudu with an eland" with scenarios {
     expect_refusal("ann.csv:3: {rule}, not \"{ours}\"")
   })
 }
+
+test "a route with a mistyped last reading is refused, and gives no density" with scenarios {
+  waypoints = "0,-24.000,31.5\n24.9,-23.776,31.5\n250,-23.775,31.5\n"
+  (first, second) = ("1.0,wildebeest,40,50,90", "1.0,wildebeest,38,60,90")
+  with_long_road(sheet_header + first, sheet_header + second, () => {
+    write_file("route.csv", route_header + waypoints)
+    expect_refusal("route.csv:4: this reading is too far from line 3's for the distance on the map")
+
+    write_file("route.csv", route_header + waypoints.replace("250", "25.0"))
+    expect run_command("--survey . --min-overlap 1").stdout.ends_with(" 8.00        0.00\n")
+  })
+}
