@@ -19,9 +19,15 @@ pub data Waypoint { odometer: Odometer, position: Position }
 pub type Route { pub readonly waypoints: List<Waypoint> } where waypoints.size >= 2
   // No leg is longer on the map than the drive along it could explain.
   claim every at in 1..@waypoints.size { is_drivable(@waypoints[at - 1], @waypoints[at]) }
+  // No leg is driven for further than its bends could explain.
+  claim every at in 1..@waypoints.size { is_direct_enough(@waypoints[at - 1], @waypoints[at]) }
 
 spec fn is_drivable(from: Waypoint, to: Waypoint) -> Bool {
   from.position.distance_to(to.position) <= 1.25 * F64(to.odometer - from.odometer) + 1000.0
+}
+
+spec fn is_direct_enough(from: Waypoint, to: Waypoint) -> Bool {
+  F64(to.odometer - from.odometer) <= 3.0 * from.position.distance_to(to.position) + 1000.0
 }
 
 pub fn read_odometer(row: Row) -> Odometer {

@@ -69,6 +69,13 @@ fn too_far(line: Int, from_line: Int) -> BadInput {
   }
 }
 
+fn overdriven(line: Int, from_line: Int) -> BadInput {
+  BadInput {
+    line,
+    message: "this reading is too far from line {from_line}'s for the distance on the map",
+  }
+}
+
 fn refusal_of(text: Str) -> BadInput? {
   _ = Route.read(text) catch e { return e }
   none
@@ -90,13 +97,29 @@ test "a leg may be 1.25 times the distance driven, plus 1,000 m, in any directio
     == if excess > 0.0 { too_far(3, 2) } else { none }
 }
 
+test "the distance driven may be three times a leg's length, plus 1,000 m, in any direction" {
+  (metres, limit) = each((1.5, 1004), (1000.5, 4001), (400_000.5, 1_201_001))
+  excess = each(-1000, 0, 1)
+  degrees = metres / metres_per_degree
+  (start, end) = each(
+    ("0,0", "{degrees},0"),
+    ("-24,31", "{-24.0 - degrees},31"),
+    ("0,0", "0,{-degrees}"),
+    ("0,180", "0,{degrees - 180.0}"),  // Over the date line.
+  )
+  expect refusal_of("{header}70,{start}\n{km_text(70_000 + limit + excess)},{end}\n")
+    == if excess > 0 { overdriven(3, 2) } else { none }
+}
+
 // A row that's some kilometres on from the last, and some hundredths of a degree further north.
-type Few = Int where 0 <= it <= 3
+type Few = Int where 0 <= it <= 8
 type Shift = Int where -4 <= it <= 4
 data Move { km: Few, north: Shift, is_after_blank: Bool }
 type Moves = List<Move> where it.size <= 8
 
-test "a route is refused just if a leg is too long, and the first is named" (moves: Moves) {
+test "a route is refused just if a leg is too long or too short, and the first is named" (
+  moves: Moves,
+) {
   var text = "{header}0,0,0\n1,0.01,0\n", km = 1, north = 1
   var kept: List<(Int, Int, Int)> = [(km, north, 3)], refusals = List<BadInput>()
   for move in moves {
@@ -111,6 +134,10 @@ test "a route is refused just if a leg is too long, and the first is named" (mov
     kept.push((km, north, line))
     if 1112 * (north - last_north).abs() > 1250 * (km - last_km) + 1000 {
       refusals.push(too_far(line, last_line))
+    }
+
+    if 1000 * (km - last_km) > 3 * 1112 * (north - last_north).abs() + 1000 {
+      refusals.push(overdriven(line, last_line))
     }
   }
 
