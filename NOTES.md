@@ -11,7 +11,7 @@
 5. A distance band with too little overlap gets no estimate, and adds nothing to the estimated total.
 6. A herd that both rangers noted is counted once, even if one split it in two or saw it later around a bend.
 7. The rangers' sheets, the routes and a survey's `drives.csv` are never overwritten.
-8. No count is made on a route with a leg that's longer than the limit in README.md.
+8. No count is made on a route with a leg that's over either limit in README.md, on the map or on the odometer.
 9. The warning that the estimate may be low appears exactly when its rule in README.md says, and changes no figure.
 10. Swapping the two rangers changes neither that warning nor its counts.
 11. A survey's herds are exactly those of its drives counted one by one.
@@ -39,7 +39,7 @@
 - Species are pooled in the detection rates and the estimate, since one drive seldom has enough overlap for each. Only a survey's densities take each species by itself.
 - A herd's distance from the road is the mean of its sightings'. Each is measured to the nearest point of the road within twice the noted distance's drive. A herd on a band's edge is in the further band.
 - A detection rate is shown with its counts even where there's too little overlap for an estimate.
-- A route's odometer never goes back. A waypoint that repeats the last one's reading or position is skipped, and isn't checked against the limit on a leg: the leg runs between the waypoints that are kept. Only the first leg that's too long is named.
+- A route's odometer never goes back. A waypoint that repeats the last one's reading or position is skipped, and isn't checked against the limits on a leg: the leg runs between the waypoints that are kept. Only the first wrong leg, of either kind, is named.
 - Readings and distances are rounded to the metre. A size is 1 to a billion, a distance at most 20,000 km, and a reading at most 10,000,000 km.
 - One bad row stops the count, with its file and line. A sheet with only its headings is a ranger who saw nothing.
 - A quoted cell may run over several lines, but it's refused if it also holds as many separators as a row, with three numbers among them. That's what two ditto marks (`"`) make of the row between them.

@@ -33,9 +33,11 @@ The three files are CSV with a heading row. Columns may be in any order, and oth
 The route has `odometer_km`, `latitude` and `longitude`, in driving order. The road is taken to run
 straight between waypoints, so give one at each bend. A route is refused if two neighbouring
 waypoints are further apart on the map than 1.25 times the distance driven between them, plus
-1,000 metres. The message names both lines, since either may be the wrong one. A smaller slip can't
-be told from a real position, so still check the route on the map. A waypoint that repeats the last
-one's reading or position is skipped, and isn't checked.
+1,000 metres. It's also refused if the distance driven between them is more than three times their
+distance on the map, plus 1,000 metres. The message names both lines, since either may be the wrong
+one. A smaller slip passes, as it can't be told from a real position or reading, so still check the
+route on the map, and its length in the report's first line. A waypoint that repeats the last one's
+reading or position is skipped, and isn't checked.
 
 Each ranger's sheet has a row for each sighting, in any order:
 
@@ -166,8 +168,8 @@ they're printed or saved. They hold for every run that finishes. They take dista
 measures them, and bands as it makes them from `--bands`. Both of those are only tested.
 
 Proved of a drive:
-- No count is made on a route with a leg over the limit. A leg runs between the waypoints that are
-  kept, so this says nothing of one that's skipped.
+- No count is made on a route with a leg over either limit, on the map or on the odometer. A leg runs
+  between the waypoints that are kept, so this says nothing of one that's skipped.
 - Every sighting is in exactly one combined herd, under the ranger who noted it.
 - Sightings of incompatible species are never in the same herd.
 - A marked herd is seen by both, and holds all the sightings with its mark and no others.

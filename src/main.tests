@@ -839,7 +839,7 @@ test "a survey agrees with a plain model of its drives, in any order of rows and
 
       write_entries("{at}/ann.csv", first)
       write_entries("{at}/ben.csv", second)
-      write_file("{at}/route.csv", "{route_header}0,0,0\n10,0.089932,0\n1{at}.5,0.09,0\n")
+      write_file("{at}/route.csv", "{route_header}0,0,0\n10,0.089932,0\n1{at}.5,0.1,0\n")
       driven += 105 + 10 * at
 
       own = run_command("{at}/route.csv {at}/ann.csv {at}/ben.csv {options} --herds own.csv").stdout
@@ -1165,5 +1165,50 @@ test "a route with a mistyped last reading is refused, and gives no density" wit
 
     write_file("route.csv", route_header + waypoints.replace("250", "25.0"))
     expect run_command("--survey . --min-overlap 1").stdout.ends_with(" 8.00        0.00\n")
+  })
+}
+
+test "a winding leg past a lost fix is counted, and so are choices and any script" with scenarios {
+  waypoints = "0,-24.000,31.5\n4,-23.964,31.5\n6,-23.964,31.5\n8,-23.955,31.5\n"
+  first = """
+    0.5,tsessebe/red hartebeest,7,50,90
+    2.0,black rhino/white rhino,2,150,270
+    3.5,kudu / nyala,4,60,90
+    7.0,зебра,9,250,90
+    """
+  second = """
+    0.5,red hartebeest,6,60,90
+    2.0,black rhino,2,160,270
+    3.5,nyala/eland,5,70,90
+    7.0,зебра,8,240,90
+    """
+  expected = """
+    Game count from km 0 to 8, with bearings from true north
+
+    SEEN
+    species         herds  by both  animals
+    black rhino         1        1        2
+    nyala               1        1        5
+    red hartebeest      1        1        7
+    зебра               1        1        9
+    total seen          4        4       23
+
+    ann noted 22 animals in 4 sightings.
+    ben noted 21 animals in 4 sightings.
+
+    DETECTION (a ranger's rate is their share of the herds that the other saw)
+    from road  both  only ann  only ben  ann's rate  ben's rate
+    0-100 m       2         0         0  100% (2/2)  100% (2/2)
+    100-200 m     1         0         0  100% (1/1)  100% (1/1)
+    200-400 m     1         0         0  100% (1/1)  100% (1/1)
+    400+ m        0         0         0           -           -
+
+    ESTIMATED (missed by both rangers, and not included in the seen totals)
+    No estimate: too little overlap. No band has 7 herds seen by both.
+
+    """
+  with_long_road(sheet_header + first, sheet_header + second, () => {
+    write_file("route.csv", route_header + waypoints)
+    expect count() == CommandResult { stdout: expected }
   })
 }

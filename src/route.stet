@@ -4,9 +4,10 @@ import ./rows { BadInput, Row, read_rows }
 
 const max_odometer_km = 10_000_000  // Seven digits, which is all that an odometer shows.
 
-// A leg may be this much longer on the map than on the odometer, for GPS error and for readings in
-// whole kilometres.
+// A leg may be this much longer on the map than on the odometer, for GPS error, or on the odometer
+// than on the map, for bends. The slack is added to both, for readings in whole kilometres.
 const leg_stretch = 1.25
+const leg_winding = 3.0
 const leg_slack_metres = 1000.0
 
 // A reading, in metres.
@@ -54,12 +55,21 @@ pub fn Route.read(text: Str) -> Route {
       // A GPS track repeats a reading at a stop, and a position when it loses its fix.
       if last.odometer == odometer or last.position == position { continue }
 
-      limit = leg_stretch * F64(odometer - last.odometer) + leg_slack_metres
-      is_within_limit = last.position.distance_to(position) <= limit
-      if not is_within_limit {
+      driven = F64(odometer - last.odometer)
+      on_map = last.position.distance_to(position)
+      is_position_near = on_map <= leg_stretch * driven + leg_slack_metres
+      if not is_position_near {
         fail BadInput {
           line: row.line,
           message: "this position is too far from line {last_line}'s for the distance driven",
+        }
+      }
+
+      is_reading_near = driven <= leg_winding * on_map + leg_slack_metres
+      if not is_reading_near {
+        fail BadInput {
+          line: row.line,
+          message: "this reading is too far from line {last_line}'s for the distance on the map",
         }
       }
     }
