@@ -1212,3 +1212,33 @@ test "a winding leg past a lost fix is counted, and so are choices and any scrip
     expect count() == CommandResult { stdout: expected }
   })
 }
+
+fn used_again(mark: Str, from_km: Str, to_km: Str) -> Text {
+  "same_herd \"{mark}\" is at km {from_km} and km {to_km}, further apart than --max-lag (1,000 m)"
+}
+
+test "a mark that both rangers used again doesn't join herds 39 km apart" with scenarios {
+  sheet = "{marked_header}1,impala,30,50,90,A\n40,impala,12,50,90,A"
+  with_long_road(sheet, sheet, () => {
+    expect count() == refusal(1, "ann.csv:2: {used_again("A", "1", "40")}")
+    expect run_command("route.csv ben.csv ann.csv")
+      == refusal(1, "ben.csv:2: {used_again("A", "1", "40")}")
+  })
+}
+
+test "a word that's typed for no mark doesn't join three herds" with scenarios {
+  (first, second) = ("40,impala,5,50,90,no\n1,impala,30,50,90,no", "20,impala,28,50,90,no")
+  with_long_road(marked_header + first, marked_header + second, () => {
+    expect_refusal("ann.csv:2: {used_again("no", "1", "40")}")
+  })
+}
+
+test "one ranger's rows with a mark may be --max-lag apart, and not a metre more" with scenarios {
+  (first, second) = ("1.0,impala,30,50,90,A", "1.0,impala,18,50,90,A\n2.001,impala,12,50,90,A")
+  with_long_road(marked_header + first, marked_header + second, () => {
+    expect_refusal("ben.csv:2: {used_again("A", "1", "2.001")}")
+    expect count("--max-lag 1001").stdout.contains("total seen      1        1       30\n")
+    expect run_command("--survey . --max-lag 1001").stdout
+      .contains("total seen      1        1       30\n")
+  })
+}
