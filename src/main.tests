@@ -185,7 +185,12 @@ test "the report, the list and the map agree with a plain model" (
   reach: Reach,
 ) with scenarios {
   has_marks = each(false, true)
-  (first, second) = if has_marks { model.marked_sheets(seed) } else { model.random_sheets(seed) }
+  (first, second) = if has_marks {
+    model.marked_sheets(seed, reach.max_lag)
+  } else {
+    model.random_sheets(seed)
+  }
+
   with_tool(() => {
     write_entries("ann.csv", first)
     write_entries("ben.csv", second)
@@ -832,7 +837,7 @@ test "a survey agrees with a plain model of its drives, in any order of rows and
     var drives = List<List<Group>>(), driven = 0, crowds = List<Text>()
     for at, seed in seeds {
       (first, second) = if has_marks {
-        model.marked_sheets(seed)
+        model.marked_sheets(seed, reach.max_lag)
       } else {
         model.random_sheets(seed)
       }
@@ -1240,5 +1245,27 @@ test "one ranger's rows with a mark may be --max-lag apart, and not a metre more
     expect count("--max-lag 1001").stdout.contains("total seen      1        1       30\n")
     expect run_command("--survey . --max-lag 1001").stdout
       .contains("total seen      1        1       30\n")
+  })
+}
+
+test "a drive is refused just if one ranger's rows with a mark are too far apart" (
+  seed: u64,
+  reach: Reach,
+) with scenarios {
+  // At the limit, a little past it, and anywhere on the drive.
+  (first, second) = model.marked_sheets(seed, reach.max_lag + each(0, 100, 20_000))
+  wrong = model.lines_of_reused_marks(first, reach.max_lag).map(line => "ann.csv:{line}")
+    + model.lines_of_reused_marks(second, reach.max_lag).map(line => "ben.csv:{line}")
+  with_tool(() => {
+    write_entries("ann.csv", first)
+    write_entries("ben.csv", second)
+    for sheets in ["ann.csv ben.csv", "ben.csv ann.csv"] {
+      result = run_command("route.csv {sheets} --max-lag {reach.max_lag}")
+      expect result.exit_code == if wrong.is_empty() { 0 } else { 1 }
+      if wrong.size > 0 {
+        expect wrong.any(place => result.stderr.starts_with("gamecount: {place}: same_herd"))
+        expect result.stdout == ""
+      }
+    }
   })
 }

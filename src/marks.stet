@@ -40,6 +40,13 @@ pub spec fn with_mark(mark: Text, sheet: [Sighting]) -> [Sighting] {
   sheet.filter(sighting => sighting.mark == mark)
 }
 
+// True if no two of the readings are more than `max_lag` metres apart.
+pub spec fn are_within_lag(sightings: [Sighting], max_lag: Int) -> Bool {
+  every one in sightings {
+    every other in sightings { one.odometer - other.odometer <= max_lag }
+  }
+}
+
 // Rule 17. The mark is on both sheets, and its sightings could all be of one species.
 spec fn is_sound(mark: Text, first: [Sighting], second: [Sighting]) -> Bool {
   with_mark(mark, first).size > 0

@@ -47,8 +47,9 @@ pub fn random_sheets(seed: u64) -> (List<Entry>, List<Entry>) {
   (sheets[0], sheets[1])
 }
 
-// The same sheets, with up to five marks on entries that may be anywhere and of any size.
-pub fn marked_sheets(seed: u64) -> (List<Entry>, List<Entry>) {
+// The same sheets, with up to five marks on entries of any size. One ranger's entries with a mark
+// are at most `spread` metres apart, and the other's may be anywhere.
+pub fn marked_sheets(seed: u64, spread: Int) -> (List<Entry>, List<Entry>) {
   (ann, ben) = random_sheets(seed)
   var rng = random.new(~seed), sheets = [ann, ben]
   for mark in ["A", "a", "1", "01", "by the dam"] {
@@ -57,8 +58,11 @@ pub fn marked_sheets(seed: u64) -> (List<Entry>, List<Entry>) {
       sheets.map(sheet => sheet.filter(entry => entry.mark == "" and entry.species != ruled_out))
     if free.any(entries => entries.is_empty()) or rng.below(3) == 0 { continue }
     for side, entries in free {
+      middle = entries[rng.below(entries.size)].hectometre
+      from = 100 * middle - spread / 200 * 100
+      near = entries.filter(entry => from <= 100 * entry.hectometre <= from + spread)
       for _ in 0..=rng.below(3) {
-        sheets[side][entries[rng.below(entries.size)].line - 2].mark = mark
+        sheets[side][near[rng.below(near.size)].line - 2].mark = mark
       }
     }
   }
@@ -76,6 +80,15 @@ pub fn follows_marks(groups: [Group], ann: [Entry], ben: [Entry]) -> Bool {
     expected = (ann + ben).filter(other => other.mark == entry.mark)
     entry.mark == "" or group.entries() == expected
   }))
+}
+
+// The lines of each mark that's on two rows of this sheet whose readings are too far apart.
+pub fn lines_of_reused_marks(sheet: [Entry], max_lag: Int) -> List<Int> {
+  sheet.filter(entry => {
+    own = sheet.filter(other => other.mark == entry.mark)
+    entry.mark != ""
+      and own.any(one => own.any(other => 100 * (one.hectometre - other.hectometre) > max_lag))
+  }).map(entry => entry.line)
 }
 
 fn km(hectometre: Int) -> Text { "{hectometre / 10}.{hectometre % 10}".trim_suffix(".0") }

@@ -4,7 +4,7 @@ part proofs/pairing
 import ./herds {
   Herd, accounting_keeps_animals, accounts_for, gather, joins_labels, keeps_animals, label_agrees,
 }
-import ./marks { accounts_for_marked, follows_marks, marked_herds, unmarked, with_mark }
+import ./marks { accounts_for_marked, are_within_lag, follows_marks, marked_herds, unmarked, with_mark }
 import ./matches {
   Match, Tolerances, can_pair, could_be_one_herd, find_matches, has_pairs_of, is_in_route_order,
   is_near,
@@ -46,12 +46,21 @@ pub spec fn joins_only_near(herd: Herd, tolerances: Tolerances) -> Bool {
   }
 }
 
+// A mark may join the two rangers' sightings at any distance, but not one ranger's own.
+pub spec fn is_marked_at_one_place(herd: Herd, tolerances: Tolerances) -> Bool {
+  are_within_lag(herd.first, tolerances.lag) and are_within_lag(herd.second, tolerances.lag)
+}
+
 // Ties are broken by the order of the sheets, so that order comes from what they hold. Which ranger
 // was named first then can't matter. The sheets' marks must have passed `marked_herds`.
 pub fn combine(first: [Sighting], second: [Sighting], tolerances: Tolerances) -> Pairing {
   claim accounts_for(result.herds, first, second), keeps_animals(result.herds, first, second)
   claim leaves_no_pair_apart(result.herds, first, second, tolerances)
   claim every herd in result.herds { herd.is_marked() or joins_only_near(herd, tolerances) }
+  claim every herd in result.herds {
+    if herd.is_marked() { is_marked_at_one_place(herd, tolerances) }
+  }
+
   claim every herd in result.herds { follows_marks(herd, first, second) }
   claim if sheet_key(first.sorted()) <= sheet_key(second.sorted()) {
     result.herds == combine_in_order(first.sorted(), second.sorted(), tolerances).herds
@@ -136,6 +145,10 @@ fn combine_in_order(first: [Sighting], second: [Sighting], tolerances: Tolerance
   claim accounts_for(result.herds, first, second), keeps_animals(result.herds, first, second)
   claim leaves_no_pair_apart(result.herds, first, second, tolerances)
   claim every herd in result.herds { herd.is_marked() or joins_only_near(herd, tolerances) }
+  claim every herd in result.herds {
+    if herd.is_marked() { is_marked_at_one_place(herd, tolerances) }
+  }
+
   claim every herd in result.herds { follows_marks(herd, first, second) }
 
   by_hand = marked_herds(first, second) catch _ { panic("the marks were checked on reading") }
