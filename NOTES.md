@@ -20,7 +20,7 @@
 14. No survey is counted that lists a sheet twice, by any path, or a path that leaves its folder.
 15. Sheets with no marks count exactly as they did before there were marks.
 16. A marked herd holds all of its drive's sightings with its mark, and no others.
-17. No count is made with a mark that's on only one sheet, or that would break rule 2.
+17. No count is made with a mark that's on only one sheet, that would break rule 2, or that has two rows on one sheet more than `--max-lag` apart.
 18. No count is made with a species that has a single letter beside a slash.
 
 ## Other rules

@@ -62,7 +62,7 @@ each name in full, with no remarks:** `black rhino/white rhino`, and not `black/
 | `--map FILE` | | saves an SVG map, whose herds are numbered as in that list |
 | `--bearings-from vehicle` | `north` | takes 0 as straight ahead, and 90 as to the right |
 | `--tolerance METRES` | 100 | sets how far apart two nearby sightings of one herd may be placed |
-| `--max-lag METRES` | 1000 | sets how much further on the other ranger may see the same herd |
+| `--max-lag METRES` | 1000 | sets how much further on the other ranger may see the same herd, and how far apart one ranger's rows with a mark may be |
 | `--bands EDGES` | `100,200,400` | divides the distances from the road. Fewer bands have more overlap each |
 | `--min-overlap HERDS` | 7 | sets how many herds both must see in a band for an estimate |
 
@@ -83,10 +83,15 @@ If Ben's three rows of 10 impala are marked `A` too, they and Ann's 30 are one h
 - A mark is any text, compared exactly once the spaces around it are dropped, so `A` isn't `a`. A
   blank cell is no mark. In a survey, each drive has its own marks.
 - All of a drive's sightings with one mark are one herd, however many they are, and however much their
-  counts, places and readings differ. Unmarked sightings are paired among themselves.
+  counts and places differ. Unmarked sightings are paired among themselves.
 - A mark must be on both sheets, and its sightings must be able to be one species: `kudu` can share a
   mark with `kudu/nyala` or `unknown`, but not with `zebra`. Otherwise the count exits with 1 and names
   a line that has the mark, and nothing else is printed or saved.
+- A mark is refused in the same way if two of its rows on one sheet have readings more than
+  `--max-lag` apart. So give each herd its own mark, and leave the cell blank for none. One ranger's
+  rows may be any distance from the other's.
+- Within that distance, a ranger's rows with one mark are added up as parts, so **a herd that one
+  ranger noted twice is doubled.**
 - A marked herd is seen by both, and its animals, place and distance from the road are worked out as
   for any herd. The report doesn't count it as a split, but says `They matched 2 herds by hand.`
 
@@ -173,8 +178,9 @@ Proved of a drive:
 - Every sighting is in exactly one combined herd, under the ranger who noted it.
 - Sightings of incompatible species are never in the same herd.
 - A marked herd is seen by both, and holds all the sightings with its mark and no others.
-- The check on marks refuses a drive exactly when a mark is on only one sheet, or its sightings can't
-  be one species. No count is made with such a mark.
+- The check on marks refuses a drive exactly when a mark is on only one sheet, its sightings can't be
+  one species, or two of them on one sheet are more than the lag apart. No count is made with such a
+  mark.
 - Two sightings that could pair, by the rule in NOTES.md, are never both left alone, even in a crowd.
   At least one is in a herd that both rangers saw, though perhaps with another partner. Rounding may
   decide for two that are exactly at the limit on distance.

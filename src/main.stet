@@ -120,11 +120,11 @@ data DriveFiles { route: NamedFile, first: NamedFile, second: NamedFile }
 
 fn DriveFiles.paths(self) -> List<Path> { [@route.path, @first.path, @second.path] }
 
-fn read_drive(files: DriveFiles, origin: BearingOrigin) -> Drive {
+fn read_drive(files: DriveFiles, options: Options) -> Drive {
   route = read_input(files.route, text => Route.read(text))
-  first = read_input(files.first, text => read_sightings(text, route, origin))
-  second = read_input(files.second, text => read_sightings(text, route, origin))
-  _ = marks.marked_herds(first, second) catch e {
+  first = read_input(files.first, text => read_sightings(text, route, options.bearings_from))
+  second = read_input(files.second, text => read_sightings(text, route, options.bearings_from))
+  _ = marks.marked_herds(first, second, options.max_lag) catch e {
     fail bad_input(if e.ranger == :first { files.first } else { files.second }, e.mistake)
   }
 
@@ -142,7 +142,7 @@ fn count_drive(files: DriveFiles, options: Options) {
     in_use.has(files.route.path) and in_use.has(files.first.path) and in_use.has(files.second.path)
   }
 
-  Drive { route, first, second } = read_drive(files, options.bearings_from)
+  Drive { route, first, second } = read_drive(files, options)
   if is_any_of(files.first.path, [files.second.path]) {
     fail Failure.cannot_start("the two sheets are the same file")
   }
@@ -236,7 +236,7 @@ fn count_survey(folder: NamedFile, options: Options) {
   var drives = List<Drive>(), in_use: List<Path> = [list_file.path]
   for files in listed {
     in_use += files.paths()
-    drives.push(read_drive(files, options.bearings_from))
+    drives.push(read_drive(files, options))
   }
 
   survey = Survey(drives, options.tolerances())

@@ -1080,7 +1080,7 @@ test "a marked herd takes its place along the route in the list and on the map" 
   with_tool(() => {
     write_marked("ann.csv", "5,unknown,4,300,90,A 1,gnu,2,50,90,")
     write_marked("ben.csv", "4,kudu,3,100,90,A 2,kudu,3,100,90,A 3,kudu,3,100,90,A 3,gnu,7,50,90,")
-    expect count("--herds herds.csv --map map.svg").exit_code == 0
+    expect count("--max-lag 2000 --herds herds.csv --map map.svg").exit_code == 0
     expect read_file("herds.csv") == expected
     expect read_file("map.svg")?.contains("<title>Herd 2 at km 2: 9 kudu</title>") == true
   })
@@ -1245,6 +1245,38 @@ test "one ranger's rows with a mark may be --max-lag apart, and not a metre more
     expect count("--max-lag 1001").stdout.contains("total seen      1        1       30\n")
     expect run_command("--survey . --max-lag 1001").stdout
       .contains("total seen      1        1       30\n")
+  })
+}
+
+test "one ranger's rows with a mark may be any distance from the other's" with scenarios {
+  first = "1.0,wildebeest,300,150,90,A\n8.0,giraffe,3,50,90,7"
+  second = "1.0,wildebeest,180,150,90,A\n3.0,wildebeest,140,150,90,A\n14.0,giraffe,2,70,90,7"
+  expected = """
+    Game count from km 0 to 50, with bearings from true north
+
+    SEEN
+    species     herds  by both  animals
+    giraffe         1        1        3
+    wildebeest      1        1      320
+    total seen      2        2      323
+
+    ann noted 303 animals in 2 sightings.
+    ben noted 322 animals in 3 sightings.
+    They matched 2 herds by hand.
+
+    DETECTION (a ranger's rate is their share of the herds that the other saw)
+    from road  both  only ann  only ben  ann's rate  ben's rate
+    0-100 m       1         0         0  100% (1/1)  100% (1/1)
+    100-200 m     1         0         0  100% (1/1)  100% (1/1)
+    200-400 m     0         0         0           -           -
+    400+ m        0         0         0           -           -
+
+    ESTIMATED (missed by both rangers, and not included in the seen totals)
+    No estimate: too little overlap. No band has 7 herds seen by both.
+
+    """
+  with_long_road(marked_header + first, marked_header + second, () => {
+    expect count("--max-lag 2000") == CommandResult { stdout: expected }
   })
 }
 

@@ -1,5 +1,6 @@
 // The herds that the rangers matched by hand, by giving their sightings the same mark.
 import ./herds { Herd, Ranger, could_be_one_species }
+import ./route { km_text }
 import ./rows { BadInput }
 import ./sightings { Sighting }
 
@@ -47,25 +48,34 @@ pub spec fn are_within_lag(sightings: [Sighting], max_lag: Int) -> Bool {
   }
 }
 
-// Rule 17. The mark is on both sheets, and its sightings could all be of one species.
-spec fn is_sound(mark: Text, first: [Sighting], second: [Sighting]) -> Bool {
+// Rule 17. The mark is on both sheets, its sightings could all be of one species, and each ranger's
+// are within the lag of each other.
+spec fn is_sound(mark: Text, first: [Sighting], second: [Sighting], max_lag: Int) -> Bool {
   with_mark(mark, first).size > 0
     and with_mark(mark, second).size > 0
     and could_be_one_species(with_mark(mark, first), with_mark(mark, second))
+    and are_within_lag(with_mark(mark, first), max_lag)
+    and are_within_lag(with_mark(mark, second), max_lag)
 }
 
 // One herd for each mark on a drive's two sheets.
-pub fn marked_herds(first: [Sighting], second: [Sighting]) -> List<Herd> {
+pub fn marked_herds(first: [Sighting], second: [Sighting], max_lag: Size) -> List<Herd> {
   claim succeeds
     == ((every sighting in first {
-      sighting.mark == "" or is_sound(sighting.mark, first, second)
+      sighting.mark == "" or is_sound(sighting.mark, first, second, max_lag)
     })
       and every sighting in second {
-        sighting.mark == "" or is_sound(sighting.mark, first, second)
+        sighting.mark == "" or is_sound(sighting.mark, first, second, max_lag)
       })
 
   claim if succeeds {
     every herd in result { herd.is_marked() and follows_marks(herd, first, second) }
+  }
+
+  claim if succeeds {
+    every herd in result {
+      are_within_lag(herd.first, max_lag) and are_within_lag(herd.second, max_lag)
+    }
   }
 
   claim if succeeds { accounts_for_marked(result, first, second) }
@@ -79,7 +89,11 @@ pub fn marked_herds(first: [Sighting], second: [Sighting]) -> List<Herd> {
   var herds = List<Herd>()
   for mark, sightings in ours {
     invariant every herd in herds { herd.is_marked() and follows_marks(herd, first, second) }
-    invariant every done, _ in ours { _rest.has(done) or is_sound(done, first, second) }
+    invariant every herd in herds {
+      are_within_lag(herd.first, max_lag) and are_within_lag(herd.second, max_lag)
+    }
+
+    invariant every done, _ in ours { _rest.has(done) or is_sound(done, first, second, max_lag) }
     invariant every sighting: Sighting {
       is_done = ours.has(sighting.mark) and not _rest.has(sighting.mark)
       herds.sum(herd => herd.first.count_of(sighting))
@@ -90,6 +104,8 @@ pub fn marked_herds(first: [Sighting], second: [Sighting]) -> List<Herd> {
 
     others = theirs.get(mark) else fail on_one_sheet(:first, sightings[0])
     herds.push(Herd.of(sightings, others) else fail mixes_species(sightings, others))
+    refuse_reuse(:first, sightings, max_lag)
+    refuse_reuse(:second, others, max_lag)
   }
 
   herds
@@ -121,6 +137,19 @@ proof fn dropping_the_unmarked_keeps_a_mark(mark: Text, sheet: [Sighting]) {
 
   if sheet.size > 0 {
     dropping_the_unmarked_keeps_a_mark(mark, sheet[..sheet.size - 1])
+  }
+}
+
+// A ranger's rows with one mark are added up as parts, so those far apart can't be one herd.
+fn refuse_reuse(ranger: Ranger, sightings: [Sighting], max_lag: Size) {
+  claim succeeds == are_within_lag(sightings, max_lag)
+
+  readings = sightings.map(sighting => sighting.odometer)
+  (some(from), some(to)) = (readings.min(), readings.max()) else return
+  if to - from > max_lag {
+    places = "km {km_text(from)} and km {km_text(to)}"
+    limit = "--max-lag ({max_lag.with_commas()} m)"
+    fail bad_mark(ranger, sightings[0], "is at {places}, further apart than {limit}")
   }
 }
 

@@ -1,17 +1,26 @@
 import ./samples { marked_sheet }
 
 // Each herd's species, and the lines of each sheet that it holds.
-fn outline(first: [Str], second: [Str]) -> List<Text> {
-  marked_herds(marked_sheet(first), marked_sheet(second))
+fn outline(first: [Str], second: [Str], max_lag: Size = 1000) -> List<Text> {
+  marked_herds(marked_sheet(first), marked_sheet(second), max_lag)
     .map(herd => "{herd.species.text()} {lines(herd.first)}:{lines(herd.second)}")
 }
 
 fn lines(sightings: [Sighting]) -> Text { sightings.map(sighting => "{sighting.line}").join("+") }
 
-test "a mark's sightings are one herd, however many and however far apart" {
+test "a mark's sightings are one herd, however many, and as far apart as the lag allows" {
   first = ["1,kudu/nyala,1,50,90,A", "1,kudu,1,50,90,", "19,unknown,900,2000,0,A"]
   second = ["5,kudu,3,50,90,A", "6,kudu/eland,3,50,90,A", "1,kudu,1,50,90,", "7,kudu,3,50,90,A"]
-  expect outline(first, second) == ["kudu 2+4:2+3+5"]
+  expect outline(first, second, 18_000) == ["kudu 2+4:2+3+5"]
+  expect outline(first, second, 17_999) fails BadMark { ranger: :first, .. }
+}
+
+test "the lag limits a mark's furthest rows on one sheet, and not just its neighbours" {
+  chain = ["9,gnu,5,50,90,", "1.6,gnu,5,50,90,A", "2.2,gnu,5,50,90,A", "1,gnu,5,50,90,A"]
+  message = `same_herd "A" is at km 1 and km 2.2, further apart than --max-lag (1,000 m)`
+  mistake = BadInput { line: 3, message }
+  expect outline(chain, ["1.6,gnu,5,50,90,A"]) fails BadMark { ranger: :first, mistake }
+  expect outline(["1.6,gnu,5,50,90,A"], chain) fails BadMark { ranger: :second, mistake }
 }
 
 test "marks are compared exactly" {

@@ -84,11 +84,13 @@ pub fn follows_marks(groups: [Group], ann: [Entry], ben: [Entry]) -> Bool {
 
 // The lines of each mark that's on two rows of this sheet whose readings are too far apart.
 pub fn lines_of_reused_marks(sheet: [Entry], max_lag: Int) -> List<Int> {
-  sheet.filter(entry => {
-    own = sheet.filter(other => other.mark == entry.mark)
-    entry.mark != ""
-      and own.any(one => own.any(other => 100 * (one.hectometre - other.hectometre) > max_lag))
-  }).map(entry => entry.line)
+  sheet
+    .filter(entry => {
+      own = sheet.filter(other => other.mark == entry.mark)
+      entry.mark != ""
+        and own.any(one => own.any(other => 100 * (one.hectometre - other.hectometre) > max_lag))
+    })
+    .map(entry => entry.line)
 }
 
 fn km(hectometre: Int) -> Text { "{hectometre / 10}.{hectometre % 10}".trim_suffix(".0") }

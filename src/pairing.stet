@@ -4,7 +4,9 @@ part proofs/pairing
 import ./herds {
   Herd, accounting_keeps_animals, accounts_for, gather, joins_labels, keeps_animals, label_agrees,
 }
-import ./marks { accounts_for_marked, are_within_lag, follows_marks, marked_herds, unmarked, with_mark }
+import ./marks {
+  accounts_for_marked, are_within_lag, follows_marks, marked_herds, unmarked, with_mark,
+}
 import ./matches {
   Match, Tolerances, can_pair, could_be_one_herd, find_matches, has_pairs_of, is_in_route_order,
   is_near,
@@ -151,7 +153,10 @@ fn combine_in_order(first: [Sighting], second: [Sighting], tolerances: Tolerance
 
   claim every herd in result.herds { follows_marks(herd, first, second) }
 
-  by_hand = marked_herds(first, second) catch _ { panic("the marks were checked on reading") }
+  by_hand = marked_herds(first, second, tolerances.lag) catch _ {
+    panic("the marks were checked on reading")
+  }
+
   var combined = pair_up(unmarked(first), unmarked(second), tolerances)
   proof marks_and_guesses_add_up(combined.herds, by_hand, first, second, tolerances)
   combined.herds += by_hand

@@ -133,7 +133,7 @@ test "a marked herd doesn't sway how the other sightings are paired" (first: Not
   // It comes first on one sheet, and last on the other.
   (ours, theirs) = each(("0", "2"), ("2", "0"))
   combined = combine(
-    sheet_of(first) + marked_sheet(["{ours},kudu,4,60,90,A", "1.1,kudu,4,60,90,A"]),
+    sheet_of(first) + marked_sheet(["{ours},kudu,4,60,90,A", "1,kudu,4,60,90,A"]),
     sheet_of(second) + marked_sheet(["{theirs},kudu,4,60,90,A"]),
     Tolerances {},
   )

@@ -46,5 +46,16 @@ half = shared[::2]
 check(half, f"{len(half):,} herds")
 
 all_in_one = tuple(tuple(line for herd in shared for line in herd[ranger]) for ranger in [0, 1])
+try:
+    count([all_in_one])
+    sys.exit("a mark that's used all along the drive was counted")
+except subprocess.CalledProcessError as refusal:
+    assert (refusal.returncode, refusal.stdout) == (1, "")
+    assert refusal.stderr.startswith(f'gamecount: ann.csv:{min(all_in_one[0])}: same_herd "herd 0" is at km ')
+
+# The same rows are one herd once each ranger's are within a kilometre.
+for ranger, start_km in enumerate([1, 4_000]):
+    for line in all_in_one[ranger]:
+        sheets[ranger][line - 1][0] = start_km + line % 11 / 10
 csv.field_size_limit(sys.maxsize)
 check([all_in_one], "1 herd")
