@@ -22,6 +22,7 @@
 16. A marked herd holds all of its drive's sightings with its mark, and no others.
 17. No count is made with a mark that's on only one sheet, that would break rule 2, or that has two rows on one sheet more than `--max-lag` apart.
 18. No count is made with a species that has a single letter beside a slash.
+19. Swapping the two rangers never changes whether a count is refused.
 
 ## Other rules
 - Only unmarked sightings are paired by the program, just as if the marked rows weren't on the sheets. The next four rules are about them alone.

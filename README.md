@@ -180,7 +180,7 @@ Proved of a drive:
 - A marked herd is seen by both, and holds all the sightings with its mark and no others.
 - The check on marks refuses a drive exactly when a mark is on only one sheet, its sightings can't be
   one species, or two of them on one sheet are more than the lag apart. No count is made with such a
-  mark.
+  mark. Swapping the rangers doesn't change whether that check refuses.
 - Two sightings that could pair, by the rule in NOTES.md, are never both left alone, even in a crowd.
   At least one is in a herd that both rangers saw, though perhaps with another partner. Rounding may
   decide for two that are exactly at the limit on distance.

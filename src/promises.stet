@@ -3,6 +3,7 @@ import ./detection { Band, Edges, Overlap, each_herd_is_in_one_band, overlap_in 
 import ./doubt { doubt_about, doubtful_in, is_doubtful }
 import ./estimate { Estimate, MinOverlap }
 import ./herds { Herd, animals_in }
+import ./marks { marked_herds }
 import ./matches { Tolerances, can_pair }
 import ./pairing { combine, combine_both_ways, mirrored }
 import ./seen
@@ -86,6 +87,15 @@ pub fn the_species_add_up(herds: [Herd]) -> Bool {
   rows.sum(row => row.1.herds) == total.herds
     and rows.sum(row => row.1.by_both) == total.by_both
     and rows.sum(row => row.1.animals) == total.animals
+}
+
+// Each sheet is read by itself, so only the check on marks could depend on which is first.
+pub fn swapping_keeps_a_refusal(first: [Sighting], second: [Sighting], max_lag: Size) -> Bool {
+  claim result
+
+  forward = marked_herds(first, second, max_lag) catch _ { none }
+  backward = marked_herds(second, first, max_lag) catch _ { none }
+  (forward is none) == (backward is none)
 }
 
 pub fn swapping_keeps_seen_totals(
