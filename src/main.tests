@@ -1301,3 +1301,34 @@ test "a drive is refused just if one ranger's rows with a mark are too far apart
     }
   })
 }
+
+test "a ditto mark or a question mark doesn't make a species of its own" with scenarios {
+  no_letter = "written out, with a letter or digit in each name"
+  no_question = "written with no question mark, as a choice such as kudu/nyala or as unknown"
+  (cell, text, rule) = each(
+    (`""""`, `"`, no_letter),
+    ("impala/-", "impala/-", no_letter),
+    ("?", "?", no_question),
+    ("impala?", "impala?", no_question),
+  )
+  first = "{sheet_header}1.0,impala,3,50,90\n2.0,{cell},5,50,90"
+  with_long_road(first, "{sheet_header}1.0,impala,3,50,90\n2.0,impala,5,50,90", () => {
+    expect_refusal("ann.csv:3: species must be {rule}, not \"{text}\"")
+  })
+}
+
+test "ditto marks under different marks don't make a herd of their own" with scenarios {
+  ditto = `""""`
+  first = "1.0,impala,10,50,90,A\n1.0,impala,10,60,90,{ditto}\n5.0,impala,18,50,90,B"
+  second = "1.0,impala,20,50,90,A\n5.0,impala,8,50,90,B\n5.0,impala,10,50,90,{ditto}"
+  message = `same_herd must be blank, or a mark with a letter or digit, not """`
+  with_long_road(marked_header + first, marked_header + second, () => {
+    expect count() == refusal(1, "ann.csv:3: {message}")
+
+    write_file("ann.csv", marked_header + first.replace(ditto, "A"))
+    expect_refusal("ben.csv:4: {message}")
+
+    write_file("ben.csv", marked_header + second.replace(ditto, "B"))
+    expect count().stdout.contains("total seen      2        2       38\n")
+  })
+}
