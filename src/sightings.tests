@@ -120,3 +120,58 @@ test "ditto marks under a mark are refused" {
     `3,kudu,6,100,90,"`,
   ]) fails BadInput { line: some(3), .. }
 }
+
+// What a person might type as a name or a mark, or as a part of one.
+table Piece    | text: Str  | is_letter_or_digit: Bool {
+  latin        | "ox"       | true
+  cyrillic     | "з"        | true
+  chinese      | "象"       | true
+  digit        | "7"        | true
+  arabic_digit | "٣"        | true
+  ditto        | "\""       | false
+  curly_ditto  | "”"        | false
+  ditto_sign   | "\u{3003}" | false
+  apostrophe   | "'"        | false
+  comma        | ","        | false
+  dash         | "-"        | false
+  underscore   | "_"        | false
+  arrow        | "↑"        | false
+  question     | "?"        | false
+  accent       | "\u{301}"  | false
+  hidden       | "\u{200b}" | false
+  space        | " "        | false
+  no_break     | "\u{a0}"   | false
+}
+
+type Pieces = List<Piece> where it.size <= 4
+type Names = List<Pieces> where 1 <= it.size <= 2
+
+fn typed(pieces: [Piece]) -> Text { pieces.map(piece => piece.text).join("") }
+
+// Reads a row as a spreadsheet saves it. It's none if the row is refused.
+fn saved_sighting(species: Str, mark: Str) -> Sighting? {
+  cells = [species, mark].map(cell => "\"{cell.replace(`"`, `""`)}\"")
+  sightings = marked_sheet(["1,{cells[0]},4,100,90,{cells[1]}"]) catch e {
+    expect e.line == 2
+    return none
+  }
+
+  sightings[0]
+}
+
+test "a species is read just if each name has a letter or digit, and none has a ?" (names: Names) {
+  text = each("", "unknown/") + names.map(name => typed(name)).join("/")
+  expect (saved_sighting(text, "") is not none)
+    == names.all(name => name.any(piece => piece.is_letter_or_digit) and not name.has(:question))
+}
+
+test "a mark is read just if it has a letter or digit, and a blank cell is none" (mark: Pieces) {
+  is_marked = saved_sighting("kudu", typed(mark))?.is_marked()
+  if mark.all(piece => piece is :space | :no_break) {
+    expect is_marked == false
+  } else if mark.any(piece => piece.is_letter_or_digit) {
+    expect is_marked == true
+  } else {
+    expect is_marked is none
+  }
+}
