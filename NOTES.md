@@ -21,7 +21,7 @@
 15. Sheets with no marks count exactly as they did before there were marks.
 16. A marked herd holds all of its drive's sightings with its mark, and no others.
 17. No count is made with a mark that's on only one sheet, that would break rule 2, or that has two rows on one sheet more than `--max-lag` apart.
-18. No count is made with a species that has a single letter beside a slash.
+18. No count is made with a species that has a single letter beside a slash or a `?`, nor with a name or a mark that has no letter or digit.
 19. Swapping the two rangers never changes whether a count is refused.
 
 ## Other rules
@@ -33,6 +33,7 @@
 - Species are compatible if they could be the same animal, as `kudu` is with `kudu/nyala` and `unknown`.
 - Species are compared whatever their case, spacing, invisible characters and style of apostrophe (' or ’), and otherwise exactly: "gnu" isn't "wildebeest". A herd takes the names that all its sightings allow. A tab or a line break in a name is a space, and a name with any other control character or a direction mark is refused.
 - A word beside a slash ends at a space or at any of `()[]{},;:"`, so `kudu (m/f)` is refused. Other signs are part of the word, so `grant's/thomson's` and `T. oryx/T. derbianus` are choices.
+- Letters and digits are Unicode's letters and decimal digits, so `★` and `①` are neither. Only the plain `?` is refused in a species.
 - A mark's sightings must all allow one name, so `kudu/nyala`, `nyala/eland` and `eland/kudu` can't share a mark.
 - The spaces that are dropped around a mark include tabs and no-break spaces. The heading `same_herd` is read like the others: in any case, and refused if it's there twice.
 - A drive's marks are checked once both of its sheets are read. Only one wrong mark is named, at the first line that has it.

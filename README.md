@@ -55,6 +55,9 @@ either case, as in `kudu w/ calf`, `impala m/f` or `n/a`. **Every other slash ma
 each name in full, with no remarks:** `black rhino/white rhino`, and not `black/white rhino` or
 `kudu cow/calf`.
 
+A species is also refused if any of its names has no letter or digit in any script, as with a ditto
+mark, or if it has a `?`. For a doubt, write a choice or `unknown`.
+
 | Option | Default | Does |
 |-|-|-|
 | `--survey FOLDER` | | counts a survey, in place of the three files |
@@ -80,8 +83,9 @@ sheets,** since the estimate needs independent sightings.
 
 If Ben's three rows of 10 impala are marked `A` too, they and Ann's 30 are one herd of 30.
 
-- A mark is any text, compared exactly once the spaces around it are dropped, so `A` isn't `a`. A
-  blank cell is no mark. In a survey, each drive has its own marks.
+- A mark is any text with a letter or digit in any script, so a ditto mark or a dash is refused. Marks
+  are compared exactly once the spaces around them are dropped, so `A` isn't `a`. A blank cell is no
+  mark. In a survey, each drive has its own marks.
 - All of a drive's sightings with one mark are one herd, however many they are, and however much their
   counts and places differ. Unmarked sightings are paired among themselves.
 - A mark must be on both sheets, and its sightings must be able to be one species: `kudu` can share a

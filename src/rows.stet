@@ -103,6 +103,9 @@ fn refuse_swallowed_rows(reader: csv.Reader, separator: csv.Separator) {
 
 fn is_number(text: Str) -> Bool { text.trim().to_float() is not none }
 
+// In any script.
+pub fn is_letter_or_digit(c: Char) -> Bool { unicode.is_letter(c) or unicode.is_digit(c) }
+
 pub fn Row.text(self, column: Str) -> Text {
   @cells.get(column) else panic("only the columns that were asked for are read")
 }

@@ -1,7 +1,7 @@
 // A ranger's sheet of sightings, placed on the map.
 import ./earth { Position }
 import ./route { Odometer, Route, km_text, read_odometer }
-import ./rows { Row, read_rows }
+import ./rows { Row, is_letter_or_digit, read_rows }
 import ./species { Species }
 
 const max_size = 1_000_000_000   // Beyond any herd, and it keeps the totals from overflowing.
@@ -56,8 +56,18 @@ fn read_sighting(row: Row, route: Route, origin: BearingOrigin) -> Sighting {
 
   // Twice the distance reaches past a bend, to where the road passes the herd.
   off_road = to_metres(route.distance_from_road(position, odometer, 2 * distance))
-  mark = row.optional_text("same_herd")
+  mark = read_mark(row)
   Sighting { odometer, species, size, distance, position, off_road, mark, line: row.line }
+}
+
+// A ditto mark or a dash would join the rows that have it, whichever herds they're of.
+fn read_mark(row: Row) -> Text {
+  mark = row.optional_text("same_herd")
+  if mark != "" and not mark.chars.any(is_letter_or_digit) {
+    fail row.bad_cell("same_herd", "blank, or a mark with a letter or digit")
+  }
+
+  mark
 }
 
 fn read_size(text: Str) -> HerdSize? { HerdSize.of(try text.to_int()) }

@@ -82,7 +82,7 @@ test "two ditto marks don't swallow the row between them" {
   }
 }
 
-test "a mark is any text, without the spaces around it" {
+test "a mark is its cell's text, without the spaces around it" {
   (cell, mark) = each(
     (" A ", "A"),
     ("a", "a"),

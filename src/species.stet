@@ -1,5 +1,6 @@
 // What a ranger took a herd for: one species, a choice such as "kudu/nyala", or "unknown".
 import unicode
+import ./rows { is_letter_or_digit }
 
 // What sets a name's words apart. An apostrophe, a hyphen or a full stop is part of a word.
 const word_breaks = ascii_set(`()[]{},;:" `)
@@ -27,12 +28,16 @@ pub spec fn Species.example(self) -> Text {
 // Why a cell isn't a species, and what it must be instead.
 pub table BadSpecies | expected: Str {
   unreadable         | "a name, names such as kudu/nyala, or unknown"
+  question           | "written with no question mark, as a choice such as kudu/nyala or as unknown"
+  only_signs         | "written out, with a letter or digit in each name"
   remark             | "names in full, with no single letter beside a slash"
 }
 
 pub fn Species.read(text: Str) -> Species {
   var names = text.split('/').map(plain_name)
   if not names.all(is_readable) { fail BadSpecies.unreadable }
+  if text.has('?') { fail BadSpecies.question }
+  if not names.all(name => name.chars.any(is_letter_or_digit)) { fail BadSpecies.only_signs }
   if has_letter_beside_slash(names) { fail BadSpecies.remark }
 
   if names.any(name => name == "unknown") { return Species { names: [] } }
