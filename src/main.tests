@@ -1332,3 +1332,40 @@ test "ditto marks under different marks don't make a herd of their own" with sce
     expect count().stdout.contains("total seen      2        2       38\n")
   })
 }
+
+test "the marks aren't lost if their heading is typed another way" with scenarios {
+  first =
+    marked_header.replace("same_herd", "same herd") + "1.0,impala,30,50,90,A\n3.0,zebra,6,150,270,"
+  second = marked_header.replace("same_herd", "Same-Herd\u{a0}")
+    + "1.0,impala,3,50,90,A\n3.0,zebra,5,150,270,"
+  expected = """
+    Game count from km 0 to 50, with bearings from true north
+
+    SEEN
+    species     herds  by both  animals
+    impala          1        1       30
+    zebra           1        1        6
+    total seen      2        2       36
+
+    ann noted 36 animals in 2 sightings.
+    ben noted 8 animals in 2 sightings.
+    They matched 1 herd by hand.
+
+    DETECTION (a ranger's rate is their share of the herds that the other saw)
+    from road  both  only ann  only ben  ann's rate  ben's rate
+    0-100 m       1         0         0  100% (1/1)  100% (1/1)
+    100-200 m     1         0         0  100% (1/1)  100% (1/1)
+    200-400 m     0         0         0           -           -
+    400+ m        0         0         0           -           -
+
+    ESTIMATED (missed by both rangers, and not included in the seen totals)
+    No estimate: too little overlap. No band has 7 herds seen by both.
+
+    """
+  with_long_road(first, second, () => {
+    expect count() == CommandResult { stdout: expected }
+
+    write_file("ben.csv", "Same Herd,{marked_header}")
+    expect_refusal("ben.csv:1: two columns have the same name")
+  })
+}
