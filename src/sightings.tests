@@ -148,10 +148,11 @@ type Names = List<Pieces> where 1 <= it.size <= 2
 
 fn typed(pieces: [Piece]) -> Text { pieces.map(piece => piece.text).join("") }
 
+fn quoted(cell: Str) -> Text { "\"{cell.replace(`"`, `""`)}\"" }
+
 // Reads a row as a spreadsheet saves it. It's none if the row is refused.
 fn saved_sighting(species: Str, mark: Str) -> Sighting? {
-  cells = [species, mark].map(cell => "\"{cell.replace(`"`, `""`)}\"")
-  sightings = marked_sheet(["1,{cells[0]},4,100,90,{cells[1]}"]) catch e {
+  sightings = marked_sheet(["1,{quoted(species)},4,100,90,{quoted(mark)}"]) catch e {
     expect e.line == 2
     return none
   }
@@ -174,4 +175,53 @@ test "a mark is read just if it has a letter or digit, and a blank cell is none"
   } else {
     expect is_marked is none
   }
+}
+
+// Some pieces that are typed before, between or after the letters of a heading.
+type Gap = Int where 0 <= it <= 8
+type Insertions = List<(Gap, Piece)> where it.size <= 3
+
+// The letters of "sameherd", with the pieces put in, and quoted as a spreadsheet saves it.
+fn heading_with(insertions: Insertions, letters: Str) -> Text {
+  var heading = ""
+  for gap in 0..=8 {
+    heading += typed(insertions.filter(((at, _)) => at == gap).map(((_, piece)) => piece))
+    if gap < 8 { heading.push(letters[gap]) }
+  }
+
+  quoted(heading)
+}
+
+fn spells_same_herd(insertions: Insertions) -> Bool {
+  insertions.all(((_, piece)) => not piece.is_letter_or_digit)
+}
+
+test "the marks are under the one heading whose letters and digits spell sameherd" (
+  one: Insertions,
+  other: Insertions,
+) {
+  headings = "{heading_with(one, "sameherd")},{heading_with(other, each("SameHerd", "SAMEHERD"))}"
+  text = "{headings},{sheet_header}A,B,1,kudu,4,100,90".replace(",", each(",", ";"))
+  route = Route.read(route_text)
+  if spells_same_herd(one) and spells_same_herd(other) {
+    expect read_sightings(text, route, :north) fails BadInput {
+      line: some(1),
+      message: "two columns have the same name",
+    }
+  } else {
+    expect read_sightings(text, route, :north)[0].mark
+      == if spells_same_herd(one) { "A" } else if spells_same_herd(other) { "B" } else { "" }
+  }
+}
+
+test "the other headings must still be spelt exactly" {
+  (column, typed_as) = each(("odometer_km", "odometer km"), ("distance_m", "distance-m"))
+  route = Route.read(route_text)
+  expect read_sightings(sheet_header.replace(column, typed_as), route, :north) fails BadInput {
+    line: none,
+    ..,
+  }
+
+  expect read_sightings("{typed_as},{sheet_header}x,1,kudu,4,100,90", route, :north)
+    == sheet(["1,kudu,4,100,90"])
 }
