@@ -35,7 +35,7 @@
 - A word beside a slash ends at a space or at any of `()[]{},;:"`, so `kudu (m/f)` is refused. Other signs are part of the word, so `grant's/thomson's` and `T. oryx/T. derbianus` are choices.
 - Letters and digits are Unicode's letters and decimal digits, so `★` and `①` are neither. Only the plain `?` is refused in a species.
 - A mark's sightings must all allow one name, so `kudu/nyala`, `nyala/eland` and `eland/kudu` can't share a mark.
-- The spaces that are dropped around a mark include tabs and no-break spaces. The heading `same_herd` is read like the others: in any case, and refused if it's there twice.
+- The spaces that are dropped around a mark include tabs and no-break spaces.
 - A drive's marks are checked once both of its sheets are read. Only one wrong mark is named, at the first line that has it.
 - Where the rangers disagree on a herd's size, the larger count is taken, since a hidden animal is likelier than an imagined one.
 - Species are pooled in the detection rates and the estimate, since one drive seldom has enough overlap for each. Only a survey's densities take each species by itself.

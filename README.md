@@ -98,6 +98,9 @@ If Ben's three rows of 10 impala are marked `A` too, they and Ann's 30 are one h
   ranger noted twice is doubled.**
 - A marked herd is seen by both, and its animals, place and distance from the road are worked out as
   for any herd. The report doesn't count it as a split, but says `They matched 2 herds by hand.`
+- A heading is this column if its letters and digits alone spell `sameherd`, in any case, as in
+  `Same Herd` or `same-herd`. Two such headings are refused as repeated. Under any other heading the
+  marks are ignored, so **check that the report has the line `They matched`.**
 
 ## The estimate
 In each band, missed herds = (seen only by one) × (seen only by the other) / (seen by both + 1),

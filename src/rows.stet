@@ -11,7 +11,7 @@ pub data BadInput { line: Int?, message: Text }
 pub type Row { pub readonly line: Int, cells: Map<Text, Text> }
 
 // Finds `columns` by their headings, in any order or case. Other columns and empty rows are
-// skipped. An `optional` column is read too, if it's there.
+// skipped. An `optional` column is read too, if a heading has just its letters and digits.
 pub fn read_rows(text: Str, columns: [Str], optional: [Str] = []) -> List<Row> {
   parse_rows(text, columns, optional) catch csv.ParseError(e) { fail bad_csv(e) }
 }
@@ -30,7 +30,7 @@ fn bad_csv(error: csv.ParseError) -> BadInput {
 fn parse_rows(text: Str, columns: [Str], optional: [Str]) -> List<Row> {
   separator = separator_of(text, columns)
   var reader = csv.reader(text, separator)
-  headings = read_headings(edit reader)
+  headings = read_headings(edit reader).map(heading => column_of(heading, optional))
   refuse_swallowed_rows(reader, separator)
   wanted = columns + optional.filter(column => headings.has(column))
   places = wanted.map(column => place_of(column, headings, columns, reader.line))
@@ -65,6 +65,13 @@ fn read_headings(edit reader: csv.Reader) -> List<Text> {
   if not next_filled_row(edit reader) { return [] }
   reader.row.map(cell => cell.trim().lower_ascii())
 }
+
+// An optional column's heading is matched loosely, since nothing would say that it was missed.
+fn column_of(heading: Str, optional: [Str]) -> Text {
+  optional.first_where(column => spelling(column) == spelling(heading)) else heading
+}
+
+fn spelling(heading: Str) -> List<Char> { heading.chars.filter(is_letter_or_digit) }
 
 fn next_filled_row(edit reader: csv.Reader) -> Bool {
   while reader.next() {
