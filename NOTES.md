@@ -1,7 +1,7 @@
 # Notes
 
 ## Open questions about the spec
-- What if one mark is on incompatible species, such as a kudu and a zebra? The ticket on marks makes them one herd "however much their rows differ", but SPEC.md says that such sightings never merge (rule 2). Rule 2 is kept: the mark is refused as a mistake in a sheet, for the rangers to correct the species or the mark. Should one ranger's species win instead?
+None.
 
 ## Rules that must always hold
 1. Every sighting is in exactly one combined herd: none is lost, and none is counted twice.
@@ -10,7 +10,7 @@
 4. An animal that's reported as seen was written down by a ranger. Estimates are never added to the seen count.
 5. A distance band with too little overlap gets no estimate, and adds nothing to the estimated total.
 6. A herd that both rangers noted is counted once, even if one split it in two or saw it later around a bend.
-7. The rangers' sheets, the routes and a survey's `drives.csv` are never overwritten.
+7. A count never overwrites a file that it reads: a ranger's sheet, a route or a survey's `drives.csv`.
 8. No count is made on a route with a leg that's over either limit in README.md, on the map or on the odometer.
 9. The warning that the estimate may be low appears exactly when its rule in README.md says, and changes no figure.
 10. Swapping the two rangers changes neither that warning nor its counts.

@@ -89,8 +89,9 @@ If Ben's three rows of 10 impala are marked `A` too, they and Ann's 30 are one h
 - All of a drive's sightings with one mark are one herd, however many they are, and however much their
   counts and places differ. Unmarked sightings are paired among themselves.
 - A mark must be on both sheets, and its sightings must be able to be one species: `kudu` can share a
-  mark with `kudu/nyala` or `unknown`, but not with `zebra`. Otherwise the count exits with 1 and names
-  a line that has the mark, and nothing else is printed or saved.
+  mark with `kudu/nyala` or `unknown`, but not with `zebra`. Neither ranger's species wins. A mark
+  that breaks this rule is refused: the count exits with 1 and names a line that has the mark, and
+  nothing else is printed or saved.
 - A mark is refused in the same way if two of its rows on one sheet have readings more than
   `--max-lag` apart. So give each herd its own mark, and leave the cell blank for none. One ranger's
   rows may be any distance from the other's.
@@ -237,4 +238,5 @@ Only tested:
 
 Checked at run time: an output is never saved over an input. It's proved that no file is changed
 without that check against all three inputs, or in a survey against each file that was read. Another
-program could still swap a file between the check and the save.
+program could still swap a file between the check and the save. An output can replace any file that
+this count doesn't read, even another drive's sheet.
