@@ -217,8 +217,9 @@ Proved of a survey:
 
 Only tested:
 - Reading the options and the files, and passing them to the proved code. That includes which
-  waypoints are skipped, that a good route is accepted, finding the mistakes in `drives.csv`, and each
-  refusal's line and exit code.
+  waypoints are skipped, that a good route is accepted, which species and marks are refused as they're
+  read, which heading has the marks, finding the mistakes in `drives.csv`, and each refusal's line and
+  exit code.
 - Each sighting's place and distance from the road, and each drive's length.
 - The detection rates, the standard error as the root of the variance, and all that's printed or
   saved. On generated drives and surveys, the figures are compared with a plain model, which is told
