@@ -18,10 +18,10 @@ None.
 12. A density uses only that species' herds, in bands where they have enough overlap, and keeps seen apart from missed.
 13. Reordering the rows or columns of `drives.csv` changes no total, estimate or density.
 14. No survey is counted that lists a sheet twice, by any path, or a path that leaves its folder.
-15. Sheets with no marks count exactly as they did before there were marks.
+15. Sheets with no marks, unless they're refused, count exactly as they did before there were marks.
 16. A marked herd holds all of its drive's sightings with its mark, and no others.
 17. No count is made with a mark that's on only one sheet, that would break rule 2, or that has two rows on one sheet more than `--max-lag` apart.
-18. No count is made with a species that has a single letter beside a slash or a `?`, nor with a name or a mark that has no letter or digit.
+18. No count is made with a species that has a `?`, or a single letter beside a slash, nor with a name or a mark that has no letter or digit.
 19. Swapping the two rangers never changes whether a count is refused.
 
 ## Other rules
