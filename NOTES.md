@@ -4,25 +4,20 @@
 None.
 
 ## Rules that must always hold
-1. Every sighting is in exactly one combined herd: none is lost, and none is counted twice.
-2. Sightings of incompatible species are never in the same herd.
-3. Swapping the two rangers changes no total, seen or estimated.
-4. An animal that's reported as seen was written down by a ranger. Estimates are never added to the seen count.
-5. A distance band with too little overlap gets no estimate, and adds nothing to the estimated total.
-6. A herd that both rangers noted is counted once, even if one split it in two or saw it later around a bend.
-7. A count never overwrites a file that it reads: a ranger's sheet, a route or a survey's `drives.csv`.
-8. No count is made on a route with a leg that's over either limit in README.md, on the map or on the odometer.
-9. The warning that the estimate may be low appears exactly when its rule in README.md says, and changes no figure.
-10. Swapping the two rangers changes neither that warning nor its counts.
-11. A survey's herds are exactly those of its drives counted one by one.
-12. A density uses only that species' herds, in bands where they have enough overlap, and keeps seen apart from missed.
-13. Reordering the rows or columns of `drives.csv` changes no total, estimate or density.
-14. No survey is counted that lists a sheet twice, by any path, or a path that leaves its folder.
-15. Sheets with no marks, unless they're refused, count exactly as they did before there were marks.
-16. A marked herd holds all of its drive's sightings with its mark, and no others.
-17. No count is made with a mark that's on only one sheet, that would break rule 2, or that has two rows on one sheet more than `--max-lag` apart.
-18. No count is made with a species that has a `?`, or a single letter beside a slash, nor with a name or a mark that has no letter or digit.
-19. Swapping the two rangers never changes whether a count is refused.
+- Every sighting is in exactly one combined herd: none is lost, and none is counted twice. A survey's herds are exactly those of its drives counted one by one.
+- Sightings of incompatible species are never in the same herd.
+- A herd that both rangers noted is counted once, even if one split it in two or saw it later around a bend.
+- A marked herd holds all of its drive's sightings with its mark, and no others.
+- Swapping the two rangers, or reordering the rows or columns of `drives.csv`, changes no seen total, estimate or density. Nor does swapping them change the warning, its counts, or whether a count is refused.
+- An animal that's reported as seen was written down by a ranger. Estimates are never added to the seen count, in a total or in a density.
+- A distance band with too little overlap gets no estimate, and adds nothing to the estimated total. A density uses only that species' herds, in bands where they have enough overlap.
+- The warning that the estimate may be low appears exactly when its rule in README.md says, and changes no figure.
+- A count never overwrites a file that it reads: a ranger's sheet, a route or a survey's `drives.csv`.
+- No count is made with any of these:
+  - a route with a leg that's over either limit in README.md, on the map or on the odometer
+  - a species that has a `?` or a single letter beside a slash, or a name or a mark that has no letter or digit
+  - a mark that's on only one sheet, that would join incompatible species, or that has two rows on one sheet more than `--max-lag` apart
+  - a `drives.csv` that lists a sheet twice, by any path, or a path that leaves its folder
 
 ## Other rules
 - Only unmarked sightings are paired by the program, just as if the marked rows weren't on the sheets. The next four rules are about them alone.

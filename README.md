@@ -225,8 +225,7 @@ Only tested:
   saved. On generated drives and surveys, the figures are compared with a plain model, which is told
   which sightings were put together. Positions are tested by examples only.
 - That reordering `drives.csv` keeps the warning.
-- That accepted sheets with no marks count as they did before there were marks, and that unmarked
-  sightings are paired just as if the marked rows weren't there.
+- That unmarked sightings are paired just as if the marked rows weren't there.
 - That an unmarked herd is no more than a pair or a split, that its rangers' counts are close enough,
   and that both parts of a split join it. The possible pairs and splits are compared with trying every
   two and three sightings, and the search for the best of them with trying every choice. Either may

@@ -17,7 +17,7 @@ pub spec fn is_herd_of(mark: Text, herd: Herd, first: [Sighting], second: [Sight
   }
 }
 
-// Rule 16. A herd that has a marked sighting is that mark's herd.
+// A herd that has a marked sighting is that mark's herd.
 pub spec fn follows_marks(herd: Herd, first: [Sighting], second: [Sighting]) -> Bool {
   (every sighting in herd.first {
     sighting.mark == "" or is_herd_of(sighting.mark, herd, first, second)
@@ -48,7 +48,7 @@ pub spec fn are_within_lag(sightings: [Sighting], max_lag: Int) -> Bool {
   }
 }
 
-// Rule 17. The mark is on both sheets, its sightings could all be of one species, and each ranger's
+// True if the mark is on both sheets, its sightings could all be of one species, and each ranger's
 // are within the lag of each other.
 spec fn is_sound(mark: Text, first: [Sighting], second: [Sighting], max_lag: Int) -> Bool {
   with_mark(mark, first).size > 0

@@ -19,7 +19,7 @@ pub data Pairing {
   crowded: List<Int>,  // Odometer readings from which there were too many pairings to try them all.
 }
 
-// Rule 6. Of two sightings that could pair, at least one is in a herd that both rangers saw.
+// Of two sightings that could pair, at least one is in a herd that both rangers saw.
 pub spec fn leaves_no_pair_apart(
   herds: [Herd],
   first: [Sighting],
@@ -76,7 +76,7 @@ pub fn combine(first: [Sighting], second: [Sighting], tolerances: Tolerances) ->
   proof sorting_follows_the_route(second)
   if sheet_key(one) <= sheet_key(other) { return combine_in_order(one, other, tolerances) }
   swapped = combine_in_order(other, one, tolerances)
-  proof mirroring_keeps_rule_six(swapped.herds, other, one, tolerances)
+  proof mirroring_keeps_pairs(swapped.herds, other, one, tolerances)
   Pairing { herds: mirrored(swapped.herds), crowded: swapped.crowded }
 }
 
@@ -178,6 +178,8 @@ fn pair_up(first: [Sighting], second: [Sighting], tolerances: Tolerances) -> Pai
   candidates = find_matches(first, second, tolerances)
   choice = search.choose(candidates, order)
   herds = gather(first, second, choice.labels)
-  proof rule_six_holds(herds, choice.labels, candidates.matches, first, second, tolerances)
+  proof pairs_are_joined_and_near(
+    herds, choice.labels, candidates.matches, first, second, tolerances,
+  )
   Pairing { herds, crowded: choice.crowded.map(at => odometers[at]) }
 }

@@ -22,7 +22,7 @@ pub fn seen_animals_were_written_down(
   max(animals_in(first), animals_in(second)) <= animals <= animals_in(first) + animals_in(second)
 }
 
-// The simplest case of rule 6. `combine` claims it for whole sheets.
+// The simplest case of `leaves_no_pair_apart`. `combine` claims it for whole sheets.
 pub fn a_lone_pair_is_one_herd(one: Sighting, other: Sighting, tolerances: Tolerances) -> Bool {
   claim if can_pair(one, other, tolerances) and can_pair(other, one, tolerances) { result }
 

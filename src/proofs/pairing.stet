@@ -1,4 +1,4 @@
-// Joins what's proved of finding, choosing and gathering into rule 6.
+// Joins what's proved of finding, choosing and gathering into the claims of `combine`.
 part of pairing
 
 proof fn sorting_follows_the_route(sheet: [Sighting]) {
@@ -12,7 +12,7 @@ proof fn sorting_follows_the_route(sheet: [Sighting]) {
   }
 }
 
-proof fn rule_six_holds(
+proof fn pairs_are_joined_and_near(
   herds: [Herd],
   labels: [Int],
   matches: [Match],
@@ -110,7 +110,7 @@ proof fn marks_and_guesses_add_up(
   }
 }
 
-proof fn mirroring_keeps_rule_six(
+proof fn mirroring_keeps_pairs(
   herds: [Herd],
   first: [Sighting],
   second: [Sighting],
