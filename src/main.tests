@@ -3,38 +3,33 @@ import server/scenarios {
   CommandResult, check_all_or_nothing, read_file, run_command, start_command, write_file,
 }
 import ./model { Entry, Group, Reach }
-import ./samples { marked_header, route_text, sheet_header }
+import ./samples { marked_csv, marked_header, route_csv, route_text, sheet_csv, sheet_header }
 
 // A split, a herd seen around the bend, a doubtful species, and a herd that each saw alone.
-const ann = """
-  1.0,impala,12,80,90
-  3.0,kudu/nyala,4,150,270
-  5.0,warthog,2,40,90
-  9.7,zebra,9,400,90
-  """
-const ben = """
-  1.0,Impala,7,70,80
-  1.0,Impala,6,90,110
-  3.0,Kudu,3,160,265
-  7.0,unknown,3,50,270
-  10.4,Zebra,8,300,180
-  """
+const ann = sheet_csv([
+  "1.0,impala,12,80,90", "3.0,kudu/nyala,4,150,270", "5.0,warthog,2,40,90", "9.7,zebra,9,400,90",
+])
 
-const route_header = "odometer_km,latitude,longitude\n"
+const ben = sheet_csv([
+  "1.0,Impala,7,70,80", "1.0,Impala,6,90,110", "3.0,Kudu,3,160,265", "7.0,unknown,3,50,270",
+  "10.4,Zebra,8,300,180",
+])
 
-fn with_tool(scene: fn()) {
-  files = [
-    ("route.csv", "{route_text}"),
-    ("ann.csv", "{sheet_header}{ann}"),
-    ("ben.csv", "{sheet_header}{ben}"),
-  ]
+const north_5_km = route_csv(["0,-24.000,31.5", "5,-23.955,31.5"])
+const south_10_km = route_csv(["0,-24.00,31.5", "10,-24.09,31.5"])
+const north_50_km = route_csv(["0,-24.000,31.5", "50,-23.550,31.5"])
+
+// Runs the scene on a machine that has these texts in route.csv, ann.csv and ben.csv.
+fn with_drive(route: Str, first: Str, second: Str, scene: fn()) {
   scenarios.run(
     main,
     autostart: false,
-    files: files.map(((name, text)) => (name[..], text[..])),
+    files: [("route.csv", route), ("ann.csv", first), ("ben.csv", second)],
     scene,
   )
 }
+
+fn with_sample_drive(scene: fn()) { with_drive(route_text, ann, ben, scene) }
 
 fn count(options: Str = "") -> CommandResult { run_command("route.csv ann.csv ben.csv {options}") }
 
@@ -70,11 +65,11 @@ test "prints the combined count" with scenarios {
     No estimate: too little overlap. No band has 7 herds seen by both.
 
     """
-  with_tool(() => { expect count() == CommandResult { stdout: expected } })
+  with_sample_drive(() => { expect count() == CommandResult { stdout: expected } })
 }
 
 test "the options reach the pairing" with scenarios {
-  with_tool(() => {
+  with_sample_drive(() => {
     expect count("--max-lag 500").stdout.contains("zebra           2        0       17")
     expect count("--bearings-from vehicle").stdout.contains("zebra           2        0       17")
     expect count("--tolerance 0").stdout.contains("impala          2        1       18")
@@ -88,16 +83,14 @@ test "by default, places may be 100 m apart and readings a kilometre" with scena
     ("2,gnu,5,1000,180", 2),
     ("2.001,gnu,5,1001,180", 3),
   )
-  with_tool(() => {
-    write_file("ann.csv", "{sheet_header}1,gnu,5,0,0\n9,kudu,1,0,0")
-    write_file("ben.csv", "{sheet_header}{row}")
+  with_drive(route_text, sheet_csv(["1,gnu,5,0,0", "9,kudu,1,0,0"]), sheet_csv([row]), () => {
     expect count().stdout.contains("total seen      {herds} ")
   })
 }
 
 test "bearings from the vehicle apply to both sheets, and the report says so" with scenarios {
-  with_tool(() => {
-    for name in ["ann.csv", "ben.csv"] { write_file(name, "{sheet_header}15,gnu,5,300,90") }
+  sheet = sheet_csv(["15,gnu,5,300,90"])
+  with_drive(route_text, sheet, sheet, () => {
     output = count("--bearings-from vehicle").stdout
     expect output.starts_with(
       "Game count from km 0 to 20, with bearings from the vehicle's heading\n"
@@ -107,7 +100,7 @@ test "bearings from the vehicle apply to both sheets, and the report says so" wi
 }
 
 test "the bands can be chosen" with scenarios {
-  with_tool(() => {
+  with_sample_drive(() => {
     expect count("--bands 45").stdout
       .contains("45+ m         3         0         1   75% (3/4)  100% (3/3)\n")
     expect count("--bands 200,100").stderr.contains("must be rising whole metres")
@@ -124,7 +117,7 @@ test "an estimate is printed apart, and leaves the seen count alone" with scenar
     No estimate for 400+ m: too little overlap. A band needs 1 herd seen by both.
 
     """
-  with_tool(() => {
+  with_sample_drive(() => {
     output = count("--min-overlap 1").stdout
     expect output.ends_with(expected)
     expect output.cut_text("ESTIMATED").0 == count().stdout.cut_text("ESTIMATED").0
@@ -145,16 +138,15 @@ test "the list of herds points back to the sheets' lines" with scenarios {
     5,9.7,zebra,9,0.08723,0.00360,300,9,8,5,6
 
     """
-  with_tool(() => {
+  with_sample_drive(() => {
     expect count("--herds herds.csv") == count()
     expect read_file("herds.csv") == expected
   })
 }
 
 test "the list keeps the signs of a position south of the equator" with scenarios {
-  with_tool(() => {
-    write_file("route.csv", "odometer_km,latitude,longitude\n0,-19.2,15.9\n20,-19.38,15.9\n")
-    write_file("ann.csv", "{sheet_header}10,kudu,4,0,0")
+  route = route_csv(["0,-19.2,15.9", "20,-19.38,15.9"])
+  with_drive(route, sheet_csv(["10,kudu,4,0,0"]), ben, () => {
     expect count("--herds herds.csv").exit_code == 0
     expect read_file("herds.csv")?.contains(`"-19.29000","15.90000"`) == true
   })
@@ -191,7 +183,7 @@ test "the report, the list and the map agree with a plain model" (
     model.random_sheets(seed)
   }
 
-  with_tool(() => {
+  with_sample_drive(() => {
     write_entries("ann.csv", first)
     write_entries("ben.csv", second)
     options = "--min-overlap {min_overlap} --tolerance {reach.tolerance} --max-lag {reach.max_lag}"
@@ -232,7 +224,7 @@ test "a band that's one herd short is left out of the rows and of the total" wit
     The estimate may be low: 92% (12/13) of the herds seen by both could be paired another way.
 
     """
-  with_tool(() => {
+  with_sample_drive(() => {
     for (name, species) in [("ann.csv", "kudu"), ("ben.csv", "eland")] {
       alone = "1,{species},4,50,90\n1,{species},4,150,90\n".repeat(2)
       write_file(name, "{sheet_header}{shared}{alone}")
@@ -240,16 +232,6 @@ test "a band that's one herd short is left out of the rows and of the total" wit
 
     expect count().stdout.contains("100-200 m     6         2         2")
     expect count().stdout.ends_with(expected)
-  })
-}
-
-// Runs the scene with these rows on the sheets, and a road that runs south for 10 km.
-fn with_sheets(first: [Str], second: [Str], scene: fn()) {
-  with_tool(() => {
-    write_file("route.csv", "{route_header}0,-24.00,31.5\n10,-24.09,31.5\n")
-    write_file("ann.csv", sheet_header + first.join("\n"))
-    write_file("ben.csv", sheet_header + second.join("\n"))
-    scene()
   })
 }
 
@@ -268,7 +250,7 @@ test "an estimate ends with a warning if close herds could pair another way" wit
 
     """
   sheets = each("ann.csv ben.csv", "ben.csv ann.csv")
-  with_sheets(first, second, () => {
+  with_drive(south_10_km, sheet_csv(first), sheet_csv(second), () => {
     result = run_command("route.csv {sheets} --min-overlap 2")
     expect result.exit_code == 0 and result.stdout.contains("total seen      6        3       70\n")
     expect result.stdout.ends_with(expected)
@@ -299,7 +281,7 @@ test "the warning needs more than a quarter of the herds seen by both" with scen
     "1,zebra,10,60,90", "3,impala,9,60,80", "3,impala,11,60,100", "5,kudu,4,50,270",
     "7,impala,30,80,90", "7,impala,5,90,90",
   ]
-  with_sheets(first, second, () => {
+  with_drive(south_10_km, sheet_csv(first), sheet_csv(second), () => {
     output = count("--min-overlap 4").stdout
     expect output.contains("total seen      7        4       93\n")
     expect output.contains("these bands    0.4         0.7        4\n")
@@ -308,7 +290,7 @@ test "the warning needs more than a quarter of the herds seen by both" with scen
 }
 
 test "the map is saved, but not over the list of herds" with scenarios {
-  with_tool(() => {
+  with_sample_drive(() => {
     expect count("--herds herds.csv --map map.svg") == count()
     expect read_file("map.svg")?.count("<circle") == 5
     expect count("--herds out --map out") == refusal(2, "out is already used by this count")
@@ -318,7 +300,7 @@ test "the map is saved, but not over the list of herds" with scenarios {
 test "an input is never overwritten" with scenarios {
   option = each("--herds", "--map")
   name = each("route.csv", "ann.csv", "./ben.csv")
-  with_tool(() => {
+  with_sample_drive(() => {
     before = read_file(name.trim_prefix("./"))
     expect count("{option} {name}") == refusal(2, "{name} is already used by this count")
     expect read_file(name.trim_prefix("./")) == before
@@ -326,18 +308,15 @@ test "an input is never overwritten" with scenarios {
 }
 
 test "an output is saved whole or not at all" with scenarios {
-  with_tool(() => {
+  with_sample_drive(() => {
     expect count("--herds nowhere/herds.csv").exit_code == 3
     check_all_or_nothing("route.csv ann.csv ben.csv --herds herds.csv")
   })
 }
 
 test "a crowd that's too dense to search is pointed out" with scenarios {
-  with_tool(() => {
-    for name in ["ann.csv", "ben.csv"] {
-      write_file(name, sheet_header + "2,gnu,5,50,90\n".repeat(14))
-    }
-
+  crowd = sheet_header + "2,gnu,5,50,90\n".repeat(14)
+  with_drive(route_text, crowd, crowd, () => {
     expect count().stdout.contains("total seen     14       14       70\n")
     expect count().stdout.contains("Check the herds from km 2: they're too crowded")
   })
@@ -345,10 +324,8 @@ test "a crowd that's too dense to search is pointed out" with scenarios {
 
 test "each crowd is pointed out at its own reading, whichever ranger is first" with scenarios {
   sheets = each("ann.csv ben.csv", "ben.csv ann.csv")
-  crowds = "2,gnu,5,50,90\n".repeat(14) + "7,gnu,5,50,90\n".repeat(14)
-  with_tool(() => {
-    write_file("ann.csv", "{sheet_header}{crowds}1,kudu,1,50,90")
-    write_file("ben.csv", "{sheet_header}{crowds}")
+  crowds = sheet_header + "2,gnu,5,50,90\n".repeat(14) + "7,gnu,5,50,90\n".repeat(14)
+  with_drive(route_text, "{crowds}1,kudu,1,50,90", crowds, () => {
     output = run_command("route.csv {sheets}").stdout
     expect output.lines().filter(line => line.starts_with("Check")).map(line => line.cut(':').0)
       == ["Check the herds from km 2", "Check the herds from km 7"]
@@ -366,50 +343,47 @@ test "rangers are named after their files" {
 }
 
 test "mistakes are reported, and nothing is counted" with scenarios {
-  with_tool(() => {
+  with_sample_drive(() => {
     expect run_command("route.csv ann.csv x") == refusal(2, "x: no such file or folder")
     expect run_command("route.csv ann.csv ./ann.csv")
       == refusal(2, "the two sheets are the same file")
     expect count("--tolerance -1").exit_code == 2
-    write_file("ben.csv", "{sheet_header}1,kudu,4,50,90\n2,kudu,4,50,400\n")
+    write_file("ben.csv", sheet_csv(["1,kudu,4,50,90", "2,kudu,4,50,400"]))
     expect count() == refusal(1, `ben.csv:3: bearing must be a number from -180 to 360, not "400"`)
   })
 }
 
 test "a route that has lost a minus sign is refused, and nothing is saved" with scenarios {
-  waypoints = "0,-24.000,31.5\n1,-24.009,31.5\n2,24.018,31.5\n3,-24.027,31.5\n"
-  with_tool(() => {
-    write_file("route.csv", "{route_header}{waypoints}")
-    write_file("ann.csv", "{sheet_header}1.0,zebra,12,150,120")
-    write_file("ben.csv", "{sheet_header}1.1,zebra,12,130,80")
+  route = route_csv(["0,-24.000,31.5", "1,-24.009,31.5", "2,24.018,31.5", "3,-24.027,31.5"])
+  (first, second) = (["1.0,zebra,12,150,120"], ["1.1,zebra,12,130,80"])
+  with_drive(route, sheet_csv(first), sheet_csv(second), () => {
     expect count("--herds herds.csv --map map.svg")
       == refusal(1, "route.csv:4: this position is too far from line 3's for the distance driven")
     expect read_file("herds.csv") is none and read_file("map.svg") is none
 
-    write_file("route.csv", route_header + waypoints.replace(",24", ",-24"))
+    write_file("route.csv", route.replace(",24", ",-24"))
     expect count().stdout.contains("total seen      1        1       12\n")
   })
 }
 
 test "a skipped waypoint isn't checked, and no leg starts from it" with scenarios {
-  start = "{route_header}0,-24.000,31.5\n1,-24.009,31.5\n"
-  with_tool(() => {
-    write_file("ann.csv", "{sheet_header}0.5,zebra,12,150,90")
-    write_file("ben.csv", "{sheet_header}0.5,zebra,11,160,90")
-    write_file("route.csv", "{start}1,24.009,31.5\n2,-24.0291,31.5\n")
+  start = ["0,-24.000,31.5", "1,-24.009,31.5"]
+  route = route_csv(start + ["1,24.009,31.5", "2,-24.0291,31.5"])
+  (first, second) = (["0.5,zebra,12,150,90"], ["0.5,zebra,11,160,90"])
+  with_drive(route, sheet_csv(first), sheet_csv(second), () => {
     expect count().stdout.contains("total seen      1        1       12\n")
 
-    write_file("route.csv", "{start}1,-24.015,31.5\n2,-24.0294,31.5\n")
+    write_file("route.csv", route_csv(start + ["1,-24.015,31.5", "2,-24.0294,31.5"]))
     expect count()
       == refusal(1, "route.csv:5: this position is too far from line 3's for the distance driven")
   })
 }
 
 test "a damaged file is counted or refused" (is_route: Bool, at: u16, byte: u8?) with scenarios {
-  var bytes = if is_route { concat([route_text]) } else { concat([sheet_header, ann]) }
+  var bytes = if is_route { concat([route_text]) } else { concat([ann]) }
   index = Int(at) % bytes.size
   if byte is some(new_byte) { bytes[index] = new_byte } else { bytes.truncate(index) }
-  with_tool(() => {
+  with_sample_drive(() => {
     write_file(if is_route { "route.csv" } else { "ann.csv" }, bytes)
     result = count()
     expect result.exit_code is 0 | 1 | 2
@@ -418,7 +392,7 @@ test "a damaged file is counted or refused" (is_route: Bool, at: u16, byte: u8?)
 }
 
 test "a reader that goes away ends the tool with 141" with scenarios {
-  with_tool(() => {
+  with_sample_drive(() => {
     process = start_command("route.csv ann.csv ben.csv")
     process.close_output()
     expect process.wait_for_exit(1m) == 141
@@ -434,7 +408,7 @@ test "a count needs its three files, and a survey takes none of them and no map"
     ("--survey . route.csv ann.csv ben.csv", "--survey replaces ROUTE FIRST SECOND"),
     ("--survey . --map map.svg", "--survey can't be used with --map"),
   )
-  with_tool(() => {
+  with_sample_drive(() => {
     expect run_command(arguments) == refusal(2, "{message} (see --help)")
   })
 }
@@ -445,39 +419,38 @@ const two_drives = """
   river.csv,tue/ann.csv,tue/ben.csv
   """
 
-// Writes a day's two sheets, from rows with spaces between them.
 fn write_day(day: Str, first: Str, second: Str) {
-  write_file("counts/{day}/ann.csv", sheet_header + first.words().list().join("\n"))
-  write_file("counts/{day}/ben.csv", sheet_header + second.words().list().join("\n"))
+  write_file("counts/{day}/ann.csv", first)
+  write_file("counts/{day}/ben.csv", second)
 }
 
 // Runs the scene with a survey of two drives in the folder counts.
 fn with_survey(scene: fn()) {
-  with_tool(() => {
+  with_sample_drive(() => {
     write_file("counts/drives.csv", two_drives)
-    write_file("counts/north.csv", "{route_header}0,-24.000,31.5\n5,-23.955,31.5\n")
-    write_file("counts/river.csv", "{route_header}120,-24.2,31.6\n125.5,-24.2495,31.6\n")
+    write_file("counts/north.csv", north_5_km)
+    write_file("counts/river.csv", route_csv(["120,-24.2,31.6", "125.5,-24.2495,31.6"]))
     write_day(
       "mon",
-      """
-        0.5,impala,12,50,90 1.0,impala,8,60,270 1.5,impala,6,40,90 2.0,impala,20,70,90
-        2.5,zebra,7,150,90 3.0,impala,5,30,270 4.5,impala,9,50,270
-        """,
-      """
-        0.5,impala,10,50,90 1.0,impala,8,60,270 2.0,impala,9,70,90 2.0,impala,10,70,90
-        2.5,zebra,7,150,90 3.0,impala,5,30,270 3.5,impala,4,80,90
-        """,
+      sheet_csv([
+        "0.5,impala,12,50,90", "1.0,impala,8,60,270", "1.5,impala,6,40,90", "2.0,impala,20,70,90",
+        "2.5,zebra,7,150,90", "3.0,impala,5,30,270", "4.5,impala,9,50,270",
+      ]),
+      sheet_csv([
+        "0.5,impala,10,50,90", "1.0,impala,8,60,270", "2.0,impala,9,70,90", "2.0,impala,10,70,90",
+        "2.5,zebra,7,150,90", "3.0,impala,5,30,270", "3.5,impala,4,80,90",
+      ]),
     )
     write_day(
       "tue",
-      """
-        120.5,impala,15,60,90 121.5,impala,7,40,270 123.5,impala,10,80,270 124.0,impala,9,150,90
-        125.0,kudu,3,50,90
-        """,
-      """
-        120.5,impala,14,60,90 121.5,impala,7,40,270 122.5,impala,11,70,90 123.5,impala,12,80,270
-        124.0,impala,9,150,90
-        """,
+      sheet_csv([
+        "120.5,impala,15,60,90", "121.5,impala,7,40,270", "123.5,impala,10,80,270",
+        "124.0,impala,9,150,90", "125.0,kudu,3,50,90",
+      ]),
+      sheet_csv([
+        "120.5,impala,14,60,90", "121.5,impala,7,40,270", "122.5,impala,11,70,90",
+        "123.5,impala,12,80,270", "124.0,impala,9,150,90",
+      ]),
     )
     scene()
   })
@@ -575,8 +548,8 @@ test "a herd that's seen on two drives counts in both, and is no overlap" with s
     """
   with_survey(() => {
     write_file("counts/drives.csv", same_route_twice)
-    write_day("mon", "1.0,zebra,12,50,90", "")
-    write_day("tue", "", "1.0,zebra,12,50,90")
+    write_day("mon", sheet_csv(["1.0,zebra,12,50,90"]), sheet_csv([]))
+    write_day("tue", sheet_csv([]), sheet_csv(["1.0,zebra,12,50,90"]))
     expect run_survey("--min-overlap 1") == CommandResult { stdout: expected }
   })
 }
@@ -623,27 +596,30 @@ test "each species has its own strip, and uncertain herds are left out" with sce
     """
   with_survey(() => {
     write_file("counts/drives.csv", "{same_route_twice}\nplain.csv,wed/ann.csv,wed/ben.csv")
-    write_file("counts/plain.csv", "{route_header}40,-24.3,31.7\n46,-24.354,31.7\n")
-    write_day("wed", "", "")
+    write_file("counts/plain.csv", route_csv(["40,-24.3,31.7", "46,-24.354,31.7"]))
+    write_day("wed", sheet_csv([]), sheet_csv([]))
     write_day(
       "mon",
-      """
-        0.5,zebra,6,50,90 1.0,zebra,8,150,270 1.5,zebra,5,300,90 2.0,zebra,9,600,270
-        2.5,kudu,4,60,90 3.0,kudu,3,300,270 3.5,kudu,2,50,90 4.0,giraffe,2,150,90
-        4.5,kudu/nyala,5,40,270
-        """,
-      """
-        0.5,zebra,6,50,90 1.0,zebra,7,150,270 1.5,zebra,5,300,90 2.0,zebra,9,600,270
-        2.5,unknown,4,60,90 3.0,kudu,3,300,270 4.0,giraffe,2,150,90 4.5,kudu/nyala,5,40,270
-        """,
+      sheet_csv([
+        "0.5,zebra,6,50,90", "1.0,zebra,8,150,270", "1.5,zebra,5,300,90", "2.0,zebra,9,600,270",
+        "2.5,kudu,4,60,90", "3.0,kudu,3,300,270", "3.5,kudu,2,50,90", "4.0,giraffe,2,150,90",
+        "4.5,kudu/nyala,5,40,270",
+      ]),
+      sheet_csv([
+        "0.5,zebra,6,50,90", "1.0,zebra,7,150,270", "1.5,zebra,5,300,90", "2.0,zebra,9,600,270",
+        "2.5,unknown,4,60,90", "3.0,kudu,3,300,270", "4.0,giraffe,2,150,90",
+        "4.5,kudu/nyala,5,40,270",
+      ]),
     )
     write_day(
       "tue",
-      """
-        0.5,zebra,4,150,270 1.5,zebra,3,320,270 2.5,kudu,6,150,90 3.5,eland,10,30,90
-        4.0,zebra,2,50,270
-        """,
-      "1.0,zebra,7,160,90 2.0,kudu,5,70,270 3.0,unknown,9,500,90 4.5,zebra,3,60,90",
+      sheet_csv([
+        "0.5,zebra,4,150,270", "1.5,zebra,3,320,270", "2.5,kudu,6,150,90", "3.5,eland,10,30,90",
+        "4.0,zebra,2,50,270",
+      ]),
+      sheet_csv([
+        "1.0,zebra,7,160,90", "2.0,kudu,5,70,270", "3.0,unknown,9,500,90", "4.5,zebra,3,60,90",
+      ]),
     )
     expect run_survey("--min-overlap 1") == CommandResult { stdout: expected }
   })
@@ -682,13 +658,13 @@ test "the warning adds up the drives' counts, and comes after the densities" wit
     write_file("counts/drives.csv", same_route_twice)
     write_day(
       "mon",
-      "1.0,impala,10,50,90 1.1,impala,20,50,90",
-      "1.0,impala,10,50,90 1.1,impala,20,50,90",
+      sheet_csv(["1.0,impala,10,50,90", "1.1,impala,20,50,90"]),
+      sheet_csv(["1.0,impala,10,50,90", "1.1,impala,20,50,90"]),
     )
     write_day(
       "tue",
-      "1.0,impala,10,50,90 2.0,impala,6,120,270 3.0,impala,4,60,90",
-      "1.0,impala,10,50,90 2.0,impala,6,120,270 4.0,impala,8,90,270",
+      sheet_csv(["1.0,impala,10,50,90", "2.0,impala,6,120,270", "3.0,impala,4,60,90"]),
+      sheet_csv(["1.0,impala,10,50,90", "2.0,impala,6,120,270", "4.0,impala,8,90,270"]),
     )
     expect run_survey("--min-overlap 4 --bands 160") == CommandResult { stdout: expected }
   })
@@ -698,8 +674,8 @@ test "a survey that saw no certain species has no table of densities" with scena
   (row, after_title) =
     each(("", ""), ("121,unknown,1,50,90", "Left out: 1 animal of uncertain species.\n"))
   with_survey(() => {
-    write_day("mon", "", "")
-    write_day("tue", row, row)
+    write_day("mon", sheet_csv([]), sheet_csv([]))
+    write_day("tue", sheet_csv([row]), sheet_csv([row]))
     expect run_survey("--min-overlap 1").stdout
       .ends_with("on both sides of the road)\n{after_title}")
   })
@@ -712,8 +688,8 @@ test "the narrowest strip and the widest both have a density" with scenarios {
   )
   with_survey(() => {
     write_file("counts/drives.csv", "route,ann,ben\nnorth.csv,mon/ann.csv,mon/ben.csv")
-    write_file("counts/north.csv", "{route_header}0,0,0\n0.001,0.00001,0\n")
-    write_day("mon", "0,gnu,1000000000,0,0", "0,gnu,1000000000,0,0")
+    write_file("counts/north.csv", route_csv(["0,0,0", "0.001,0.00001,0"]))
+    write_day("mon", sheet_csv(["0,gnu,1000000000,0,0"]), sheet_csv(["0,gnu,1000000000,0,0"]))
     output = run_survey("--min-overlap 1 --bands {edge}").stdout
     expect output.lines().last()?.words().list().join(" ") == row
   })
@@ -722,7 +698,7 @@ test "the narrowest strip and the widest both have a density" with scenarios {
 test "the options reach each drive of a survey" with scenarios {
   with_survey(() => {
     write_file("counts/drives.csv", "route,ann,ben\nriver.csv,tue/ann.csv,tue/ben.csv")
-    write_day("tue", "121,gnu,5,100,0", "121.1,gnu,5,0,0")
+    write_day("tue", sheet_csv(["121,gnu,5,100,0"]), sheet_csv(["121.1,gnu,5,0,0"]))
     output = run_survey("--bearings-from vehicle --tolerance 0").stdout
     expect output.starts_with(
       "Game count of 1 drive, 5.5 km in all, with bearings from the vehicle's heading\n"
@@ -735,7 +711,7 @@ test "the options reach each drive of a survey" with scenarios {
 }
 
 test "a crowd in a survey is pointed out with its drive" with scenarios {
-  crowd = "123,gnu,5,50,90 ".repeat(14)
+  crowd = sheet_header + "123,gnu,5,50,90\n".repeat(14)
   with_survey(() => {
     write_day("tue", crowd, crowd)
     expect run_survey().stdout.lines().filter(line => line.starts_with("Check"))
@@ -763,7 +739,7 @@ test "a survey's other files are refused as in a count of three" with scenarios 
     ("north.csv", 1, `tue/ann.csv:2: odometer_km must be on the route, from 0 to 5, not "120.5"`),
   )
   with_survey(() => {
-    write_file("counts/jump.csv", "{route_header}0,-24.000,31.5\n5,23.955,31.5\n")
+    write_file("counts/jump.csv", route_csv(["0,-24.000,31.5", "5,23.955,31.5"]))
     write_file("counts/drives.csv", two_drives.replace("river.csv", path))
     expect run_survey("--herds herds.csv") == refusal(u8(exit_code), "counts/{message}")
     expect read_file("herds.csv") is none
@@ -832,7 +808,7 @@ test "a survey agrees with a plain model of its drives, in any order of rows and
 ) with scenarios {
   options = "--min-overlap {min_overlap} --tolerance {reach.tolerance} --max-lag {reach.max_lag}"
   has_marks = each(false, true)
-  with_tool(() => {
+  with_sample_drive(() => {
     // The model is told the herds and the crowds of each drive, counted by itself.
     var drives = List<List<Group>>(), driven = 0, crowds = List<Text>()
     for at, seed in seeds {
@@ -844,7 +820,7 @@ test "a survey agrees with a plain model of its drives, in any order of rows and
 
       write_entries("{at}/ann.csv", first)
       write_entries("{at}/ben.csv", second)
-      write_file("{at}/route.csv", "{route_header}0,0,0\n10,0.089932,0\n1{at}.5,0.1,0\n")
+      write_file("{at}/route.csv", route_csv(["0,0,0", "10,0.089932,0", "1{at}.5,0.1,0"]))
       driven += 105 + 10 * at
 
       own = run_command("{at}/route.csv {at}/ann.csv {at}/ben.csv {options} --herds own.csv").stdout
@@ -870,58 +846,31 @@ test "a survey agrees with a plain model of its drives, in any order of rows and
   })
 }
 
-// Writes a sheet that has the column same_herd, from rows with spaces between them.
-fn write_marked(name: Str, rows: Str) {
-  write_file(name, marked_header + rows.words().list().join("\n"))
-}
-
-// Runs the scene with these rows on the sheets, and a road that runs north for 5 km.
-fn with_marks(first: Str, second: Str, scene: fn()) {
-  with_tool(() => {
-    write_file("route.csv", "{route_header}0,-24.000,31.5\n5,-23.955,31.5\n")
-    write_marked("ann.csv", first)
-    write_marked("ben.csv", second)
-    scene()
+test "a mark that's on one sheet is refused, and nothing is saved" with scenarios {
+  sheets = each("ann.csv ben.csv", "ben.csv ann.csv")
+  first = ["1.0,impala,12,50,90,A", "2.0,zebra,6,50,90,B"]
+  second = ["1.0,impala,12,50,90,A", "2.0,zebra,6,50,90,"]
+  with_drive(north_5_km, marked_csv(first), marked_csv(second), () => {
+    expect run_command("route.csv {sheets} --herds herds.csv --map map.svg")
+      == refusal(1, `ann.csv:3: same_herd "B" isn't on the other ranger's sheet`)
+    expect read_file("herds.csv") is none and read_file("map.svg") is none
   })
 }
 
-test "a mark that's on one sheet is refused, and nothing is saved" with scenarios {
-  sheets = each("ann.csv ben.csv", "ben.csv ann.csv")
-  with_marks(
-    "1.0,impala,12,50,90,A 2.0,zebra,6,50,90,B",
-    "1.0,impala,12,50,90,A 2.0,zebra,6,50,90,",
-    () => {
-      expect run_command("route.csv {sheets} --herds herds.csv --map map.svg")
-        == refusal(1, `ann.csv:3: same_herd "B" isn't on the other ranger's sheet`)
-      expect read_file("herds.csv") is none and read_file("map.svg") is none
-    },
-  )
-}
-
 test "a mark on incompatible species is refused, and nothing is saved" with scenarios {
-  with_marks("1,impala,12,50,90, 2,kudu,6,50,90,A", "2,zebra,6,50,90,A", () => {
+  (first, second) = (["1,impala,12,50,90,", "2,kudu,6,50,90,A"], ["2,zebra,6,50,90,A"])
+  with_drive(north_5_km, marked_csv(first), marked_csv(second), () => {
     expect count("--herds herds.csv --map map.svg")
       == refusal(1, `ann.csv:3: same_herd "A" is on species that can't be one herd: kudu, zebra`)
     expect read_file("herds.csv") is none and read_file("map.svg") is none
   })
 }
 
-// Runs the scene with a survey in the folder counts. On its first drive, a herd is marked A.
-fn with_marked_survey(days: [Str], scene: fn()) {
-  with_tool(() => {
-    rows = days.map(day => "route.csv,{day}/ann.csv,{day}/ben.csv\n")
-    write_file("counts/drives.csv", "route,ann,ben\n{rows.join("")}")
-    write_file("counts/route.csv", "{route_header}0,-24.000,31.5\n5,-23.955,31.5\n")
-    write_marked("counts/mon/ann.csv", "1.0,impala,4,60,90,A")
-    write_marked("counts/mon/ben.csv", "1.0,impala,13,60,90,A")
-    scene()
-  })
-}
-
 test "a mark on another drive's sheet doesn't make up for a missing one" with scenarios {
-  with_marked_survey(["mon", "tue"], () => {
-    write_day("tue", "1.0,impala,30,60,90", "")
-    write_marked("counts/tue/ben.csv", "1.0,impala,5,60,90,A")
+  with_survey(() => {
+    write_file("counts/drives.csv", same_route_twice)
+    write_day("mon", marked_csv(["1.0,impala,4,60,90,A"]), marked_csv(["1.0,impala,13,60,90,A"]))
+    write_day("tue", sheet_csv(["1.0,impala,30,60,90"]), marked_csv(["1.0,impala,5,60,90,A"]))
     expect run_survey("--min-overlap 2 --herds herds.csv")
       == refusal(1, `counts/tue/ben.csv:2: same_herd "A" isn't on the other ranger's sheet`)
     expect read_file("herds.csv") is none
@@ -929,8 +878,11 @@ test "a mark on another drive's sheet doesn't make up for a missing one" with sc
 }
 
 test "a marked herd may be in any number of parts, and isn't called a split" with scenarios {
-  first = "1.0,impala,30,80,90,A 3.0,zebra,6,150,270,"
-  second = "1.0,impala,10,80,90,A 1.0,impala,10,70,90,A 1.0,impala,10,90,90,A 3.0,zebra,6,150,270,"
+  first = ["1.0,impala,30,80,90,A", "3.0,zebra,6,150,270,"]
+  second = [
+    "1.0,impala,10,80,90,A", "1.0,impala,10,70,90,A", "1.0,impala,10,90,90,A",
+    "3.0,zebra,6,150,270,",
+  ]
   expected = """
     Game count from km 0 to 5, with bearings from true north
 
@@ -955,10 +907,13 @@ test "a marked herd may be in any number of parts, and isn't called a split" wit
     No estimate: too little overlap. No band has 7 herds seen by both.
 
     """
-  with_marks(first, second, () => { expect count() == CommandResult { stdout: expected } })
+  with_drive(north_5_km, marked_csv(first), marked_csv(second), () => {
+    expect count() == CommandResult { stdout: expected }
+  })
 }
 
 test "a mark beats the limits on counts, places and lag" with scenarios {
+  first = marked_csv(["0.5,kudu,4,60,90,a", "2.0,giraffe,3,50,90,A"])
   second = """
     same_herd,odometer_km,species,size,distance_m,bearing
      A ,3.5,giraffe,2,450,270
@@ -988,18 +943,19 @@ test "a mark beats the limits on counts, places and lag" with scenarios {
     No estimate: too little overlap. No band has 7 herds seen by both.
 
     """
-  with_marks("0.5,kudu,4,60,90,a 2.0,giraffe,3,50,90,A", "", () => {
-    write_file("ben.csv", second)
+  with_drive(north_5_km, first, second, () => {
     expect count() == CommandResult { stdout: expected }
   })
 }
 
 test "an unmarked sighting never joins a marked herd, but pairs as usual" with scenarios {
-  first = "1.0,impala,12,50,90,x 2.0,zebra,5,150,90,7 2.0,zebra,9,160,90,7 4.0,impala,20,70,90,"
-  second = """
-    1.0,impala,12,50,90, 1.3,impala,11,250,90,x 2.0,zebra,8,150,90,7 2.0,zebra,8,170,90,7
-    4.0,impala,9,70,90, 4.0,impala,10,70,90,
-    """
+  first = [
+    "1.0,impala,12,50,90,x", "2.0,zebra,5,150,90,7", "2.0,zebra,9,160,90,7", "4.0,impala,20,70,90,",
+  ]
+  second = [
+    "1.0,impala,12,50,90,", "1.3,impala,11,250,90,x", "2.0,zebra,8,150,90,7",
+    "2.0,zebra,8,170,90,7", "4.0,impala,9,70,90,", "4.0,impala,10,70,90,",
+  ]
   expected = """
     Game count from km 0 to 5, with bearings from true north
 
@@ -1025,7 +981,7 @@ test "an unmarked sighting never joins a marked herd, but pairs as usual" with s
     No estimate: too little overlap. No band has 7 herds seen by both.
 
     """
-  with_marks(first, second, () => {
+  with_drive(north_5_km, marked_csv(first), marked_csv(second), () => {
     expect run_command("route.csv ben.csv ann.csv") == CommandResult { stdout: expected }
   })
 }
@@ -1061,10 +1017,11 @@ test "each drive of a survey has its own marks" with scenarios {
     impala   100 m    61       3     20.33        1.00
 
     """
-  with_marked_survey(["mon", "tue", "wed"], () => {
-    write_marked("counts/tue/ann.csv", "1.0,impala,30,60,90,A")
-    write_marked("counts/tue/ben.csv", "1.0,impala,5,60,90,A")
-    write_day("wed", "2.0,impala,8,50,90", "4.0,impala,10,50,270")
+  with_survey(() => {
+    write_file("counts/drives.csv", "{same_route_twice}\nnorth.csv,wed/ann.csv,wed/ben.csv")
+    write_day("mon", marked_csv(["1.0,impala,4,60,90,A"]), marked_csv(["1.0,impala,13,60,90,A"]))
+    write_day("tue", marked_csv(["1.0,impala,30,60,90,A"]), marked_csv(["1.0,impala,5,60,90,A"]))
+    write_day("wed", sheet_csv(["2.0,impala,8,50,90"]), sheet_csv(["4.0,impala,10,50,270"]))
     expect run_survey("--min-overlap 2") == CommandResult { stdout: expected }
   })
 }
@@ -1077,9 +1034,9 @@ test "a marked herd takes its place along the route in the list and on the map" 
     3,3,gnu,7,0.02698,0.00045,50,0,7,,5
 
     """
-  with_tool(() => {
-    write_marked("ann.csv", "5,unknown,4,300,90,A 1,gnu,2,50,90,")
-    write_marked("ben.csv", "4,kudu,3,100,90,A 2,kudu,3,100,90,A 3,kudu,3,100,90,A 3,gnu,7,50,90,")
+  first = ["5,unknown,4,300,90,A", "1,gnu,2,50,90,"]
+  second = ["4,kudu,3,100,90,A", "2,kudu,3,100,90,A", "3,kudu,3,100,90,A", "3,gnu,7,50,90,"]
+  with_drive(route_text, marked_csv(first), marked_csv(second), () => {
     expect count("--max-lag 2000 --herds herds.csv --map map.svg").exit_code == 0
     expect read_file("herds.csv") == expected
     expect read_file("map.svg")?.contains("<title>Herd 2 at km 2: 9 kudu</title>") == true
@@ -1087,9 +1044,6 @@ test "a marked herd takes its place along the route in the list and on the map" 
 }
 
 test "a marked herd is never doubtful, and makes no other herd doubtful" with scenarios {
-  rest = "1.0,impala,20,80,90, 3.0,zebra,6,40,270, 3.0,zebra,12,80,270,"
-  first = "{rest} 4.0,kudu,3,50,90,"
-  second = "{rest} 4.5,kudu,5,50,270,"
   unmarked = """
     Game count from km 0 to 5, with bearings from true north
 
@@ -1122,18 +1076,12 @@ test "a marked herd is never doubtful, and makes no other herd doubtful" with sc
     .replace("5 sightings.\n\n", "5 sightings.\nThey matched 1 herd by hand.\n\n")
     .replace("100% (4/4)", "50% (2/4)")
   (mark, expected) = each(("", unmarked), ("1", marked))
-  with_marks("1.0,impala,10,40,90,{mark} {first}", "1.0,impala,10,40,90,{mark} {second}", () => {
+  closest = "1.0,impala,10,40,90,{mark}"
+  shared = [closest[..], "1.0,impala,20,80,90,", "3.0,zebra,6,40,270,", "3.0,zebra,12,80,270,"]
+  first = marked_csv(shared + ["4.0,kudu,3,50,90,"])
+  second = marked_csv(shared + ["4.5,kudu,5,50,270,"])
+  with_drive(north_5_km, first, second, () => {
     expect count("--min-overlap 1") == CommandResult { stdout: expected }
-  })
-}
-
-// Runs the scene with these two sheets, and a road that runs north for 50 km.
-fn with_long_road(first: Str, second: Str, scene: fn()) {
-  with_tool(() => {
-    write_file("route.csv", "{route_header}0,-24.000,31.5\n50,-23.550,31.5\n")
-    write_file("ann.csv", first)
-    write_file("ben.csv", second)
-    scene()
   })
 }
 
@@ -1151,10 +1099,10 @@ fn expect_refusal(message: Str) {
 test "a remark with a slash doesn't merge a kudu with an eland" with scenarios {
   (ours, theirs) =
     each(("kudu w/ calf", "eland w/ calf"), ("impala m/f", "kudu m/f"), ("n/a", "N/A"))
-  (first, second) =
-    ("0.5,zebra,6,50,90\n1.0,{ours},2,50,90", "0.5,zebra,6,50,90\n1.0,{theirs},2,50,90")
+  first = sheet_csv(["0.5,zebra,6,50,90", "1.0,{ours},2,50,90"])
+  second = sheet_csv(["0.5,zebra,6,50,90", "1.0,{theirs},2,50,90"])
   rule = "species must be names in full, with no single letter beside a slash"
-  with_long_road(sheet_header + first, sheet_header + second, () => {
+  with_drive(north_50_km, first, second, () => {
     expect count() == refusal(1, "ann.csv:3: {rule}, not \"{ours}\"")
     write_file("ben.csv", sheet_header)
     expect_refusal("ann.csv:3: {rule}, not \"{ours}\"")
@@ -1162,31 +1110,30 @@ test "a remark with a slash doesn't merge a kudu with an eland" with scenarios {
 }
 
 test "a route with a mistyped last reading is refused, and gives no density" with scenarios {
-  waypoints = "0,-24.000,31.5\n24.9,-23.776,31.5\n250,-23.775,31.5\n"
-  (first, second) = ("1.0,wildebeest,40,50,90", "1.0,wildebeest,38,60,90")
-  with_long_road(sheet_header + first, sheet_header + second, () => {
-    write_file("route.csv", route_header + waypoints)
+  route = route_csv(["0,-24.000,31.5", "24.9,-23.776,31.5", "250,-23.775,31.5"])
+  (first, second) = (["1.0,wildebeest,40,50,90"], ["1.0,wildebeest,38,60,90"])
+  with_drive(route, sheet_csv(first), sheet_csv(second), () => {
     expect_refusal("route.csv:4: this reading is too far from line 3's for the distance on the map")
 
-    write_file("route.csv", route_header + waypoints.replace("250", "25.0"))
+    write_file("route.csv", route.replace("250", "25.0"))
     expect run_command("--survey . --min-overlap 1").stdout.ends_with(" 8.00        0.00\n")
   })
 }
 
 test "a winding leg past a lost fix is counted, and so are choices and any script" with scenarios {
-  waypoints = "0,-24.000,31.5\n4,-23.964,31.5\n6,-23.964,31.5\n8,-23.955,31.5\n"
-  first = """
-    0.5,tsessebe/red hartebeest,7,50,90
-    2.0,black rhino/white rhino,2,150,270
-    3.5,kudu / nyala,4,60,90
-    7.0,зебра,9,250,90
-    """
-  second = """
-    0.5,red hartebeest,6,60,90
-    2.0,black rhino,2,160,270
-    3.5,nyala/eland,5,70,90
-    7.0,зебра,8,240,90
-    """
+  route = route_csv(["0,-24.000,31.5", "4,-23.964,31.5", "6,-23.964,31.5", "8,-23.955,31.5"])
+  first = [
+    "0.5,tsessebe/red hartebeest,7,50,90",
+    "2.0,black rhino/white rhino,2,150,270",
+    "3.5,kudu / nyala,4,60,90",
+    "7.0,зебра,9,250,90",
+  ]
+  second = [
+    "0.5,red hartebeest,6,60,90",
+    "2.0,black rhino,2,160,270",
+    "3.5,nyala/eland,5,70,90",
+    "7.0,зебра,8,240,90",
+  ]
   expected = """
     Game count from km 0 to 8, with bearings from true north
 
@@ -1212,8 +1159,7 @@ test "a winding leg past a lost fix is counted, and so are choices and any scrip
     No estimate: too little overlap. No band has 7 herds seen by both.
 
     """
-  with_long_road(sheet_header + first, sheet_header + second, () => {
-    write_file("route.csv", route_header + waypoints)
+  with_drive(route, sheet_csv(first), sheet_csv(second), () => {
     expect count() == CommandResult { stdout: expected }
   })
 }
@@ -1223,8 +1169,8 @@ fn used_again(mark: Str, from_km: Str, to_km: Str) -> Text {
 }
 
 test "a mark that both rangers used again doesn't join herds 39 km apart" with scenarios {
-  sheet = "{marked_header}1,impala,30,50,90,A\n40,impala,12,50,90,A"
-  with_long_road(sheet, sheet, () => {
+  sheet = marked_csv(["1,impala,30,50,90,A", "40,impala,12,50,90,A"])
+  with_drive(north_50_km, sheet, sheet, () => {
     expect count() == refusal(1, "ann.csv:2: {used_again("A", "1", "40")}")
     expect run_command("route.csv ben.csv ann.csv")
       == refusal(1, "ben.csv:2: {used_again("A", "1", "40")}")
@@ -1232,15 +1178,16 @@ test "a mark that both rangers used again doesn't join herds 39 km apart" with s
 }
 
 test "a word that's typed for no mark doesn't join three herds" with scenarios {
-  (first, second) = ("40,impala,5,50,90,no\n1,impala,30,50,90,no", "20,impala,28,50,90,no")
-  with_long_road(marked_header + first, marked_header + second, () => {
+  (first, second) = (["40,impala,5,50,90,no", "1,impala,30,50,90,no"], ["20,impala,28,50,90,no"])
+  with_drive(north_50_km, marked_csv(first), marked_csv(second), () => {
     expect_refusal("ann.csv:2: {used_again("no", "1", "40")}")
   })
 }
 
 test "one ranger's rows with a mark may be --max-lag apart, and not a metre more" with scenarios {
-  (first, second) = ("1.0,impala,30,50,90,A", "1.0,impala,18,50,90,A\n2.001,impala,12,50,90,A")
-  with_long_road(marked_header + first, marked_header + second, () => {
+  first = ["1.0,impala,30,50,90,A"]
+  second = ["1.0,impala,18,50,90,A", "2.001,impala,12,50,90,A"]
+  with_drive(north_50_km, marked_csv(first), marked_csv(second), () => {
     expect_refusal("ben.csv:2: {used_again("A", "1", "2.001")}")
     expect count("--max-lag 1001").stdout.contains("total seen      1        1       30\n")
     expect run_command("--survey . --max-lag 1001").stdout
@@ -1249,8 +1196,8 @@ test "one ranger's rows with a mark may be --max-lag apart, and not a metre more
 }
 
 test "one ranger's rows with a mark may be any distance from the other's" with scenarios {
-  first = "1.0,wildebeest,300,150,90,A\n8.0,giraffe,3,50,90,7"
-  second = "1.0,wildebeest,180,150,90,A\n3.0,wildebeest,140,150,90,A\n14.0,giraffe,2,70,90,7"
+  first = ["1.0,wildebeest,300,150,90,A", "8.0,giraffe,3,50,90,7"]
+  second = ["1.0,wildebeest,180,150,90,A", "3.0,wildebeest,140,150,90,A", "14.0,giraffe,2,70,90,7"]
   expected = """
     Game count from km 0 to 50, with bearings from true north
 
@@ -1275,7 +1222,7 @@ test "one ranger's rows with a mark may be any distance from the other's" with s
     No estimate: too little overlap. No band has 7 herds seen by both.
 
     """
-  with_long_road(marked_header + first, marked_header + second, () => {
+  with_drive(north_50_km, marked_csv(first), marked_csv(second), () => {
     expect count("--max-lag 2000") == CommandResult { stdout: expected }
   })
 }
@@ -1288,7 +1235,7 @@ test "a drive is refused just if one ranger's rows with a mark are too far apart
   (first, second) = model.marked_sheets(seed, reach.max_lag + each(0, 100, 20_000))
   wrong = model.lines_of_reused_marks(first, reach.max_lag).map(line => "ann.csv:{line}")
     + model.lines_of_reused_marks(second, reach.max_lag).map(line => "ben.csv:{line}")
-  with_tool(() => {
+  with_sample_drive(() => {
     write_entries("ann.csv", first)
     write_entries("ben.csv", second)
     for sheets in ["ann.csv ben.csv", "ben.csv ann.csv"] {
@@ -1311,33 +1258,36 @@ test "a ditto mark or a question mark doesn't make a species of its own" with sc
     ("?", "?", no_question),
     ("impala?", "impala?", no_question),
   )
-  first = "{sheet_header}1.0,impala,3,50,90\n2.0,{cell},5,50,90"
-  with_long_road(first, "{sheet_header}1.0,impala,3,50,90\n2.0,impala,5,50,90", () => {
+  first = sheet_csv(["1.0,impala,3,50,90", "2.0,{cell},5,50,90"])
+  second = sheet_csv(["1.0,impala,3,50,90", "2.0,impala,5,50,90"])
+  with_drive(north_50_km, first, second, () => {
     expect_refusal("ann.csv:3: species must be {rule}, not \"{text}\"")
   })
 }
 
 test "ditto marks under different marks don't make a herd of their own" with scenarios {
   ditto = `""""`
-  first = "1.0,impala,10,50,90,A\n1.0,impala,10,60,90,{ditto}\n5.0,impala,18,50,90,B"
-  second = "1.0,impala,20,50,90,A\n5.0,impala,8,50,90,B\n5.0,impala,10,50,90,{ditto}"
+  first =
+    marked_csv(["1.0,impala,10,50,90,A", "1.0,impala,10,60,90,{ditto}", "5.0,impala,18,50,90,B"])
+  second =
+    marked_csv(["1.0,impala,20,50,90,A", "5.0,impala,8,50,90,B", "5.0,impala,10,50,90,{ditto}"])
   message = `same_herd must be blank, or a mark with a letter or digit, not """`
-  with_long_road(marked_header + first, marked_header + second, () => {
+  with_drive(north_50_km, first, second, () => {
     expect count() == refusal(1, "ann.csv:3: {message}")
 
-    write_file("ann.csv", marked_header + first.replace(ditto, "A"))
+    write_file("ann.csv", first.replace(ditto, "A"))
     expect_refusal("ben.csv:4: {message}")
 
-    write_file("ben.csv", marked_header + second.replace(ditto, "B"))
+    write_file("ben.csv", second.replace(ditto, "B"))
     expect count().stdout.contains("total seen      2        2       38\n")
   })
 }
 
 test "the marks aren't lost if their heading is typed another way" with scenarios {
   first =
-    marked_header.replace("same_herd", "same herd") + "1.0,impala,30,50,90,A\n3.0,zebra,6,150,270,"
-  second = marked_header.replace("same_herd", "Same-Herd\u{a0}")
-    + "1.0,impala,3,50,90,A\n3.0,zebra,5,150,270,"
+    marked_csv(["1.0,impala,30,50,90,A", "3.0,zebra,6,150,270,"]).replace("same_herd", "same herd")
+  second = marked_csv(["1.0,impala,3,50,90,A", "3.0,zebra,5,150,270,"])
+    .replace("same_herd", "Same-Herd\u{a0}")
   expected = """
     Game count from km 0 to 50, with bearings from true north
 
@@ -1362,7 +1312,7 @@ test "the marks aren't lost if their heading is typed another way" with scenario
     No estimate: too little overlap. No band has 7 herds seen by both.
 
     """
-  with_long_road(first, second, () => {
+  with_drive(north_50_km, first, second, () => {
     expect count() == CommandResult { stdout: expected }
 
     write_file("ben.csv", "Same Herd,{marked_header}")
