@@ -1,6 +1,7 @@
 // These tests run the real main on a simulated machine.
 import server/scenarios {
-  CommandResult, check_all_or_nothing, read_file, run_command, start_command, write_file,
+  CommandResult, check_all_or_nothing, read_file, read_file_bytes, run_command, start_command,
+  write_file,
 }
 import ./model { Entry, Group, Reach }
 import ./samples { marked_csv, marked_header, route_csv, route_text, sheet_csv, sheet_header }
@@ -152,6 +153,17 @@ test "the list keeps the signs of a position south of the equator" with scenario
   })
 }
 
+// The cells of each row in a saved list of herds, none of which has a comma of its own.
+fn saved_rows(name: Str) -> List<List<Text>> {
+  list = read_file(name) else panic("the list is saved")
+  list.replace("\"", "").lines()[1..].map(row => row.split(',').map(cell => "{cell}"))
+}
+
+// The entries that a row of that list puts together.
+fn group_of(cells: [Text], first: [Entry], second: [Entry]) -> Group {
+  Group { ann: entries_at(cells[9], first), ben: entries_at(cells[10], second) }
+}
+
 fn entries_at(cell: Str, sheet: [Entry]) -> List<Entry> {
   cell.words().filter_map(word => word.to_int()).map(line => sheet[line - 2])
 }
@@ -169,6 +181,10 @@ fn crowds_in(output: Str) -> List<Text> {
     .filter_map(line => line.cut(':').0.strip_prefix("Check the herds from km ").map(at => "{at}"))
 }
 
+fn drawn_sheets(seed: u64, reach: Reach, has_marks: Bool) -> (List<Entry>, List<Entry>) {
+  if has_marks { model.marked_sheets(seed, reach.max_lag) } else { model.random_sheets(seed) }
+}
+
 type SmallOverlap = Int where 1 <= it <= 6
 
 test "the report, the list and the map agree with a plain model" (
@@ -176,25 +192,17 @@ test "the report, the list and the map agree with a plain model" (
   min_overlap: SmallOverlap,
   reach: Reach,
 ) with scenarios {
-  has_marks = each(false, true)
-  (first, second) = if has_marks {
-    model.marked_sheets(seed, reach.max_lag)
-  } else {
-    model.random_sheets(seed)
-  }
-
+  (first, second) = drawn_sheets(seed, reach, has_marks: each(false, true))
   with_sample_drive(() => {
     write_entries("ann.csv", first)
     write_entries("ben.csv", second)
     options = "--min-overlap {min_overlap} --tolerance {reach.tolerance} --max-lag {reach.max_lag}"
     output = count("{options} --herds herds.csv --map map.svg").stdout
-    list = read_file("herds.csv") else panic("the list is saved")
     svg = read_file("map.svg") else panic("the map is saved")
 
     var groups = List<Group>()
-    for row in list.replace("\"", "").lines()[1..] {
-      cells = row.split(',').map(cell => "{cell}")
-      group = Group { ann: entries_at(cells[9], first), ben: entries_at(cells[10], second) }
+    for cells in saved_rows("herds.csv") {
+      group = group_of(cells, first, second)
       groups.push(group)
       expect cells[0] == "{groups.size}"
       expect cells[1..4] + cells[6..9] == group.cells()
@@ -379,15 +387,23 @@ test "a skipped waypoint isn't checked, and no leg starts from it" with scenario
   })
 }
 
-test "a damaged file is counted or refused" (is_route: Bool, at: u16, byte: u8?) with scenarios {
-  var bytes = if is_route { concat([route_text]) } else { concat([ann]) }
+// Replaces one of the file's bytes, or else cuts the file short there.
+fn damage(name: Str, at: u16, byte: u8?) {
+  var bytes = read_file_bytes(name) else panic("the file was written")
   index = Int(at) % bytes.size
   if byte is some(new_byte) { bytes[index] = new_byte } else { bytes.truncate(index) }
+  write_file(name, bytes)
+}
+
+fn expect_count_or_refusal(result: CommandResult) {
+  expect result.exit_code is 0 | 1 | 2
+  expect result.stdout.is_empty() == (result.exit_code != 0)
+}
+
+test "a damaged file is counted or refused" (is_route: Bool, at: u16, byte: u8?) with scenarios {
   with_sample_drive(() => {
-    write_file(if is_route { "route.csv" } else { "ann.csv" }, bytes)
-    result = count()
-    expect result.exit_code is 0 | 1 | 2
-    expect result.stdout.is_empty() == (result.exit_code != 0)
+    damage(if is_route { "route.csv" } else { "ann.csv" }, at, byte)
+    expect_count_or_refusal(count())
   })
 }
 
@@ -759,14 +775,9 @@ test "a missing list or sheet, or a locked subfolder, is a file that can't be re
 }
 
 test "a damaged list of drives is counted or refused" (at: u16, byte: u8?) with scenarios {
-  var bytes = concat([two_drives])
-  index = Int(at) % bytes.size
-  if byte is some(new_byte) { bytes[index] = new_byte } else { bytes.truncate(index) }
   with_survey(() => {
-    write_file("counts/drives.csv", bytes)
-    result = run_survey()
-    expect result.exit_code is 0 | 1 | 2
-    expect result.stdout.is_empty() == (result.exit_code != 0)
+    damage("counts/drives.csv", at, byte)
+    expect_count_or_refusal(run_survey())
   })
 }
 
@@ -812,12 +823,7 @@ test "a survey agrees with a plain model of its drives, in any order of rows and
     // The model is told the herds and the crowds of each drive, counted by itself.
     var drives = List<List<Group>>(), driven = 0, crowds = List<Text>()
     for at, seed in seeds {
-      (first, second) = if has_marks {
-        model.marked_sheets(seed, reach.max_lag)
-      } else {
-        model.random_sheets(seed)
-      }
-
+      (first, second) = drawn_sheets(seed, reach, has_marks)
       write_entries("{at}/ann.csv", first)
       write_entries("{at}/ben.csv", second)
       write_file("{at}/route.csv", route_csv(["0,0,0", "10,0.089932,0", "1{at}.5,0.1,0"]))
@@ -825,11 +831,7 @@ test "a survey agrees with a plain model of its drives, in any order of rows and
 
       own = run_command("{at}/route.csv {at}/ann.csv {at}/ben.csv {options} --herds own.csv").stdout
       crowds += crowds_in(own).map(km => "{km} in drive {at + 1}")
-      list = read_file("own.csv") else panic("the list is saved")
-      drives.push(list.replace("\"", "").lines()[1..].map(row => {
-        cells = row.split(',').list()
-        Group { ann: entries_at(cells[9], first), ben: entries_at(cells[10], second) }
-      }))
+      drives.push(saved_rows("own.csv").map(cells => group_of(cells, first, second)))
     }
 
     rows = List.filled_by(seeds.size, at => "{at}/route.csv,{at}/ann.csv,{at}/ben.csv")
