@@ -6,6 +6,7 @@ import random
 METRES_PER_DEGREE = 111_195
 LATITUDE, LONGITUDE = -19.2, 15.9
 TYPICAL_SIZES = {"springbok": 22, "zebra": 9, "wildebeest": 12, "gemsbok": 4, "kudu": 4, "giraffe": 3}
+SHEET_COLUMNS = ["odometer_km", "species", "size", "distance_m", "bearing"]
 STEP = 100  # Metres between waypoints, which is also what the odometer resolves.
 
 
@@ -64,5 +65,5 @@ def simulate(km, herd_count, seed, names=tuple(TYPICAL_SIZES)):
         waypoints.append([step * STEP / 1000, f"{latitude:.5f}", f"{(longitude + 180) % 360 - 180:.5f}"])
     save("route.csv", ["odometer_km", "latitude", "longitude"], waypoints)
     for name, sheet in zip(["ann.csv", "ben.csv"], sheets):
-        save(name, ["odometer_km", "species", "size", "distance_m", "bearing"], sheet)
+        save(name, SHEET_COLUMNS, sheet)
     return truth

@@ -1,29 +1,18 @@
 #!/usr/bin/env python3
 """Counts simulated drives far longer than a real one, and compares the results with the truth."""
-import csv
-import os
-import subprocess
 import sys
 import xml.etree.ElementTree
 
 sys.dont_write_bytecode = True
 import drive
+from program import count, lines_of, rows_of
 
 WARNING = "The estimate may be low: "
-
-
-def count(*arguments):
-    command = [os.environ["PROGRAM"], "route.csv", *arguments]
-    return subprocess.run(command, check=True, capture_output=True, text=True).stdout
 
 
 def numbers_after(label, report):
     [line] = [line for line in report.splitlines() if line.startswith(label)]
     return [float(word) for word in line[len(label):].split()]
-
-
-def lines_of(cell):
-    return tuple(int(line) for line in cell.split(" and ") if line)
 
 
 def expect_near(what, found, expected, share):
@@ -37,10 +26,9 @@ def check_drive(seed, estimate_error):
     seen = {(ann, ben): size for size, ann, ben in truth if ann or ben}
     missed = [size for size, ann, ben in truth if not ann and not ben]
 
-    report = count("ann.csv", "ben.csv", "--herds", "herds.csv", "--map", "map.svg")
-    with open("herds.csv", newline="") as file:
-        rows = list(csv.DictReader(file))
-    herds = [(lines_of(row["first_lines"]), lines_of(row["second_lines"])) for row in rows]
+    report = count("route.csv", "ann.csv", "ben.csv", "--herds", "herds.csv", "--map", "map.svg")
+    rows = rows_of("herds.csv")
+    herds = [lines_of(row) for row in rows]
 
     for ranger in [0, 1]:
         listed = sorted(line for herd in herds for line in herd[ranger])
@@ -65,7 +53,7 @@ def check_drive(seed, estimate_error):
 
     assert WARNING not in report, "sparse herds get no warning"
 
-    swapped = count("ben.csv", "ann.csv")
+    swapped = count("route.csv", "ben.csv", "ann.csv")
     for label in ["total seen", "total missed"]:
         assert numbers_after(label, swapped) == numbers_after(label, report), label
 
@@ -75,20 +63,20 @@ def check_dense_drive(herds_per_km, estimate_error):
     print(f"{herds_per_km} herds of zebra a kilometre")
     truth = drive.simulate(km=20_000 // herds_per_km, herd_count=20_000, seed=1, names=["zebra"])
     missed = sum(1 for _, ann, ben in truth if not ann and not ben)
-    report = count("ann.csv", "ben.csv")
+    report = count("route.csv", "ann.csv", "ben.csv")
     expect_near("seen herds", numbers_after("total seen", report)[0], len(truth) - missed, 0.05)
     expect_near("missed herds", numbers_after("total missed", report)[0], missed, estimate_error)
 
     warning = report.splitlines()[-1]
     assert warning.startswith(WARNING), "the report says that the estimate may be low"
-    assert count("ben.csv", "ann.csv").splitlines()[-1] == warning, "whichever ranger is first"
+    assert count("route.csv", "ben.csv", "ann.csv").splitlines()[-1] == warning, "whichever ranger is first"
 
 
 def warnings_in_100_short_drives(herds_per_km):
     warned = 0
     for seed in range(100):
         drive.simulate(km=40, herd_count=40 * herds_per_km, seed=seed, names=["zebra"])
-        warned += WARNING in count("ann.csv", "ben.csv")
+        warned += WARNING in count("route.csv", "ann.csv", "ben.csv")
     print(f"{herds_per_km} a kilometre: {warned} of 100 drives of 40 km have a warning")
     return warned
 

@@ -1,25 +1,13 @@
 #!/usr/bin/env python3
 """Counts a simulated survey far larger than a real one, and compares its densities with the truth."""
-import csv
 import os
-import subprocess
 import sys
 
 sys.dont_write_bytecode = True
 import drive
+from program import count, rows_of
 
 DRIVES, KM, HERDS = 500, 40, 80
-
-
-def count(*arguments):
-    command = [os.environ["PROGRAM"], *arguments]
-    return subprocess.run(command, check=True, capture_output=True, text=True).stdout
-
-
-def rows_of(name):
-    with open(name, newline="") as file:
-        return list(csv.reader(file))[1:]
-
 
 rows, own_lists, animals = [], [], 0
 for number in range(1, DRIVES + 1):
@@ -28,14 +16,15 @@ for number in range(1, DRIVES + 1):
     truth = drive.simulate(km=KM, herd_count=HERDS, seed=number)
     animals += sum(size for size, _, _ in truth)
     count("route.csv", "ann.csv", "ben.csv", "--herds", "herds.csv")
-    own_lists += [[str(number), *row] for row in rows_of("herds.csv")]
+    own_lists += [[str(number), *row.values()] for row in rows_of("herds.csv")]
     os.chdir("..")
     rows.append([f"{number}/{name}.csv" for name in ["route", "ann", "ben"]])
 
 drive.save("drives.csv", ["route", "ann", "ben"], rows)
 report = count("--survey", ".", "--bands", "100,200,300", "--herds", "herds.csv")
 assert report.startswith(f"Game count of {DRIVES} drives, {DRIVES * KM} km in all")
-assert rows_of("herds.csv") == own_lists, "the herds are those of the drives counted one by one"
+listed = [list(row.values()) for row in rows_of("herds.csv")]
+assert listed == own_lists, "the herds are those of the drives counted one by one"
 
 # Three quarters of the simulated herds are within 300 m of the road, where all are named.
 densities = [line.split() for line in report.split("missed/km2\n")[1].splitlines()[:-1]]

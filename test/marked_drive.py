@@ -1,43 +1,34 @@
 #!/usr/bin/env python3
 """Counts a long, crowded drive with thousands of marks, and with one mark on thousands of rows."""
 import csv
-import os
 import subprocess
 import sys
 
 sys.dont_write_bytecode = True
 import drive
-
-
-def rows_of(name):
-    with open(name, newline="") as file:
-        return list(csv.reader(file))
-
-
-def lines_of(cell):
-    return tuple(int(line) for line in cell.split(" and ") if line)
-
+from program import count, lines_of, rows_of
 
 truth = drive.simulate(km=5_000, herd_count=50_000, seed=1, names=["zebra"])
 sheets = [rows_of("ann.csv"), rows_of("ben.csv")]
 shared = [(ann, ben) for _, ann, ben in truth if ann and ben]
 
 
-def count(groups, erase=False):
+def count_marked(groups, erase=False):
     """Marks each group's lines, or erases them. Returns the report and each herd's lines."""
     for ranger, name in enumerate(["ann.csv", "ben.csv"]):
-        header, *rows = sheets[ranger]
         marks = {line: f"herd {at}" for at, group in enumerate(groups) for line in group[ranger]}
-        rows = [[] if erase and line in marks else [*row, marks.get(line, "")] for line, row in enumerate(rows, 2)]
-        drive.save(name, [*header, "same_herd"], rows)
-    command = [os.environ["PROGRAM"], "route.csv", "ann.csv", "ben.csv", "--herds", "herds.csv", "--map", "map.svg"]
-    report = subprocess.run(command, check=True, capture_output=True, text=True, timeout=60).stdout
-    return report, [(lines_of(row[-2]), lines_of(row[-1])) for row in rows_of("herds.csv")[1:]]
+        rows = [
+            [] if erase and line in marks else [*row.values(), marks.get(line, "")]
+            for line, row in enumerate(sheets[ranger], 2)
+        ]
+        drive.save(name, [*drive.SHEET_COLUMNS, "same_herd"], rows)
+    report = count("route.csv", "ann.csv", "ben.csv", "--herds", "herds.csv", "--map", "map.svg")
+    return report, [lines_of(row) for row in rows_of("herds.csv")]
 
 
 def check(groups, sentence):
-    report, herds = count(groups)
-    _, others = count(groups, erase=True)
+    report, herds = count_marked(groups)
+    _, others = count_marked(groups, erase=True)
     assert sorted(herds) == sorted(groups + others), "the marked herds, and the rest as if they were alone"
     assert f"They matched {sentence} by hand.\n" in report, sentence
 
@@ -47,7 +38,7 @@ check(half, f"{len(half):,} herds")
 
 all_in_one = tuple(tuple(line for herd in shared for line in herd[ranger]) for ranger in [0, 1])
 try:
-    count([all_in_one])
+    count_marked([all_in_one])
     sys.exit("a mark that's used all along the drive was counted")
 except subprocess.CalledProcessError as refusal:
     assert (refusal.returncode, refusal.stdout) == (1, "")
@@ -56,6 +47,6 @@ except subprocess.CalledProcessError as refusal:
 # The same rows are one herd once each ranger's are within a kilometre.
 for ranger, start_km in enumerate([1, 4_000]):
     for line in all_in_one[ranger]:
-        sheets[ranger][line - 1][0] = start_km + line % 11 / 10
+        sheets[ranger][line - 2]["odometer_km"] = start_km + line % 11 / 10
 csv.field_size_limit(sys.maxsize)
 check([all_in_one], "1 herd")
