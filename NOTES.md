@@ -31,7 +31,7 @@ None.
 - Letters and digits are Unicode's letters and decimal digits, so `★` and `①` are neither. Only the plain `?` is refused in a species.
 - A mark's sightings must all allow one name, so `kudu/nyala`, `nyala/eland` and `eland/kudu` can't share a mark.
 - The spaces that are dropped around a mark include tabs and no-break spaces.
-- A drive's marks are checked once both of its sheets are read. Only one wrong mark is named, at the first line that has it.
+- A drive's marks are checked once both of its sheets are read, and before the next drive's files are. Only one wrong mark is named, at the first line that has it.
 - Where the rangers disagree on a herd's size, the larger count is taken, since a hidden animal is likelier than an imagined one.
 - Species are pooled in the detection rates and the estimate, since one drive seldom has enough overlap for each. Only a survey's densities take each species by itself.
 - A herd's distance from the road is the mean of its sightings'. Each is measured to the nearest point of the road within twice the noted distance's drive. A herd on a band's edge is in the further band.

@@ -1,7 +1,7 @@
 // These tests run the real main on a simulated machine. This file has the helpers and the tests of
 // the command line, and command/ has a file for each other topic.
 import server/scenarios { CommandResult, read_file, run_command, start_command, write_file }
-import ./samples { route_csv, route_text, sheet_csv }
+import ./samples { marked_csv, route_csv, route_text, sheet_csv }
 
 // A split, a herd seen around the bend, a doubtful species, and a herd that each saw alone.
 const ann = sheet_csv([
@@ -117,6 +117,17 @@ test "mistakes are reported, and nothing is counted" with scenarios {
     expect count("--tolerance -1").exit_code == 2
     write_file("ben.csv", sheet_csv(["1,kudu,4,50,90", "2,kudu,4,50,400"]))
     expect count() == refusal(1, `ben.csv:3: bearing must be a number from -180 to 360, not "400"`)
+  })
+}
+
+test "one file can't be both sheets, but a wrong mark in it is named first" with scenarios {
+  command = "route.csv ann.csv ./ann.csv"
+  with_drive(north_5_km, sheet_csv(["1.0,impala,4,60,90"]), ben, () => {
+    expect run_command(command) == refusal(2, "the two sheets are the same file")
+
+    write_file("ann.csv", marked_csv(["1.0,impala,4,60,90,A", "1.0,kudu,4,60,90,A"]))
+    expect run_command(command)
+      == refusal(1, `ann.csv:2: same_herd "A" is on species that can't be one herd: impala, kudu`)
   })
 }
 

@@ -1,7 +1,7 @@
 // The report of one drive, and the options that change it.
 import server/scenarios { CommandResult, run_command, write_file }
-import ../main { count, south_10_km, with_drive, with_sample_drive }
-import ../samples { route_text, sheet_csv, sheet_header }
+import ../main { count, north_5_km, south_10_km, with_drive, with_sample_drive }
+import ../samples { route_csv, route_text, sheet_csv, sheet_header }
 
 test "prints the combined count" with scenarios {
   expected = """
@@ -62,6 +62,115 @@ test "bearings from the vehicle apply to both sheets, and the report says so" wi
       "Game count from km 0 to 20, with bearings from the vehicle's heading\n"
     )
     expect output.contains("200-400 m     1         0         0")
+  })
+}
+
+test "a bearing that's read at a waypoint is from the leg ahead" with scenarios {
+  // Both see the kudu dead ahead, but the road turns east at ben's reading.
+  route = route_csv(["0,-24.000,31.5", "5,-23.955,31.5", "10,-23.955,31.5492"])
+  first = ["4.7,zebra,9,400,90", "4.9,kudu,6,300,0", "7.0,impala,14,150,-90"]
+  second = ["5.4,zebra,8,300,90", "5.0,kudu,6,200,0", "7.0,impala,12,160,270"]
+  expected = """
+    Game count from km 0 to 10, with bearings from the vehicle's heading
+
+    SEEN
+    species     herds  by both  animals
+    impala          1        1       14
+    kudu            2        0       12
+    zebra           1        1        9
+    total seen      4        2       35
+
+    ann noted 29 animals in 3 sightings.
+    ben noted 26 animals in 3 sightings.
+
+    DETECTION (a ranger's rate is their share of the herds that the other saw)
+    from road  both  only ann  only ben  ann's rate  ben's rate
+    0-100 m       0         0         1    0% (0/1)           -
+    100-200 m     1         0         0  100% (1/1)  100% (1/1)
+    200-400 m     1         1         0  100% (1/1)   50% (1/2)
+    400+ m        0         0         0           -           -
+
+    ESTIMATED (missed by both rangers, and not included in the seen totals)
+    No estimate: too little overlap. No band has 7 herds seen by both.
+
+    """
+  with_drive(route, sheet_csv(first), sheet_csv(second), () => {
+    expect count("--bearings-from vehicle") == CommandResult { stdout: expected }
+  })
+}
+
+test "a split in three is overcounted, as is a herd whose partner an unknown took" with scenarios {
+  first = ["1.0,impala,30,80,90", "2.5,kudu,4,100,90", "4.0,giraffe,3,50,90"]
+  second = [
+    "1.0,impala,10,80,90", "1.0,impala,11,70,90", "1.0,impala,9,150,90", "2.5,kudu,4,120,90",
+    "2.5,unknown,4,90,90", "4.0,giraffe,3,250,90",
+  ]
+  expected = """
+    Game count from km 0 to 5, with bearings from true north
+
+    SEEN
+    species     herds  by both  animals
+    giraffe         1        1        3
+    impala          2        1       39
+    kudu            2        1        8
+    total seen      5        3       50
+
+    ann noted 37 animals in 3 sightings.
+    ben noted 41 animals in 6 sightings.
+    One of them split 1 herd in two.
+
+    DETECTION (a ranger's rate is their share of the herds that the other saw)
+    from road  both  only ann  only ben  ann's rate  ben's rate
+    0-100 m       2         0         0  100% (2/2)  100% (2/2)
+    100-200 m     1         0         2   33% (1/3)  100% (1/1)
+    200-400 m     0         0         0           -           -
+    400+ m        0         0         0           -           -
+
+    ESTIMATED (missed by both rangers, and not included in the seen totals)
+    No estimate: too little overlap. No band has 7 herds seen by both.
+
+    """
+  with_drive(north_5_km, sheet_csv(first), sheet_csv(second), () => {
+    expect count("--tolerance 200") == CommandResult { stdout: expected }
+  })
+}
+
+test "a spreadsheet's export is read, and sheets of one name go by their folders" with scenarios {
+  exported = [
+    "\u{feff}Bearing;Notes;Species;Size;Odometer_km;Distance_m",
+    `270;"grazing; calm";Grant’s  Gazelle;12;3.0;150`,
+    ";;;;;",
+    "90;;WARTHOG;2;1.0;40",
+  ]
+  expected = """
+    Game count from km 0 to 5, with bearings from true north
+
+    SEEN
+    species          herds  by both  animals
+    grant's gazelle      1        1       12
+    warthog              1        0        2
+    total seen           2        1       14
+
+    ann/day1.csv noted 14 animals in 2 sightings.
+    ben/day1.csv noted 11 animals in 1 sighting.
+
+    DETECTION (a ranger's rate is their share of the herds that the other saw)
+    from road  both  only ann/day1.csv  only ben/day1.csv  ann/day1.csv's rate  ben/day1.csv's rate
+    0-100 m       0                  1                  0                    -             0% (0/1)
+    100-200 m     1                  0                  0           100% (1/1)           100% (1/1)
+    200-400 m     0                  0                  0                    -                    -
+    400+ m        0                  0                  0                    -                    -
+
+    ESTIMATED (missed by both rangers, and not included in the seen totals)
+    No estimate: too little overlap. No band has 7 herds seen by both.
+
+    """
+  with_sample_drive(() => {
+    // The last waypoint repeats a position, so the drive ends at the one before.
+    write_file("route.csv", route_csv(["0,-24.000,31.5", "5,-23.955,31.5", "10,-23.955,31.5"]))
+    write_file("ann/day1.csv", exported.join("\r\n") + "\r\n")
+    write_file("ben/day1.csv", sheet_csv(["3.0,grant's gazelle,11,160,265"]))
+    expect run_command("route.csv ann/day1.csv ben/day1.csv") == CommandResult { stdout: expected }
   })
 }
 
@@ -175,6 +284,40 @@ test "a crowd that's too dense to search is pointed out" with scenarios {
   with_drive(route_text, crowd, crowd, () => {
     expect count().stdout.contains("total seen     14       14       70\n")
     expect count().stdout.contains("Check the herds from km 2: they're too crowded")
+  })
+}
+
+test "a crowd is still counted and estimated, and all its herds are doubtful" with scenarios {
+  crowd = sheet_header + "2.0,wildebeest,5,50,90\n".repeat(14)
+  expected = """
+    Game count from km 0 to 5, with bearings from true north
+
+    SEEN
+    species     herds  by both  animals
+    wildebeest     14       14       70
+    total seen     14       14       70
+
+    ann noted 70 animals in 14 sightings.
+    ben noted 70 animals in 14 sightings.
+    Check the herds from km 2: they're too crowded to try every pairing.
+
+    DETECTION (a ranger's rate is their share of the herds that the other saw)
+    from road  both  only ann  only ben    ann's rate    ben's rate
+    0-100 m      14         0         0  100% (14/14)  100% (14/14)
+    100-200 m     0         0         0             -             -
+    200-400 m     0         0         0             -             -
+    400+ m        0         0         0             -             -
+
+    ESTIMATED (missed by both rangers, and not included in the seen totals)
+    from road    herds  std. error  animals
+    0-100 m        0.0         0.0        0
+    these bands    0.0         0.0        0
+    No estimate for 100-200 m, 200-400 m, 400+ m: too little overlap. A band needs 7 herds seen by both.
+    The estimate may be low: 100% (14/14) of the herds seen by both could be paired another way.
+
+    """
+  with_drive(north_5_km, crowd, crowd, () => {
+    expect count() == CommandResult { stdout: expected }
   })
 }
 

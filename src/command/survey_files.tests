@@ -1,8 +1,8 @@
 // Finding and reading the files that drives.csv lists.
 import file_details
 import server/scenarios { read_file, run_command, write_file }
-import ../main { refusal, run_survey, two_drives, with_survey }
-import ../samples { route_csv }
+import ../main { refusal, run_survey, same_route_twice, two_drives, with_survey, write_day }
+import ../samples { marked_csv, route_csv, sheet_csv }
 
 test "a sheet can't be listed twice" with scenarios {
   (path, line) =
@@ -40,5 +40,24 @@ test "a missing list or sheet, or a locked subfolder, is a file that can't be re
 
     file_details.chmod("counts/mon", 0)
     expect run_survey() == refusal(2, "counts/mon/ann.csv: access is denied")
+  })
+}
+
+test "a drive's wrong mark is named before a bad row of the next drive" with scenarios {
+  first = ["1.0,impala,4,60,90,A", "3.0,zebra,12,150,90,"]
+  with_survey(() => {
+    write_file("counts/drives.csv", same_route_twice)
+    write_day("mon", marked_csv(first), marked_csv(["1.0,impala,13,60,90,"]))
+    write_day("tue", sheet_csv(["2.0,wildebeest,0,50,90"]), sheet_csv(["2.0,wildebeest,5,50,90"]))
+    expect run_survey()
+      == refusal(1, `counts/mon/ann.csv:2: same_herd "A" isn't on the other ranger's sheet`)
+  })
+}
+
+test "a mistake in drives.csv is named before a bad row of an earlier drive" with scenarios {
+  with_survey(() => {
+    write_file("counts/drives.csv", same_route_twice.replace("tue/ben.csv", "../ben.csv"))
+    write_day("mon", sheet_csv(["1.0,impala,0,60,90"]), marked_csv(["1.0,impala,13,60,90,A"]))
+    expect run_survey() == refusal(1, "counts/drives.csv:3: ../ben.csv leaves the survey's folder")
   })
 }

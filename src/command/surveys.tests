@@ -1,7 +1,7 @@
 // The report of a survey, with its densities.
 import server/scenarios { CommandResult, write_file }
 import ../main { run_survey, same_route_twice, with_survey, write_day }
-import ../samples { route_csv, sheet_csv, sheet_header }
+import ../samples { marked_csv, route_csv, sheet_csv, sheet_header }
 
 const survey_report = """
   Game count of 2 drives, 10.5 km in all, with bearings from true north
@@ -259,5 +259,53 @@ test "a crowd in a survey is pointed out with its drive" with scenarios {
     write_day("tue", crowd, crowd)
     expect run_survey().stdout.lines().filter(line => line.starts_with("Check"))
       == ["Check the herds from km 123 in drive 2: they're too crowded to try every pairing."]
+  })
+}
+
+test "a survey reports its splits, marks, crowds and warning in that order" with scenarios {
+  first = ["1.0,impala,4,60,90,A", "3.0,zebra,12,150,90,"]
+  second = ["1.0,impala,13,60,90,A", "3.0,zebra,7,150,90,", "3.0,zebra,5,160,90,"]
+  crowd = sheet_header + "2.0,wildebeest,5,50,90\n".repeat(14)
+  expected = """
+    Game count of 2 drives, 10 km in all, with bearings from true north
+
+    SEEN
+    species     herds  by both  animals
+    impala          1        1       13
+    wildebeest     14       14       70
+    zebra           1        1       12
+    total seen     16       16       95
+
+    ann noted 86 animals in 16 sightings.
+    ben noted 95 animals in 17 sightings.
+    One of them split 1 herd in two.
+    They matched 1 herd by hand.
+    Check the herds from km 2 in drive 2: they're too crowded to try every pairing.
+
+    DETECTION (a ranger's rate is their share of the herds that the other saw)
+    from road  both  only ann  only ben    ann's rate    ben's rate
+    0-100 m      15         0         0  100% (15/15)  100% (15/15)
+    100-200 m     1         0         0    100% (1/1)    100% (1/1)
+    200-400 m     0         0         0             -             -
+    400+ m        0         0         0             -             -
+
+    ESTIMATED (missed by both rangers, and not included in the seen totals)
+    from road    herds  std. error  animals
+    0-100 m        0.0         0.0        0
+    these bands    0.0         0.0        0
+    No estimate for 100-200 m, 200-400 m, 400+ m: too little overlap. A band needs 7 herds seen by both.
+
+    DENSITY (animals in each species' strip, on both sides of the road)
+    species     strip  seen  missed  seen/km2  missed/km2
+    wildebeest  100 m    70       0     35.00        0.00
+    No density for impala, zebra: too little overlap.
+    The estimate may be low: 88% (14/16) of the herds seen by both could be paired another way.
+
+    """
+  with_survey(() => {
+    write_file("counts/drives.csv", same_route_twice)
+    write_day("mon", marked_csv(first), marked_csv(second))
+    write_day("tue", crowd, crowd)
+    expect run_survey() == CommandResult { stdout: expected }
   })
 }
