@@ -137,6 +137,15 @@ pub spec fn accounts_for(herds: [Herd], first: [Sighting], second: [Sighting]) -
   }
 }
 
+// True if these are the same herds in the same order, but with the two rangers swapped.
+pub spec fn is_mirror_of(one: [Herd], other: [Herd]) -> Bool {
+  one.size == other.size and every at, herd in one {
+    herd.species == other[at].species
+      and herd.first == other[at].second
+      and herd.second == other[at].first
+  }
+}
+
 pub spec fn size_sum(sightings: [Sighting]) -> Int { sightings.sum(sighting => sighting.size) }
 
 // True if each ranger's animals are the same in the herds as on their sheet.

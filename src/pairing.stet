@@ -2,7 +2,8 @@
 part proofs/pairing
 
 import ./herds {
-  Herd, accounting_keeps_animals, accounts_for, gather, joins_labels, keeps_animals, label_agrees,
+  Herd, accounting_keeps_animals, accounts_for, gather, is_mirror_of, joins_labels, keeps_animals,
+  label_agrees,
 }
 import ./marks {
   accounts_for_marked, are_within_lag, follows_marks, marked_herds, unmarked, with_mark,
@@ -80,30 +81,8 @@ pub fn combine(first: [Sighting], second: [Sighting], tolerances: Tolerances) ->
   Pairing { herds: mirrored(swapped.herds), crowded: swapped.crowded }
 }
 
-// Combines the sheets both ways round, for the proofs of what swapping the rangers leaves
-// unchanged.
-pub fn combine_both_ways(
-  first: [Sighting],
-  second: [Sighting],
-  tolerances: Tolerances,
-) -> (List<Herd>, List<Herd>) {
-  claim result.0 == result.1 or result.0 == mirrored(result.1) or result.1 == mirrored(result.0)
-
-  forward = combine(first, second, tolerances).herds
-  backward = combine(second, first, tolerances).herds
-
-  // One of the sheets comes first in both calls, unless they're the same.
-  spec one = first.sorted()
-  spec other = second.sorted()
-  prove sheet_key(one) <= sheet_key(other) or sheet_key(other) <= sheet_key(one)
-  prove if sheet_key(one) <= sheet_key(other) and sheet_key(other) <= sheet_key(one) {
-    one == other
-  }
-
-  (forward, backward)
-}
-
-pub proof fn different_sheets_are_mirrored(
+// Swapping the sheets only swaps who saw what. If the sheets are the same, so are the two calls.
+pub proof fn swapping_mirrors_the_herds(
   first: [Sighting],
   second: [Sighting],
   tolerances: Tolerances,
@@ -113,12 +92,10 @@ pub proof fn different_sheets_are_mirrored(
   require forward == combine(first, second, tolerances).herds
   require backward == combine(second, first, tolerances).herds
 
-  claim if first.sorted() != second.sorted() {
-    forward == mirrored(backward) or backward == mirrored(forward)
-  }
+  claim if first.sorted() != second.sorted() or first.is_empty() { is_mirror_of(forward, backward) }
+  claim if first.sorted() == second.sorted() { forward == backward }
 
-  claim if first.is_empty() and second.is_empty() { forward.is_empty() }
-
+  // One of the sheets comes first in both calls, unless they're the same.
   spec one = first.sorted()
   spec other = second.sorted()
   prove sheet_key(one) <= sheet_key(other) or sheet_key(other) <= sheet_key(one)
@@ -126,14 +103,22 @@ pub proof fn different_sheets_are_mirrored(
     one == other
   }
 
-  // A herd would have a sighting, which would be on a sheet.
+  prove if one != other {
+    forward == mirrored(backward) or backward == mirrored(forward)
+  }
+
+  prove if one != other { is_mirror_of(forward, backward) }
+
+  // Two empty sheets give no herds, since a herd has a sighting, which would be on a sheet.
   if forward.size > 0 {
     spec sighting = (forward[0].first + forward[0].second)[0]
     prove forward[0].first.count_of(sighting) + forward[0].second.count_of(sighting) > 0
   }
+
+  prove if first.is_empty() and second.is_empty() { forward.is_empty() }
 }
 
-pub fn mirrored(herds: [Herd]) -> List<Herd> { herds.map(herd => herd.mirrored()) }
+fn mirrored(herds: [Herd]) -> List<Herd> { herds.map(herd => herd.mirrored()) }
 
 // Line numbers and marked sightings are compared last, so that neither they nor the order of a
 // sheet's rows can sway the pairing.

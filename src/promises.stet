@@ -1,14 +1,18 @@
-// Rules about the count as a whole. Each function runs the real code, and is proved to return true.
-import ./detection { Band, Edges, Overlap, each_herd_is_in_one_band, overlap_in }
-import ./doubt { doubt_about, doubtful_in, is_doubtful }
-import ./estimate { Estimate, MinOverlap }
-import ./herds { Herd, animals_in }
+// Promises about the count as a whole. Each pub function is one promise in README.md: it runs the
+// real code, and is proved to return true. The other promises are claims on the code itself.
+import ./detection { Band, Edges, each_herd_is_in_one_band, overlap_in }
+import ./estimate { MinOverlap }
+import ./herds { Herd, animals_in, is_mirror_of }
+import ./likeness {
+  have_same_estimates, have_same_figures, have_same_seen_totals, have_same_warning,
+  pooling_keeps_mirrors, reordering_keeps_herds,
+}
 import ./marks { marked_herds }
-import ./matches { Tolerances, can_pair }
-import ./pairing { combine, combine_both_ways, mirrored }
+import ./matches { Tolerances }
+import ./pairing { combine, swapping_mirrors_the_herds }
 import ./seen
 import ./sightings { Sighting }
-import ./species { Species }
+import ./survey { Drive, Survey }
 
 // The seen count is never less than one ranger's alone, nor more than the two wrote down.
 pub fn seen_animals_were_written_down(
@@ -20,37 +24,6 @@ pub fn seen_animals_were_written_down(
 
   animals = seen.total_of(combine(first, second, tolerances).herds).animals
   max(animals_in(first), animals_in(second)) <= animals <= animals_in(first) + animals_in(second)
-}
-
-// The simplest case of `leaves_no_pair_apart`. `combine` claims it for whole sheets.
-pub fn a_lone_pair_is_one_herd(one: Sighting, other: Sighting, tolerances: Tolerances) -> Bool {
-  claim if can_pair(one, other, tolerances) and can_pair(other, one, tolerances) { result }
-
-  first: List<Sighting> = [one]
-  second: List<Sighting> = [other]
-  herds = combine(first, second, tolerances).herds
-  prove first[0] == one and second[0] == other
-  prove if can_pair(first[0], second[0], tolerances) and can_pair(second[0], first[0], tolerances) {
-    any herd in herds { herd.first.size > 0 and herd.second.size > 0 }
-  }
-
-  prove every herd in herds {
-    every sighting in herd.first { sighting == one }
-  }
-
-  prove every herd in herds {
-    every sighting in herd.second { sighting == other }
-  }
-
-  prove every herd in herds {
-    if herd.first.size > 0 { herd.first[0] == one }
-  }
-
-  prove every herd in herds {
-    if herd.second.size > 0 { herd.second[0] == other }
-  }
-
-  herds.any(herd => herd.first.has(one) and herd.second.has(other))
 }
 
 pub fn the_bands_add_up(herds: [Herd], edges: Edges) -> Bool {
@@ -98,7 +71,20 @@ pub fn swapping_keeps_a_refusal(first: [Sighting], second: [Sighting], max_lag: 
   (forward is none) == (backward is none)
 }
 
-pub fn swapping_keeps_seen_totals(
+fn combine_both_ways(
+  first: [Sighting],
+  second: [Sighting],
+  tolerances: Tolerances,
+) -> (List<Herd>, List<Herd>) {
+  claim result.0 == result.1 or is_mirror_of(result.0, result.1)
+
+  forward = combine(first, second, tolerances).herds
+  backward = combine(second, first, tolerances).herds
+  proof swapping_mirrors_the_herds(first, second, tolerances, forward, backward)
+  (forward, backward)
+}
+
+pub fn swapping_keeps_the_seen_totals(
   first: [Sighting],
   second: [Sighting],
   tolerances: Tolerances,
@@ -106,50 +92,7 @@ pub fn swapping_keeps_seen_totals(
   claim result
 
   (forward, backward) = combine_both_ways(first, second, tolerances)
-  proof mirroring_keeps_sums(forward, backward)  // The totals don't depend on who saw what.
-  proof mirroring_keeps_sums(backward, forward)  // Either may be the one that was mirrored.
-  seen.total_of(forward) == seen.total_of(backward)
-}
-
-proof fn mirroring_keeps_sums(one: [Herd], other: [Herd]) {
-  claim if one == mirrored(other) {
-    one.size == other.size
-      and one.count(herd => herd.is_seen_by_both()) == other.count(herd => herd.is_seen_by_both())
-      and one.count(herd => herd.is_split()) == other.count(herd => herd.is_split())
-      and one.count(herd => herd.is_marked()) == other.count(herd => herd.is_marked())
-      and one.sum(herd => herd.exact_animals()) == other.sum(herd => herd.exact_animals())
-  }
-}
-
-pub fn swapping_keeps_each_species_row(
-  first: [Sighting],
-  second: [Sighting],
-  tolerances: Tolerances,
-) -> Bool {
-  claim result
-
-  (forward, backward) = combine_both_ways(first, second, tolerances)
-  one = seen.by_species(forward)
-  other = seen.by_species(backward)
-  prove every row in one { other.has(row) } by {
-    spec ours = forward.filter(herd => herd.species == row.0)
-    spec theirs = backward.filter(herd => herd.species == row.0)
-    mirroring_keeps_species(backward, forward, row.0)
-    mirroring_keeps_sums(theirs, ours)
-
-    // So the same figures describe the species after the swap, and it has a row there.
-    prove row.1.describes(theirs)
-    prove backward.has(theirs[0]) and theirs[0].species == row.0
-  }
-
-  one.all(row => other.has(row))
-}
-
-proof fn mirroring_keeps_species(one: [Herd], other: [Herd], species: Species) {
-  claim if one == mirrored(other) {
-    one.filter(herd => herd.species == species)
-      == mirrored(other.filter(herd => herd.species == species))
-  }
+  have_same_seen_totals(forward, backward)
 }
 
 pub fn swapping_keeps_the_estimates(
@@ -162,52 +105,7 @@ pub fn swapping_keeps_the_estimates(
   claim result
 
   (forward, backward) = combine_both_ways(first, second, tolerances)
-  one = Estimate(forward, bands, min_overlap)
-  other = Estimate(backward, bands, min_overlap)
-  prove every at in 0..bands.size { one.by_band[at].missed == other.by_band[at].missed } by {
-    spec ours = one.by_band[at].overlap
-    spec theirs = other.by_band[at].overlap
-    mirroring_mirrors_a_band(forward, backward, bands[at], ours, theirs)
-
-    // Either may be the one that was mirrored.
-    mirroring_mirrors_a_band(backward, forward, bands[at], theirs, ours)
-    prove ours == theirs or are_mirrored(ours, theirs)
-  }
-
-  one.by_band.map(row => row.missed) == other.by_band.map(row => row.missed)
-    and one.total == other.total
-}
-
-// The same herds are in the band, and only who saw them alone changes sides.
-proof fn mirroring_mirrors_a_band(
-  forward: [Herd],
-  backward: [Herd],
-  band: Band,
-  one: Overlap,
-  other: Overlap,
-) {
-  require one.describes(band, forward), other.describes(band, backward)
-  claim if forward == mirrored(backward) { are_mirrored(one, other) }
-  claim if forward == backward { one == other }
-
-  if forward == mirrored(backward) {
-    prove every i in 0..forward.size {
-      forward[i].first == backward[i].second and forward[i].second == backward[i].first
-    }
-
-    prove every i in 0..forward.size { band.spans(forward[i]) == band.spans(backward[i]) }
-    prove one.both == other.both
-    prove one.only_first == other.only_second
-    prove one.only_second == other.only_first
-    prove one.lone_animals == other.lone_animals
-  }
-}
-
-spec fn are_mirrored(one: Overlap, other: Overlap) -> Bool {
-  one.both == other.both
-    and one.lone_animals == other.lone_animals
-    and one.only_first == other.only_second
-    and one.only_second == other.only_first
+  have_same_estimates(forward, backward, bands, min_overlap)
 }
 
 pub fn swapping_keeps_the_warning(
@@ -220,32 +118,58 @@ pub fn swapping_keeps_the_warning(
   claim result
 
   (forward, backward) = combine_both_ways(first, second, tolerances)
-  one = Estimate(forward, bands, min_overlap)
-  other = Estimate(backward, bands, min_overlap)
-
-  // The same bands have an estimate, and the same herds are doubtful.
-  prove every at in 0..bands.size {
-    one.by_band[at].overlap.both == other.by_band[at].overlap.both
-  } by {
-    spec ours = one.by_band[at].overlap
-    spec theirs = other.by_band[at].overlap
-    mirroring_mirrors_a_band(forward, backward, bands[at], ours, theirs)
-  }
-
-  proof mirroring_keeps_sums(forward, backward)
-  proof mirroring_keeps_sums(backward, forward)
-  proof mirroring_keeps_doubts(backward, forward, tolerances)
-  doubt_about(one, forward, tolerances) == doubt_about(other, backward, tolerances)
+  have_same_warning(forward, backward, tolerances, bands, min_overlap)
 }
 
-proof fn mirroring_keeps_doubts(one: [Herd], other: [Herd], tolerances: Tolerances) {
-  claim if one == mirrored(other) {
-    doubtful_in(one, tolerances) == doubtful_in(other, tolerances)
+pub fn reordering_rows_keeps_the_figures(
+  drives: [Drive],
+  reordered: [Drive],
+  tolerances: Tolerances,
+  edges: Edges,
+  min_overlap: MinOverlap,
+) -> Bool {
+  claim if is_permutation(drives, reordered) { result }
+
+  one = Survey(drives, tolerances)
+  other = Survey(reordered, tolerances)
+  proof permutation_map(drives, reordered, drive => combine(drive.first, drive.second, tolerances))
+  prove if is_permutation(drives, reordered) { is_permutation(one.pairings, other.pairings) }
+  proof reordering_keeps_herds(one.pairings, other.pairings)
+  have_same_figures(one, other, edges, min_overlap)
+}
+
+// It leaves out a drive whose two sheets are the same, since they give no order for breaking ties.
+pub fn swapping_columns_keeps_the_figures(
+  drives: [Drive],
+  tolerances: Tolerances,
+  edges: Edges,
+  min_overlap: MinOverlap,
+) -> Bool {
+  claim if every drive in drives {
+    drive.first.sorted() != drive.second.sorted() or drive.first.is_empty()
+  } {
+    result
   }
 
-  if one == mirrored(other) {
-    prove every at in 0..one.size {
-      is_doubtful(at, one, tolerances) == is_doubtful(at, other, tolerances)
+  one = Survey(drives, tolerances)
+  other = Survey(
+    drives.map(drive => Drive { ..drive, first: drive.second, second: drive.first }),
+    tolerances,
+  )
+  prove every at, drive in drives {
+    if drive.first.sorted() != drive.second.sorted() or drive.first.is_empty() {
+      is_mirror_of(one.pairings[at].herds, other.pairings[at].herds)
     }
+  } by {
+    swapping_mirrors_the_herds(
+      drive.first,
+      drive.second,
+      tolerances,
+      one.pairings[at].herds,
+      other.pairings[at].herds,
+    )
   }
+
+  proof pooling_keeps_mirrors(one.pairings, other.pairings)
+  have_same_figures(one, other, edges, min_overlap)
 }

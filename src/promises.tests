@@ -1,5 +1,6 @@
-import ./detection { Edges }
-import ./samples { Notes, sheet_of }
+import ./estimate { Estimate }
+import ./route { Route }
+import ./samples { Notes, route_text, sheet_of }
 
 test "swapping the rangers keeps the species' totals and the estimated total" (
   first: Notes,
@@ -11,4 +12,18 @@ test "swapping the rangers keeps the species' totals and the estimated total" (
   expect Estimate(forward, bands, 1).total == Estimate(backward, bands, 1).total
   expect seen.by_species(forward).sum(((_, total)) => total.animals)
     == seen.total_of(forward).animals
+}
+
+// The proof leaves out such a drive, since its sheets give no order for breaking ties.
+test "swapping the columns keeps the figures, even if a drive's two sheets are the same" (
+  twin: Notes,
+  first: Notes,
+  second: Notes,
+) {
+  route = Route.read(route_text)
+  drives = [
+    Drive { route, first: sheet_of(twin), second: sheet_of(twin) },
+    Drive { route, first: sheet_of(first), second: sheet_of(second) },
+  ]
+  expect swapping_columns_keeps_the_figures(drives, Tolerances {}, Edges.standard(), 1)
 }

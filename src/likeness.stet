@@ -1,32 +1,25 @@
-// Reordering the rows or columns of drives.csv changes no figure. Each function that returns a Bool
-// runs the real code, and is proved to return true.
+// The one argument behind all that promises.stet says of swapping the rangers and reordering the
+// drives: herds that are alike give the same figures.
 import ./density {
-  Strip, ends_at, is_strip_of, missed_in, seen_within, shared_in, strips_by_species,
-  uncertain_animals,
+  Strip, is_strip_of, missed_in, seen_within, shared_in, strips_by_species, uncertain_animals,
 }
-import ./detection { Band, Edges, Overlap }
+import ./detection { Band, Edges }
+import ./doubt { doubt_about, doubtful_in, is_doubtful }
 import ./estimate { Estimate, MinOverlap }
-import ./herds { Herd }
+import ./herds { Herd, is_mirror_of }
 import ./matches { Tolerances }
-import ./pairing { Pairing, combine, different_sheets_are_mirrored }
+import ./pairing { Pairing }
 import ./seen
 import ./species { Species }
-import ./survey { Drive, Survey }
+import ./survey { Survey }
 
 // True if the herds differ only in their order, or only in which ranger saw what.
-spec fn are_alike(one: [Herd], other: [Herd]) -> Bool {
+pub spec fn are_alike(one: [Herd], other: [Herd]) -> Bool {
   is_permutation(one, other) or is_mirror_of(one, other)
 }
 
-spec fn is_mirror_of(one: [Herd], other: [Herd]) -> Bool {
-  one.size == other.size and every at, herd in one {
-    herd.species == other[at].species
-      and herd.first == other[at].second
-      and herd.second == other[at].first
-  }
-}
-
-fn have_same_seen_totals(one: [Herd], other: [Herd]) -> Bool {
+// That includes each species' row.
+pub fn have_same_seen_totals(one: [Herd], other: [Herd]) -> Bool {
   claim if are_alike(one, other) { result }
 
   ours = seen.by_species(one)
@@ -82,7 +75,12 @@ proof fn mirroring_keeps_species(one: [Herd], other: [Herd], species: Species) {
   }
 }
 
-fn have_same_estimates(one: [Herd], other: [Herd], bands: [Band], min_overlap: MinOverlap) -> Bool {
+pub fn have_same_estimates(
+  one: [Herd],
+  other: [Herd],
+  bands: [Band],
+  min_overlap: MinOverlap,
+) -> Bool {
   claim if are_alike(one, other) { result }
 
   ours = Estimate(one, bands, min_overlap)
@@ -146,6 +144,45 @@ proof fn likeness_keeps_a_band(one: [Herd], other: [Herd], band: Band) {
   }
 }
 
+// Which herds are doubtful is proved only for herds in the same order.
+pub fn have_same_warning(
+  one: [Herd],
+  other: [Herd],
+  tolerances: Tolerances,
+  bands: [Band],
+  min_overlap: MinOverlap,
+) -> Bool {
+  claim if one == other or is_mirror_of(one, other) { result }
+
+  ours = Estimate(one, bands, min_overlap)
+  theirs = Estimate(other, bands, min_overlap)
+
+  // The same bands have an estimate, and the same herds are doubtful.
+  prove every at in 0..bands.size {
+    if are_alike(one, other) {
+      ours.by_band[at].overlap.both == theirs.by_band[at].overlap.both
+    }
+  } by {
+    likeness_keeps_a_band(one, other, bands[at])
+  }
+
+  proof likeness_keeps_sums(one, other)
+  proof mirroring_keeps_doubts(one, other, tolerances)
+  doubt_about(ours, one, tolerances) == doubt_about(theirs, other, tolerances)
+}
+
+proof fn mirroring_keeps_doubts(one: [Herd], other: [Herd], tolerances: Tolerances) {
+  claim if is_mirror_of(one, other) {
+    doubtful_in(one, tolerances) == doubtful_in(other, tolerances)
+  }
+
+  if is_mirror_of(one, other) {
+    prove every at in 0..one.size {
+      is_doubtful(at, one, tolerances) == is_doubtful(at, other, tolerances)
+    }
+  }
+}
+
 fn have_same_strips(one: [Herd], other: [Herd], edges: Edges, min_overlap: MinOverlap) -> Bool {
   claim if are_alike(one, other) { result }
 
@@ -198,7 +235,12 @@ proof fn likeness_keeps_a_strip(
   }
 }
 
-fn have_same_figures(one: Survey, other: Survey, edges: Edges, min_overlap: MinOverlap) -> Bool {
+pub fn have_same_figures(
+  one: Survey,
+  other: Survey,
+  edges: Edges,
+  min_overlap: MinOverlap,
+) -> Bool {
   claim if are_alike(one.herds, other.herds) and one.metres == other.metres { result }
 
   one.metres == other.metres
@@ -207,24 +249,7 @@ fn have_same_figures(one: Survey, other: Survey, edges: Edges, min_overlap: MinO
     and have_same_strips(one.herds, other.herds, edges, min_overlap)
 }
 
-pub fn reordering_rows_keeps_the_figures(
-  drives: [Drive],
-  reordered: [Drive],
-  tolerances: Tolerances,
-  edges: Edges,
-  min_overlap: MinOverlap,
-) -> Bool {
-  claim if is_permutation(drives, reordered) { result }
-
-  one = Survey(drives, tolerances)
-  other = Survey(reordered, tolerances)
-  proof permutation_map(drives, reordered, drive => combine(drive.first, drive.second, tolerances))
-  prove if is_permutation(drives, reordered) { is_permutation(one.pairings, other.pairings) }
-  proof reordering_keeps_herds(one.pairings, other.pairings)
-  have_same_figures(one, other, edges, min_overlap)
-}
-
-proof fn reordering_keeps_herds(one: [Pairing], other: [Pairing]) {
+pub proof fn reordering_keeps_herds(one: [Pairing], other: [Pairing]) {
   claim if is_permutation(one, other) {
     is_permutation(one.flat_map(pairing => pairing.herds), other.flat_map(pairing => pairing.herds))
   }
@@ -249,42 +274,7 @@ proof fn pooling_adds_counts(pairings: [Pairing], herd: Herd) {
   if pairings.size > 0 { pooling_adds_counts(pairings[..pairings.size - 1], herd) }
 }
 
-pub fn swapping_columns_keeps_the_figures(
-  drives: [Drive],
-  tolerances: Tolerances,
-  edges: Edges,
-  min_overlap: MinOverlap,
-) -> Bool {
-  claim if every drive in drives {
-    drive.first.sorted() != drive.second.sorted() or drive.first.is_empty()
-  } {
-    result
-  }
-
-  one = Survey(drives, tolerances)
-  other = Survey(
-    drives.map(drive => Drive { ..drive, first: drive.second, second: drive.first }),
-    tolerances,
-  )
-  prove every at, drive in drives {
-    if drive.first.sorted() != drive.second.sorted() or drive.first.is_empty() {
-      is_mirror_of(one.pairings[at].herds, other.pairings[at].herds)
-    }
-  } by {
-    different_sheets_are_mirrored(
-      drive.first,
-      drive.second,
-      tolerances,
-      one.pairings[at].herds,
-      other.pairings[at].herds,
-    )
-  }
-
-  proof pooling_keeps_mirrors(one.pairings, other.pairings)
-  have_same_figures(one, other, edges, min_overlap)
-}
-
-proof fn pooling_keeps_mirrors(one: [Pairing], other: [Pairing]) {
+pub proof fn pooling_keeps_mirrors(one: [Pairing], other: [Pairing]) {
   require one.size == other.size
   claim if every at, pairing in one { is_mirror_of(pairing.herds, other[at].herds) } {
     is_mirror_of(one.flat_map(pairing => pairing.herds), other.flat_map(pairing => pairing.herds))
