@@ -54,6 +54,24 @@ pub fn Herd.of(first: [Sighting], second: [Sighting]) -> Herd? {
   claim (result is not none) == could_be_one_species(first, second)
   claim if result is some(herd) { herd.first == first and herd.second == second }
 
+  Herd { species: try common_species(first, second), first: copy first, second: copy second }
+}
+
+// What all these sightings could be, or none if they're incompatible.
+pub fn common_species(first: [Sighting], second: [Sighting]) -> Species? {
+  require first.size > 0
+
+  claim (result is not none) == could_be_one_species(first, second)
+  claim if result is some(species) {
+    every sighting in first + second { species.is_within(sighting.species) }
+  }
+
+  claim if result is some(species) {
+    every name: Text {
+      if all_allow(first, name) and all_allow(second, name) { species.allows(name) }
+    }
+  }
+
   sightings = first + second
   var species = first[0].species
   for at, sighting in sightings {
@@ -65,7 +83,7 @@ pub fn Herd.of(first: [Sighting], second: [Sighting]) -> Herd? {
     species = try species.common_with(sighting.species)
   }
 
-  Herd { species, first: copy first, second: copy second }
+  species
 }
 
 // Returns none if the sighting is of an incompatible species.

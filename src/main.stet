@@ -13,7 +13,7 @@ import ./drive_list { DriveList, leaves_folder }
 import ./estimate { Estimate, MinOverlap }
 import ./listing
 import ./map
-import ./marks
+import ./marks { check_marks, has_sound_marks }
 import ./matches { Tolerances }
 import ./pairing
 import ./report { Names }
@@ -121,10 +121,14 @@ data DriveFiles { route: NamedFile, first: NamedFile, second: NamedFile }
 fn DriveFiles.paths(self) -> List<Path> { [@route.path, @first.path, @second.path] }
 
 fn read_drive(files: DriveFiles, options: Options) -> Drive {
+  claim if succeeds {
+    has_sound_marks(result.first, result.second, options.max_lag)
+  }
+
   route = read_input(files.route, text => Route.read(text))
   first = read_input(files.first, text => read_sightings(text, route, options.bearings_from))
   second = read_input(files.second, text => read_sightings(text, route, options.bearings_from))
-  _ = marks.marked_herds(first, second, options.max_lag) catch e {
+  check_marks(first, second, options.max_lag) catch e {
     fail bad_input(if e.ranger == :first { files.first } else { files.second }, e.mistake)
   }
 

@@ -1,5 +1,5 @@
 // The herds that the rangers matched by hand, by giving their sightings the same mark.
-import ./herds { Herd, Ranger, could_be_one_species }
+import ./herds { Herd, Ranger, common_species, could_be_one_species }
 import ./route { km_text }
 import ./rows { BadInput }
 import ./sightings { Sighting }
@@ -58,27 +58,19 @@ spec fn is_sound(mark: Text, first: [Sighting], second: [Sighting], max_lag: Int
     and are_within_lag(with_mark(mark, second), max_lag)
 }
 
-// One herd for each mark on a drive's two sheets.
-pub fn marked_herds(first: [Sighting], second: [Sighting], max_lag: Size) -> List<Herd> {
-  claim succeeds
-    == ((every sighting in first {
+pub spec fn has_sound_marks(first: [Sighting], second: [Sighting], max_lag: Int) -> Bool {
+  (every sighting in first {
+    sighting.mark == "" or is_sound(sighting.mark, first, second, max_lag)
+  })
+    and every sighting in second {
       sighting.mark == "" or is_sound(sighting.mark, first, second, max_lag)
-    })
-      and every sighting in second {
-        sighting.mark == "" or is_sound(sighting.mark, first, second, max_lag)
-      })
-
-  claim if succeeds {
-    every herd in result { herd.is_marked() and follows_marks(herd, first, second) }
-  }
-
-  claim if succeeds {
-    every herd in result {
-      are_within_lag(herd.first, max_lag) and are_within_lag(herd.second, max_lag)
     }
-  }
+}
 
-  claim if succeeds { accounts_for_marked(result, first, second) }
+// Refuses a mark that can't be a herd. It takes the sheets as they were typed, since their order
+// decides which mistake is named.
+pub fn check_marks(first: [Sighting], second: [Sighting], max_lag: Size) {
+  claim succeeds == has_sound_marks(first, second, max_lag)
 
   ours = by_mark(first)
   theirs = by_mark(second)
@@ -86,6 +78,30 @@ pub fn marked_herds(first: [Sighting], second: [Sighting], max_lag: Size) -> Lis
     if not ours.has(mark) { fail on_one_sheet(:second, sightings[0]) }
   }
 
+  for mark, sightings in ours {
+    invariant every done, _ in ours { _rest.has(done) or is_sound(done, first, second, max_lag) }
+
+    others = theirs.get(mark) else fail on_one_sheet(:first, sightings[0])
+    if common_species(sightings, others) is none { fail mixes_species(sightings, others) }
+    refuse_reuse(:first, sightings, max_lag)
+    refuse_reuse(:second, others, max_lag)
+  }
+}
+
+// One herd for each mark on a drive's two sheets, which have passed `check_marks` with this lag.
+pub fn marked_herds(first: [Sighting], second: [Sighting], max_lag: Size) -> List<Herd> {
+  proved require has_sound_marks(first, second, max_lag)
+
+  claim never panics
+  claim every herd in result { herd.is_marked() and follows_marks(herd, first, second) }
+  claim every herd in result {
+    are_within_lag(herd.first, max_lag) and are_within_lag(herd.second, max_lag)
+  }
+
+  claim accounts_for_marked(result, first, second)
+
+  ours = by_mark(first)
+  theirs = by_mark(second)
   var herds = List<Herd>()
   for mark, sightings in ours {
     invariant every herd in herds { herd.is_marked() and follows_marks(herd, first, second) }
@@ -93,7 +109,6 @@ pub fn marked_herds(first: [Sighting], second: [Sighting], max_lag: Size) -> Lis
       are_within_lag(herd.first, max_lag) and are_within_lag(herd.second, max_lag)
     }
 
-    invariant every done, _ in ours { _rest.has(done) or is_sound(done, first, second, max_lag) }
     invariant every sighting: Sighting {
       is_done = ours.has(sighting.mark) and not _rest.has(sighting.mark)
       herds.sum(herd => herd.first.count_of(sighting))
@@ -102,13 +117,31 @@ pub fn marked_herds(first: [Sighting], second: [Sighting], max_lag: Size) -> Lis
           == (if is_done { second.count_of(sighting) } else { 0 })
     }
 
-    others = theirs.get(mark) else fail on_one_sheet(:first, sightings[0])
-    herds.push(Herd.of(sightings, others) else fail mixes_species(sightings, others))
-    refuse_reuse(:first, sightings, max_lag)
-    refuse_reuse(:second, others, max_lag)
+    herds.push(Herd.of(sightings, theirs[mark]) else panic("it's proved that the species agree"))
   }
 
   herds
+}
+
+pub proof fn order_keeps_marks_sound(first: [Sighting], second: [Sighting], max_lag: Int) {
+  require has_sound_marks(first, second, max_lag)
+
+  claim has_sound_marks(first.sorted(), second.sorted(), max_lag)
+  claim has_sound_marks(second.sorted(), first.sorted(), max_lag)
+
+  prove every mark: Text {
+    if is_sound(mark, first, second, max_lag) {
+      is_sound(mark, first.sorted(), second.sorted(), max_lag)
+        and is_sound(mark, second.sorted(), first.sorted(), max_lag)
+    }
+  } by {
+    sorting_keeps_a_mark(mark, first)
+    sorting_keeps_a_mark(mark, second)
+  }
+}
+
+proof fn sorting_keeps_a_mark(mark: Text, sheet: [Sighting]) {
+  claim is_permutation(with_mark(mark, sheet.sorted()), with_mark(mark, sheet))
 }
 
 pub fn unmarked(sheet: [Sighting]) -> List<Sighting> {

@@ -2,7 +2,9 @@ import ./samples { marked_sheet }
 
 // Each herd's species, and the lines of each sheet that it holds.
 fn outline(first: [Str], second: [Str], max_lag: Size = 1000) -> List<Text> {
-  marked_herds(marked_sheet(first), marked_sheet(second), max_lag)
+  (ours, theirs) = (marked_sheet(first), marked_sheet(second))
+  check_marks(ours, theirs, max_lag)
+  marked_herds(ours, theirs, max_lag)
     .map(herd => "{herd.species.text()} {lines(herd.first)}:{lines(herd.second)}")
 }
 

@@ -6,7 +6,8 @@ import ./herds {
   label_agrees,
 }
 import ./marks {
-  accounts_for_marked, are_within_lag, follows_marks, marked_herds, unmarked, with_mark,
+  accounts_for_marked, are_within_lag, follows_marks, has_sound_marks, marked_herds,
+  order_keeps_marks_sound, unmarked, with_mark,
 }
 import ./matches {
   Match, Tolerances, can_pair, could_be_one_herd, find_matches, has_pairs_of, is_in_route_order,
@@ -55,8 +56,10 @@ pub spec fn is_marked_at_one_place(herd: Herd, tolerances: Tolerances) -> Bool {
 }
 
 // Ties are broken by the order of the sheets, so that order comes from what they hold. Which ranger
-// was named first then can't matter. The sheets' marks must have passed `marked_herds`.
+// was named first then can't matter.
 pub fn combine(first: [Sighting], second: [Sighting], tolerances: Tolerances) -> Pairing {
+  proved require has_sound_marks(first, second, tolerances.lag)  // `check_marks` makes sure.
+
   claim accounts_for(result.herds, first, second), keeps_animals(result.herds, first, second)
   claim leaves_no_pair_apart(result.herds, first, second, tolerances)
   claim every herd in result.herds { herd.is_marked() or joins_only_near(herd, tolerances) }
@@ -75,6 +78,7 @@ pub fn combine(first: [Sighting], second: [Sighting], tolerances: Tolerances) ->
   other = second.sorted()
   proof sorting_follows_the_route(first)
   proof sorting_follows_the_route(second)
+  proof order_keeps_marks_sound(first, second, tolerances.lag)
   if sheet_key(one) <= sheet_key(other) { return combine_in_order(one, other, tolerances) }
   swapped = combine_in_order(other, one, tolerances)
   proof mirroring_keeps_pairs(swapped.herds, other, one, tolerances)
@@ -89,6 +93,7 @@ pub proof fn swapping_mirrors_the_herds(
   forward: [Herd],
   backward: [Herd],
 ) {
+  require has_sound_marks(first, second, tolerances.lag)
   require forward == combine(first, second, tolerances).herds
   require backward == combine(second, first, tolerances).herds
 
@@ -128,6 +133,7 @@ fn sheet_key(sheet: [Sighting]) -> (List<Sighting>, [Sighting]) {
 
 fn combine_in_order(first: [Sighting], second: [Sighting], tolerances: Tolerances) -> Pairing {
   proved require is_in_route_order(first), is_in_route_order(second)
+  proved require has_sound_marks(first, second, tolerances.lag)
 
   claim accounts_for(result.herds, first, second), keeps_animals(result.herds, first, second)
   claim leaves_no_pair_apart(result.herds, first, second, tolerances)
@@ -138,10 +144,7 @@ fn combine_in_order(first: [Sighting], second: [Sighting], tolerances: Tolerance
 
   claim every herd in result.herds { follows_marks(herd, first, second) }
 
-  by_hand = marked_herds(first, second, tolerances.lag) catch _ {
-    panic("the marks were checked on reading")
-  }
-
+  by_hand = marked_herds(first, second, tolerances.lag)
   var combined = pair_up(unmarked(first), unmarked(second), tolerances)
   proof marks_and_guesses_add_up(combined.herds, by_hand, first, second, tolerances)
   combined.herds += by_hand

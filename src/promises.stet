@@ -7,12 +7,12 @@ import ./likeness {
   have_same_estimates, have_same_figures, have_same_seen_totals, have_same_warning,
   pooling_keeps_mirrors, reordering_keeps_herds,
 }
-import ./marks { marked_herds }
+import ./marks { check_marks, has_sound_marks }
 import ./matches { Tolerances }
 import ./pairing { combine, swapping_mirrors_the_herds }
 import ./seen
 import ./sightings { Sighting }
-import ./survey { Drive, Survey }
+import ./survey { Drive, Survey, are_checked }
 
 // The seen count is never less than one ranger's alone, nor more than the two wrote down.
 pub fn seen_animals_were_written_down(
@@ -20,6 +20,7 @@ pub fn seen_animals_were_written_down(
   second: [Sighting],
   tolerances: Tolerances,
 ) -> Bool {
+  proved require has_sound_marks(first, second, tolerances.lag)
   claim result
 
   animals = seen.total_of(combine(first, second, tolerances).herds).animals
@@ -66,9 +67,12 @@ pub fn the_species_add_up(herds: [Herd]) -> Bool {
 pub fn swapping_keeps_a_refusal(first: [Sighting], second: [Sighting], max_lag: Size) -> Bool {
   claim result
 
-  forward = marked_herds(first, second, max_lag) catch _ { none }
-  backward = marked_herds(second, first, max_lag) catch _ { none }
-  (forward is none) == (backward is none)
+  passes_the_check(first, second, max_lag) == passes_the_check(second, first, max_lag)
+}
+
+fn passes_the_check(first: [Sighting], second: [Sighting], max_lag: Size) -> Bool {
+  check_marks(first, second, max_lag) catch _ { return false }
+  true
 }
 
 fn combine_both_ways(
@@ -76,6 +80,7 @@ fn combine_both_ways(
   second: [Sighting],
   tolerances: Tolerances,
 ) -> (List<Herd>, List<Herd>) {
+  proved require has_sound_marks(first, second, tolerances.lag)
   claim result.0 == result.1 or is_mirror_of(result.0, result.1)
 
   forward = combine(first, second, tolerances).herds
@@ -89,6 +94,7 @@ pub fn swapping_keeps_the_seen_totals(
   second: [Sighting],
   tolerances: Tolerances,
 ) -> Bool {
+  proved require has_sound_marks(first, second, tolerances.lag)
   claim result
 
   (forward, backward) = combine_both_ways(first, second, tolerances)
@@ -102,6 +108,7 @@ pub fn swapping_keeps_the_estimates(
   bands: [Band],
   min_overlap: MinOverlap,
 ) -> Bool {
+  proved require has_sound_marks(first, second, tolerances.lag)
   claim result
 
   (forward, backward) = combine_both_ways(first, second, tolerances)
@@ -115,6 +122,7 @@ pub fn swapping_keeps_the_warning(
   bands: [Band],
   min_overlap: MinOverlap,
 ) -> Bool {
+  proved require has_sound_marks(first, second, tolerances.lag)
   claim result
 
   (forward, backward) = combine_both_ways(first, second, tolerances)
@@ -128,10 +136,13 @@ pub fn reordering_rows_keeps_the_figures(
   edges: Edges,
   min_overlap: MinOverlap,
 ) -> Bool {
+  proved require are_checked(drives, tolerances), are_checked(reordered, tolerances)
   claim if is_permutation(drives, reordered) { result }
 
   one = Survey(drives, tolerances)
   other = Survey(reordered, tolerances)
+  prove one.pairings == drives.map(drive => combine(drive.first, drive.second, tolerances))
+  prove other.pairings == reordered.map(drive => combine(drive.first, drive.second, tolerances))
   proof permutation_map(drives, reordered, drive => combine(drive.first, drive.second, tolerances))
   prove if is_permutation(drives, reordered) { is_permutation(one.pairings, other.pairings) }
   proof reordering_keeps_herds(one.pairings, other.pairings)
@@ -145,6 +156,7 @@ pub fn swapping_columns_keeps_the_figures(
   edges: Edges,
   min_overlap: MinOverlap,
 ) -> Bool {
+  proved require are_checked(drives, tolerances)
   claim if every drive in drives {
     drive.first.sorted() != drive.second.sorted() or drive.first.is_empty()
   } {

@@ -1,5 +1,6 @@
 // Several drives by the same two rangers. Each is paired by itself, and their herds are pooled.
 import ./herds { Herd, accounts_for }
+import ./marks { has_sound_marks }
 import ./matches { Tolerances }
 import ./pairing { Pairing, combine }
 import ./route { Route }
@@ -15,7 +16,13 @@ pub type Survey {
 }
   claim @herds == @pairings.flat_map(pairing => pairing.herds)
 
+pub spec fn are_checked(drives: [Drive], tolerances: Tolerances) -> Bool {
+  every drive in drives { has_sound_marks(drive.first, drive.second, tolerances.lag) }
+}
+
 pub fn Survey.new(drives: [Drive], tolerances: Tolerances) -> Survey {
+  proved require are_checked(drives, tolerances)
+
   claim result.pairings.size == drives.size
   claim every at, drive in drives {
     result.pairings[at] == combine(drive.first, drive.second, tolerances)
