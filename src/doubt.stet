@@ -36,24 +36,9 @@ pub spec fn doubtful_in(herds: [Herd], tolerances: Tolerances) -> Int {
   range_list(0, herds.size).count(at => is_doubtful(at, herds, tolerances))
 }
 
-// Returns none if the report needs no warning.
-pub fn doubt_about(estimate: Estimate, herds: [Herd], tolerances: Tolerances) -> Doubt? {
-  spec shared = herds.count(herd => herd.first.size > 0 and herd.second.size > 0)
-  claim (result is not none)
-    == (estimate.by_band.any(row => row.missed is not none)
-      and 4 * doubtful_in(herds, tolerances) > shared)
-  claim if result is some(doubt) {
-    doubt.doubtful == doubtful_in(herds, tolerances) and doubt.by_both == shared
-  }
-
-  if estimate.total is none { return none }
-  doubtful = count_doubtful(herds, tolerances)
-  by_both = herds.count(herd => herd.is_seen_by_both())
-  doubt_if_many(doubtful, by_both)
-}
-
-// The same for a survey. Sightings on different drives can't pair, so each is counted by itself.
-pub fn doubt_about_drives(estimate: Estimate, drives: [Pairing], tolerances: Tolerances) -> Doubt? {
+// Returns none if the report needs no warning. Sightings on different drives can't pair, so each
+// drive's herds are counted by themselves.
+pub fn doubt_about(estimate: Estimate, drives: [Pairing], tolerances: Tolerances) -> Doubt? {
   spec in_doubt = drives.sum(drive => doubtful_in(drive.herds, tolerances))
   spec shared =
     drives.sum(drive => drive.herds.count(herd => herd.first.size > 0 and herd.second.size > 0))
@@ -64,10 +49,6 @@ pub fn doubt_about_drives(estimate: Estimate, drives: [Pairing], tolerances: Tol
   if estimate.total is none { return none }
   doubtful = drives.sum(drive => count_doubtful(drive.herds, tolerances))
   by_both = drives.sum(drive => drive.herds.count(herd => herd.is_seen_by_both()))
-  doubt_if_many(doubtful, by_both)
-}
-
-fn doubt_if_many(doubtful: Size, by_both: Size) -> Doubt? {
   if 4 * doubtful > by_both { Doubt { doubtful, by_both } } else { none }
 }
 

@@ -168,7 +168,8 @@ pub fn have_same_warning(
 
   proof likeness_keeps_sums(one, other)
   proof mirroring_keeps_doubts(one, other, tolerances)
-  doubt_about(ours, one, tolerances) == doubt_about(theirs, other, tolerances)
+  doubt_about(ours, [Pairing { herds: copy one, crowded: [] }], tolerances)
+    == doubt_about(theirs, [Pairing { herds: copy other, crowded: [] }], tolerances)
 }
 
 proof fn mirroring_keeps_doubts(one: [Herd], other: [Herd], tolerances: Tolerances) {

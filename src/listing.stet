@@ -1,7 +1,7 @@
 // The combined herds as CSV, so that a ranger can trace each one back to the sheets.
 import csv
+import ./count { Count }
 import ./herds { Herd, animals_in }
-import ./pairing { Pairing }
 import ./route { km_text }
 import ./sightings { Sighting }
 
@@ -10,19 +10,16 @@ const columns: List<Text> = [
   "first_count", "second_count", "first_lines", "second_lines",
 ]
 
-pub fn herds_csv(herds: [Herd]) -> Text {
+// Each drive's own list in turn. In a survey, the drive's number is in front.
+pub fn herds_csv(count: Count) -> Text {
+  is_survey = count is :survey(_)
   var writer = csv.Writer.for_people(',', line_ending: :lf)
-  writer.write_row(columns)
-  for at, herd in herds { writer.write_row(cells(at + 1, herd)) }
-  writer.take_text()
-}
-
-// Each drive's own list in turn, with the drive's number in front.
-pub fn survey_csv(drives: [Pairing]) -> Text {
-  var writer = csv.Writer.for_people(',', line_ending: :lf)
-  writer.write_row(["drive"] + columns)
-  for drive, pairing in drives {
-    for at, herd in pairing.herds { writer.write_row(["{drive + 1}"] + cells(at + 1, herd)) }
+  writer.write_row(if is_survey { ["drive"] + columns } else { columns })
+  for drive, pairing in count.pairings() {
+    for at, herd in pairing.herds {
+      own = cells(at + 1, herd)
+      writer.write_row(if is_survey { ["{drive + 1}"] + own } else { own })
+    }
   }
 
   writer.take_text()

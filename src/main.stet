@@ -7,16 +7,16 @@ import file_details
 import io
 import printf
 import system
+import ./count { Count }
 import ./detection { Edges }
-import ./doubt { Doubt, doubt_about, doubt_about_drives }
 import ./drive_list { DriveList, leaves_folder }
-import ./estimate { Estimate, MinOverlap }
+import ./estimate { MinOverlap }
 import ./listing
 import ./map
 import ./marks { check_marks, has_sound_marks }
 import ./matches { Tolerances }
 import ./pairing
-import ./report { Names }
+import ./report { Names, Settings, report_text }
 import ./route { Odometer, Route }
 import ./rows { BadInput }
 import ./sightings { BearingOrigin, Metres, read_sightings }
@@ -135,8 +135,15 @@ fn read_drive(files: DriveFiles, options: Options) -> Drive {
   Drive { route, first, second }
 }
 
-fn print_report(sections: [Text], doubt: Doubt?) {
-  io.with_stdout(add => add(sections.join("\n") + report.warning(doubt))) catch e {
+fn print_report(counted: Count, names: Names, options: Options) {
+  settings = Settings {
+    origin: options.bearings_from,
+    tolerances: options.tolerances(),
+    edges: options.bands,
+    min_overlap: options.min_overlap,
+  }
+
+  io.with_stdout(add => add(report_text(counted, names, settings))) catch e {
     fail Failure.write_failed("the output is incomplete: {e.text()}")
   }
 }
@@ -151,27 +158,19 @@ fn count_drive(files: DriveFiles, options: Options) {
     fail Failure.cannot_start("the two sheets are the same file")
   }
 
-  combined = pairing.combine(first, second, options.tolerances())
+  counted = Count.drive(route, [pairing.combine(first, second, options.tolerances())])
   names = names_of(files.first.name, files.second.name)
   var in_use = files.paths()
   if options.herds is some(file) {
-    save(file, in_use, listing.herds_csv(combined.herds))
+    save(file, in_use, listing.herds_csv(counted))
     in_use.push(file.path())
   }
 
   if options.map is some(file) {
-    save(file, in_use, map.route_map(route, combined.herds, names))
+    save(file, in_use, map.route_map(route, counted.herds(), names))
   }
 
-  bands = options.bands.bands()
-  estimate = Estimate(combined.herds, bands, options.min_overlap)
-  sections = [
-    report.heading(route, options.bearings_from),
-    report.seen_section(combined.herds, report.crowds(combined), names),
-    report.detection_section(combined.herds, bands, names),
-    report.estimate_section(estimate),
-  ]
-  print_report(sections, doubt_about(estimate, combined.herds, options.tolerances()))
+  print_report(counted, names, options)
 }
 
 fn name_in(folder: NamedFile, path: Str) -> Text { "{folder.name.trim_suffix("/")}/{path}" }
@@ -243,19 +242,9 @@ fn count_survey(folder: NamedFile, options: Options) {
     drives.push(read_drive(files, options))
   }
 
-  survey = Survey(drives, options.tolerances())
-  if options.herds is some(file) { save(file, in_use, listing.survey_csv(survey.pairings)) }
-
-  bands = options.bands.bands()
-  estimate = Estimate(survey.herds, bands, options.min_overlap)
-  sections = [
-    report.survey_heading(survey, options.bearings_from),
-    report.seen_section(survey.herds, report.survey_crowds(survey), list.names),
-    report.detection_section(survey.herds, bands, list.names),
-    report.estimate_section(estimate),
-    report.density_section(survey, options.bands, options.min_overlap),
-  ]
-  print_report(sections, doubt_about_drives(estimate, survey.pairings, options.tolerances()))
+  counted = Count.survey(Survey(drives, options.tolerances()))
+  if options.herds is some(file) { save(file, in_use, listing.herds_csv(counted)) }
+  print_report(counted, list.names, options)
 }
 
 fn wrong_command(message: Str) -> Failure { :cannot_start("{message} (see --help)") }

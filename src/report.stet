@@ -1,12 +1,13 @@
 // The count as text for a terminal.
 import unicode
+import ./count { Count }
 import ./density { Strip, strips_by_species, uncertain_animals }
 import ./detection { Band, Edges, Rate, overlap_in }
-import ./doubt { Doubt }
+import ./doubt { Doubt, doubt_about }
 import ./estimate { Estimate, MinOverlap, Missed }
 import ./herds { Herd, animals_in }
-import ./pairing { Pairing }
-import ./route { Route, km_text }
+import ./matches { Tolerances }
+import ./route { km_text }
 import ./seen { Seen }
 import ./sightings { BearingOrigin, Sighting }
 import ./survey { Survey }
@@ -14,13 +15,39 @@ import ./survey { Survey }
 // What to call each ranger. The names are safe to print.
 pub data Names { first: Text, second: Text }
 
-pub fn heading(route: Route, origin: BearingOrigin) -> Text {
-  "Game count from km {km_text(route.start())} to {km_text(route.end())}, {bearings_text(origin)}\n"
+// The options that shape a report.
+pub data Settings {
+  origin: BearingOrigin,
+  tolerances: Tolerances,
+  edges: Edges,
+  min_overlap: MinOverlap,
 }
 
-pub fn survey_heading(survey: Survey, origin: BearingOrigin) -> Text {
-  drives = survey.pairings.size.with_noun("drive", "drives")
-  "Game count of {drives}, {km_text(survey.metres)} km in all, {bearings_text(origin)}\n"
+pub fn report_text(count: Count, names: Names, settings: Settings) -> Text {
+  herds = count.herds()
+  bands = settings.edges.bands()
+  estimate = Estimate(herds, bands, settings.min_overlap)
+  var sections: List<Text> = [
+    "Game count {extent_text(count)}, {bearings_text(settings.origin)}\n",
+    seen_section(herds, crowds(count), names),
+    detection_section(herds, bands, names),
+    estimate_section(estimate),
+  ]
+  if count is :survey(survey) {
+    sections.push(density_section(survey, settings.edges, settings.min_overlap))
+  }
+
+  sections.join("\n") + warning(doubt_about(estimate, count.pairings(), settings.tolerances))
+}
+
+fn extent_text(count: Count) -> Text {
+  match count {
+    :drive(route, _) => "from km {km_text(route.start())} to {km_text(route.end())}"
+    :survey(survey) => {
+      drives = survey.pairings.size.with_noun("drive", "drives")
+      "of {drives}, {km_text(survey.metres)} km in all"
+    }
+  }
 }
 
 table bearings_text(origin: BearingOrigin) -> Str {
@@ -29,20 +56,17 @@ table bearings_text(origin: BearingOrigin) -> Str {
 }
 
 // Where each crowd begins.
-pub fn crowds(pairing: Pairing) -> List<Text> {
-  pairing.crowded.map(odometer => "km {km_text(odometer)}")
-}
-
-pub fn survey_crowds(survey: Survey) -> List<Text> {
+fn crowds(count: Count) -> List<Text> {
   var places = List<Text>()
-  for at, pairing in survey.pairings {
-    for place in crowds(pairing) { places.push("{place} in drive {at + 1}") }
+  for at, pairing in count.pairings() {
+    drive = if count is :survey(_) { " in drive {at + 1}" } else { "" }
+    for odometer in pairing.crowded { places.push("km {km_text(odometer)}{drive}") }
   }
 
   places
 }
 
-pub fn seen_section(herds: [Herd], crowded: [Text], names: Names) -> Text {
+fn seen_section(herds: [Herd], crowded: [Text], names: Names) -> Text {
   total = seen.total_of(herds)
   var rows: List<List<Text>> = [["species", "herds", "by both", "animals"]]
   for (species, subtotal) in seen.by_species(herds) {
@@ -78,7 +102,7 @@ fn ranger_line(name: Str, sightings: [Sighting]) -> Text {
   "{name} noted {animals} in {sightings.size.with_noun("sighting", "sightings")}.\n"
 }
 
-pub fn detection_section(herds: [Herd], bands: [Band], names: Names) -> Text {
+fn detection_section(herds: [Herd], bands: [Band], names: Names) -> Text {
   Names { first, second } = names
   var rows: List<List<Text>> = [
     ["from road", "both", "only {first}", "only {second}", "{first}'s rate", "{second}'s rate"],
@@ -98,7 +122,7 @@ pub fn detection_section(herds: [Herd], bands: [Band], names: Names) -> Text {
   "DETECTION (a ranger's rate is their share of the herds that the other saw)\n{table_text(rows)}"
 }
 
-pub fn estimate_section(estimate: Estimate) -> Text {
+fn estimate_section(estimate: Estimate) -> Text {
   title = "ESTIMATED (missed by both rangers, and not included in the seen totals)"
   needed = "{estimate.min_overlap.with_noun("herd", "herds")} seen by both"
   total =
@@ -123,7 +147,7 @@ pub fn estimate_section(estimate: Estimate) -> Text {
   text
 }
 
-pub fn density_section(survey: Survey, edges: Edges, min_overlap: MinOverlap) -> Text {
+fn density_section(survey: Survey, edges: Edges, min_overlap: MinOverlap) -> Text {
   var rows: List<List<Text>> = [["species", "strip", "seen", "missed", "seen/km2", "missed/km2"]]
   var thin = List<Text>()
   for (species, found) in strips_by_species(survey.herds, edges, min_overlap) {
@@ -165,7 +189,7 @@ fn hundredths_text(hundredths: i128) -> Text {
 }
 
 // The report's last line, if there's a doubt.
-pub fn warning(doubt: Doubt?) -> Text {
+fn warning(doubt: Doubt?) -> Text {
   counts = doubt else return ""
   share = Rate { seen: counts.doubtful, out_of: counts.by_both }.text()
   "The estimate may be low: {share} of the herds seen by both could be paired another way.\n"

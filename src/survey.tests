@@ -1,5 +1,5 @@
 import ./detection { Edges }
-import ./doubt { Doubt, doubt_about_drives }
+import ./doubt { Doubt, doubt_about }
 import ./estimate { Estimate, MinOverlap }
 import ./samples { route_text, sheet }
 
@@ -13,7 +13,7 @@ fn agreed(rows: [Str]) -> Drive { drive(rows, rows) }
 fn doubt_in(drives: [Drive], min_overlap: MinOverlap) -> Doubt? {
   survey = Survey(drives, Tolerances {})
   estimate = Estimate(survey.herds, Edges.standard().bands(), min_overlap)
-  doubt_about_drives(estimate, survey.pairings, Tolerances {})
+  doubt_about(estimate, survey.pairings, Tolerances {})
 }
 
 test "sightings on different drives never pair, and every drive adds its length" {
