@@ -2,7 +2,7 @@
 import printf
 import unicode
 import ./report { Names }
-import ./rows { BadInput, Row, read_rows, typed_headings }
+import ./rows { BadInput, CsvFile, Heading, Row }
 
 // The paths are as they're typed, and relative to the survey's folder.
 pub data ListedDrive { line: Int, route: Text, first: Text, second: Text }
@@ -12,13 +12,13 @@ pub data DriveList { names: Names, drives: List<ListedDrive> }
 
 // Finds the mistakes that show in the text. Links, and a sheet that's listed twice, need the disk.
 pub fn DriveList.read(text: Str) -> DriveList {
-  (first, second) = read_rangers(text)
-  (first_column, second_column) = (first.lower_ascii(), second.lower_ascii())
-  drives = read_rows(text, ["route", first_column, second_column]).map(row => ListedDrive {
+  file = CsvFile.open(text, ["route"])
+  (first, second) = rangers_of(file)
+  drives = file.rows(["route", first.name, second.name]).map(row => ListedDrive {
     line: row.line,
     route: read_path(row, "route"),
-    first: read_path(row, first_column),
-    second: read_path(row, second_column),
+    first: read_path(row, first.name),
+    second: read_path(row, second.name),
   })
 
   if drives.is_empty() {
@@ -26,21 +26,21 @@ pub fn DriveList.read(text: Str) -> DriveList {
   }
 
   names = Names {
-    first: printf.replace_control_chars(first),
-    second: printf.replace_control_chars(second),
+    first: printf.replace_control_chars(first.typed),
+    second: printf.replace_control_chars(second.typed),
   }
 
   DriveList { names, drives }
 }
 
-fn read_rangers(text: Str) -> (Text, Text) {
-  (headings, line) = typed_headings(text, ["route"])
-  rangers = headings.filter(heading => heading.lower_ascii() != "route")
-  if headings.size != 3 or rangers.size != 2 or not rangers.all(is_name) {
+fn rangers_of(file: CsvFile) -> (Heading, Heading) {
+  line = file.line
+  rangers = file.headings.filter(heading => heading.name != "route")
+  if file.headings.size != 3 or rangers.size != 2 or not rangers.all(is_name) {
     fail BadInput { line, message: "the headings must be route and the two rangers' names" }
   }
 
-  if unicode.name_key(rangers[0]) == unicode.name_key(rangers[1]) {
+  if unicode.name_key(rangers[0].typed) == unicode.name_key(rangers[1].typed) {
     fail BadInput { line, message: "two columns have the same name" }
   }
 
@@ -48,8 +48,8 @@ fn read_rangers(text: Str) -> (Text, Text) {
 }
 
 // A heading of several lines may have swallowed a drive, between two stray quotes.
-fn is_name(heading: Text) -> Bool {
-  not unicode.trim(heading).is_empty() and not heading.has('\n')
+fn is_name(heading: Heading) -> Bool {
+  not unicode.trim(heading.typed).is_empty() and not heading.typed.has('\n')
 }
 
 fn read_path(row: Row, column: Str) -> Text {

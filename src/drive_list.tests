@@ -59,7 +59,7 @@ test "a drive needs its three files" {
     ("r,c", "a row has a different number of cells than the header"),
     ("r,c,d,e", "a row has a different number of cells than the header"),
   )
-  expect refusal("route,ann,ben\nr,a,b\n{row}\n") == (3, "{message}")
+  expect refusal("{each("route,ann,ben", "Route,Ann,BEN")}\nr,a,b\n{row}\n") == (3, "{message}")
 }
 
 test "a path can't leave the folder, even to come back" {

@@ -8,88 +8,107 @@ const min_numbers_in_row = 3  // A route's row has three, and a sheet's has four
 // `line` is none if the fault is in the file as a whole.
 pub data BadInput { line: Int?, message: Text }
 
+// The cells are without the ASCII spaces around them.
 pub type Row { pub readonly line: Int, cells: Map<Text, Text> }
 
-// Finds `columns` by their headings, in any order or case. Other columns and empty rows are
-// skipped. An `optional` column is read too, if a heading has just its letters and digits.
+// `name` is what the column is found by, and what a message calls it.
+pub type Heading { pub readonly typed: Text, pub readonly name: Text }
+
+fn Heading.new(cell: Str) -> Heading {
+  Heading { typed: cell.trim(), name: cell.trim().lower_ascii() }
+}
+
+// A file whose headings have been read. They're on `line`.
+pub type CsvFile {
+  pub readonly headings: List<Heading>,
+  pub readonly line: Size,
+  reader: csv.Reader,
+  separator: csv.Separator,
+}
+
+// For a file whose columns are all known beforehand.
 pub fn read_rows(text: Str, columns: [Str], optional: [Str] = []) -> List<Row> {
-  parse_rows(text, columns, optional) catch csv.ParseError(e) { fail bad_csv(e) }
+  CsvFile.open(text, columns).rows(columns, optional)
 }
 
-// For a file whose columns aren't all known. Returns its headings as they're typed, and their line.
-pub fn typed_headings(text: Str, known: [Str]) -> (List<Text>, Int) {
-  var reader = csv.reader(text, separator_of(text, known))
-  has_row = next_filled_row(edit reader) catch e { fail bad_csv(e) }
-  if has_row { (reader.row.map(cell => "{cell.trim()}"), reader.line) } else { ([], 1) }
+// The separator is the one that sets the `known` columns' headings apart. If none does, a guess
+// serves to say what's wrong.
+pub fn CsvFile.open(text: Str, known: [Str]) -> CsvFile {
+  for separator in separators {
+    file = CsvFile(text, separator) catch _ { continue }
+    if known.all(column => file.headings.any(heading => heading.name == column)) { return file }
+  }
+
+  CsvFile(text, csv.guess_separator(text))
 }
 
-fn bad_csv(error: csv.ParseError) -> BadInput {
-  BadInput { line: error.line, message: "{error.kind.message()}" }
-}
-
-fn parse_rows(text: Str, columns: [Str], optional: [Str]) -> List<Row> {
-  separator = separator_of(text, columns)
+fn CsvFile.new(text: Str, separator: csv.Separator) -> CsvFile {
   var reader = csv.reader(text, separator)
-  headings = read_headings(edit reader).map(heading => column_of(heading, optional))
-  refuse_swallowed_rows(reader, separator)
-  wanted = columns + optional.filter(column => headings.has(column))
-  places = wanted.map(column => place_of(column, headings, columns, reader.line))
+  if not next_filled_row(edit reader) {
+    return CsvFile { headings: [], line: 1, reader, separator }
+  }
 
-  var rows = List<Row>()
+  CsvFile { headings: reader.row.map(cell => Heading(cell)), line: reader.line, reader, separator }
+}
+
+// Reads the `columns`, and those of the `optional` ones that it has, wherever they are. Other
+// columns and empty rows are skipped.
+pub fn CsvFile.rows(take self, columns: [Str], optional: [Str] = []) -> List<Row> {
+  refuse_swallowed_rows(@reader, @separator)
+  places = @places_of(columns, optional)
+
+  var reader = take @reader, rows = List<Row>()
   while next_filled_row(edit reader) {
-    if reader.row.size != headings.size {
-      fail csv.ParseError { line: reader.line, kind: :wrong_cell_count }
-    }
-
-    refuse_swallowed_rows(reader, separator)
+    if reader.row.size != @headings.size { fail bad_csv(reader.line, :wrong_cell_count) }
+    refuse_swallowed_rows(reader, @separator)
     var cells = Map<Text, Text>()
-    for at, column in wanted { cells[column] = reader.row[places[at]].trim() }
+    for (column, place) in places { cells[column] = reader.row[place].trim() }
     rows.push(Row { line: reader.line, cells })
   }
 
   rows
 }
 
-// The one that sets the columns' headings apart. If none does, a guess serves to say what's wrong.
-fn separator_of(text: Str, columns: [Str]) -> csv.Separator {
-  for separator in separators {
-    var reader = csv.reader(text, separator)
-    headings = read_headings(edit reader) catch _ { continue }
-    if columns.all(column => headings.has(column)) { return separator }
+fn CsvFile.places_of(self, columns: [Str], optional: [Str]) -> List<(Text, Int)> {
+  var places = List<(Text, Int)>()
+  for column in columns {
+    place = @place_where(name => name == column) else fail BadInput {
+      line: none,
+      message: "no {column} column: the first row must name {columns.join(", ")}",
+    }
+
+    places.push((column, place))
   }
 
-  csv.guess_separator(text)
+  // An optional column's heading is matched loosely, since nothing would say that it was missed.
+  for column in optional {
+    place = @place_where(name => spelling(name) == spelling(column)) else continue
+    places.push((column, place))
+  }
+
+  places
 }
 
-fn read_headings(edit reader: csv.Reader) -> List<Text> {
-  if not next_filled_row(edit reader) { return [] }
-  reader.row.map(cell => cell.trim().lower_ascii())
+// Refuses a file in which more than one heading matches.
+fn CsvFile.place_where(self, is_match: fn(Str) -> Bool) -> Int? {
+  if @headings.count(heading => is_match(heading.name)) > 1 {
+    fail bad_csv(@line, :duplicate_column)
+  }
+
+  @headings.find_where(heading => is_match(heading.name))
 }
 
-// An optional column's heading is matched loosely, since nothing would say that it was missed.
-fn column_of(heading: Str, optional: [Str]) -> Text {
-  optional.first_where(column => spelling(column) == spelling(heading)) else heading
-}
-
-fn spelling(heading: Str) -> List<Char> { heading.chars.filter(is_letter_or_digit) }
+fn spelling(name: Str) -> List<Char> { name.chars.filter(is_letter_or_digit) }
 
 fn next_filled_row(edit reader: csv.Reader) -> Bool {
-  while reader.next() {
-    if reader.row.any(cell => not cell.is_blank()) { return true }
+  loop {
+    has_row = reader.next() catch e { fail bad_csv(e.line, e.kind) }
+    if not has_row or reader.row.any(cell => not cell.is_blank()) { return has_row }
   }
-
-  false
 }
 
-fn place_of(column: Str, headings: [Text], columns: [Str], line: Size) -> Int {
-  if headings.count(heading => heading == column) > 1 {
-    fail csv.ParseError { line, kind: :duplicate_column }
-  }
-
-  headings.find_where(heading => heading == column) else fail BadInput {
-    line: none,
-    message: "no {column} column: the first row must name {columns.join(", ")}",
-  }
+fn bad_csv(line: Int, kind: csv.ErrorKind) -> BadInput {
+  BadInput { line, message: "{kind.message()}" }
 }
 
 // Two stray quotes, such as ditto marks, make one valid cell of all the rows between them. A remark
@@ -117,10 +136,8 @@ pub fn Row.text(self, column: Str) -> Text {
   @cells.get(column) else panic("only the columns that were asked for are read")
 }
 
-// It's empty if the cell is blank, or the file has no such column.
-pub fn Row.optional_text(self, column: Str) -> Text {
-  if @cells.get(column) is some(text) { unicode.trim(text) } else { "" }
-}
+// It's empty if the file has no such column.
+pub fn Row.optional_text(self, column: Str) -> Text { @cells.get(column) else "" }
 
 pub fn Row.bad_cell(self, column: Str, expected: Str) -> BadInput {
   BadInput { line: @line, message: "{column} must be {expected}, not \"{@text(column)}\"" }

@@ -1,4 +1,5 @@
 // A ranger's sheet of sightings, placed on the map.
+import unicode
 import ./earth { Position }
 import ./route { Odometer, Route, km_text, read_odometer }
 import ./rows { Row, is_letter_or_digit, read_rows }
@@ -62,7 +63,9 @@ fn read_sighting(row: Row, route: Route, origin: BearingOrigin) -> Sighting {
 
 // A ditto mark or a dash would join the rows that have it, whichever herds they're of.
 fn read_mark(row: Row) -> Text {
-  mark = row.optional_text("same_herd")
+  // Marks are compared exactly, so a no-break space would make another mark that looks the same.
+  cell = row.optional_text("same_herd")
+  mark = unicode.trim(cell)
   if mark != "" and not mark.chars.any(is_letter_or_digit) {
     fail row.bad_cell("same_herd", "blank, or a mark with a letter or digit")
   }
