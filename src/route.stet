@@ -40,41 +40,18 @@ type Kilometres = Decimal(3)
 
 pub fn km_text(metres: Int) -> Text { Kilometres.units(metres).text().without_trailing_zeros() }
 
+// Each row is checked before the next is read, so that the first mistake is the one that's named.
 pub fn Route.read(text: Str) -> Route {
-  var waypoints = List<Waypoint>(), latest = 0, last_line = 0
+  var waypoints = List<Waypoint>(), latest: Odometer = 0, last_line = 0
   for row in read_rows(text, ["odometer_km", "latitude", "longitude"]) {
-    odometer = read_odometer(row)
-    position = Position(row.number("latitude", -90, 90), row.number("longitude", -180, 180))
-    if odometer < latest {
-      fail row.bad_cell("odometer_km", "at least {km_text(latest)}")
-    }
-
-    latest = odometer
-
+    waypoint = read_waypoint(row, latest)
+    latest = waypoint.odometer
     if waypoints.last() is some(last) {
-      // A GPS track repeats a reading at a stop, and a position when it loses its fix.
-      if last.odometer == odometer or last.position == position { continue }
-
-      driven = F64(odometer - last.odometer)
-      on_map = last.position.distance_to(position)
-      is_position_near = on_map <= leg_stretch * driven + leg_slack_metres
-      if not is_position_near {
-        fail BadInput {
-          line: row.line,
-          message: "this position is too far from line {last_line}'s for the distance driven",
-        }
-      }
-
-      is_reading_near = driven <= leg_winding * on_map + leg_slack_metres
-      if not is_reading_near {
-        fail BadInput {
-          line: row.line,
-          message: "this reading is too far from line {last_line}'s for the distance on the map",
-        }
-      }
+      if waypoint.repeats(last) { continue }
+      check_leg(last, waypoint, last_line, row.line)
     }
 
-    waypoints.push(Waypoint { odometer, position })
+    waypoints.push(waypoint)
     last_line = row.line
   }
 
@@ -86,6 +63,41 @@ pub fn Route.read(text: Str) -> Route {
   }
 
   Route { waypoints }
+}
+
+// `latest` is the reading on the row before, even if that row was skipped.
+fn read_waypoint(row: Row, latest: Odometer) -> Waypoint {
+  odometer = read_odometer(row)
+  position = Position(row.number("latitude", -90, 90), row.number("longitude", -180, 180))
+  if odometer < latest {
+    fail row.bad_cell("odometer_km", "at least {km_text(latest)}")
+  }
+
+  Waypoint { odometer, position }
+}
+
+// A GPS track repeats a reading at a stop, and a position when it loses its fix.
+fn Waypoint.repeats(self, last: Waypoint) -> Bool {
+  @odometer == last.odometer or @position == last.position
+}
+
+// Refuses a leg whose lengths on the map and on the odometer can't both be right.
+fn check_leg(from: Waypoint, to: Waypoint, from_line: Int, line: Int) {
+  claim succeeds == (is_drivable(from, to) and is_direct_enough(from, to))
+
+  driven = F64(to.odometer - from.odometer)
+  on_map = from.position.distance_to(to.position)
+  is_position_near = on_map <= leg_stretch * driven + leg_slack_metres
+  if not is_position_near {
+    message = "this position is too far from line {from_line}'s for the distance driven"
+    fail BadInput { line, message }
+  }
+
+  is_reading_near = driven <= leg_winding * on_map + leg_slack_metres
+  if not is_reading_near {
+    message = "this reading is too far from line {from_line}'s for the distance on the map"
+    fail BadInput { line, message }
+  }
 }
 
 pub fn Route.start(self) -> Odometer { @waypoints[0].odometer }
