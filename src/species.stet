@@ -66,12 +66,15 @@ fn is_readable(name: Text) -> Bool {
 fn has_letter_beside_slash(names: [Text]) -> Bool {
   for at in 1..names.size {
     for word in [words_of(names[at - 1]).last(), words_of(names[at]).first()] {
-      if word is some(letter) and letter.size == 1 and letter[0].is_letter() { return true }
+      if word is some(text) and is_one_of_a_to_z(text) { return true }
     }
   }
 
   false
 }
+
+// Any other single letter is let through, since it may be a whole name, as 象 is.
+fn is_one_of_a_to_z(word: Str) -> Bool { word.bytes is ['a'..='z' | 'A'..='Z'] }
 
 fn words_of(name: Str) -> List<Str> { name.split_in(word_breaks).filter(word => word != "") }
 
