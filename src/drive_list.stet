@@ -1,7 +1,6 @@
 // A survey's drives.csv, which names the two rangers and each drive's three files.
-import printf
 import unicode
-import ./report { Names }
+import ./names { Names }
 import ./rows { BadInput, CsvFile, Heading, Row }
 
 // The paths are as they're typed, and relative to the survey's folder.
@@ -25,12 +24,7 @@ pub fn DriveList.read(text: Str) -> DriveList {
     fail BadInput { line: none, message: "no drives are listed" }
   }
 
-  names = Names {
-    first: printf.replace_control_chars(first.typed),
-    second: printf.replace_control_chars(second.typed),
-  }
-
-  DriveList { names, drives }
+  DriveList { names: Names(first.typed, second.typed), drives }
 }
 
 fn rangers_of(file: CsvFile) -> (Heading, Heading) {

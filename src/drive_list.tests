@@ -12,7 +12,7 @@ test "the columns may be in any order, and the rangers keep theirs" {
     "\u{feff}Ben;Ann;Route\nb.csv;a.csv;r.csv",
   )
   expect DriveList.read(text) == DriveList {
-    names: Names { first: "Ben", second: "Ann" },
+    names: Names("Ben", "Ann"),
     drives: [ListedDrive { line: 2, route: "r.csv", first: "b.csv", second: "a.csv" }],
   }
 }
@@ -43,8 +43,8 @@ test "the rangers' names must differ" {
 }
 
 test "a name can't put a control character in the report" {
-  expect DriveList.read("route,a\u{1b},b\u{1b}\nr,a,b").names
-    == Names { first: "a\u{fffd}", second: "b\u{fffd}" }
+  names = DriveList.read("route,a\u{1b},b\u{1b}\nr,a,b").names
+  expect (names.first, names.second) == ("a\u{fffd}", "b\u{fffd}")
 }
 
 test "a survey needs a drive" {

@@ -6,7 +6,6 @@ part survey_files
 
 import cli
 import io
-import printf
 import system
 import ./count { Count }
 import ./detection { Edges }
@@ -16,8 +15,9 @@ import ./listing
 import ./map
 import ./marks { check_marks, has_sound_marks }
 import ./matches { Tolerances }
+import ./names { Names }
 import ./pairing
-import ./report { Names, Settings, report_text }
+import ./report { Settings, report_text }
 import ./route { Odometer, Route }
 import ./rows { BadInput }
 import ./sightings { BearingOrigin, Metres, read_sightings }
@@ -106,17 +106,6 @@ fn save(output: cli.File, in_use: [Path], text: Str) {
   }
 }
 
-// Rangers are named after their files, with the folders too if that's all that tells them apart.
-fn names_of(first: Str, second: Str) -> Names {
-  are_alike = stem(first) == stem(second)
-  Names {
-    first: printf.replace_control_chars(if are_alike { first } else { stem(first) }),
-    second: printf.replace_control_chars(if are_alike { second } else { stem(second) }),
-  }
-}
-
-fn stem(path: Str) -> Str { (path.cut_last('/').1 else path).trim_suffix(".csv") }
-
 data DriveFiles { route: NamedFile, first: NamedFile, second: NamedFile }
 
 fn DriveFiles.paths(self) -> List<Path> { [@route.path, @first.path, @second.path] }
@@ -160,7 +149,7 @@ fn count_drive(files: DriveFiles, options: Options) {
   }
 
   counted = Count.drive(route, [pairing.combine(first, second, options.tolerances())])
-  names = names_of(files.first.name, files.second.name)
+  names = Names.of_files(files.first.name, files.second.name)
   var in_use = files.paths()
   if options.herds is some(file) {
     save(file, in_use, listing.herds_csv(counted))

@@ -138,13 +138,3 @@ test "a reader that goes away ends the tool with 141" with scenarios {
     expect process.wait_for_exit(1m) == 141
   })
 }
-
-test "a file's name can't put a control character in the report" {
-  names = names_of("a\u{1b}.csv", "b\u{1b}.csv")
-  expect not names.first.contains("\u{1b}") and not names.second.contains("\u{1b}")
-}
-
-test "rangers are named after their files" {
-  expect names_of("day1/ann.csv", "ben") == Names { first: "ann", second: "ben" }
-  expect names_of("a/day1.csv", "b/day1.csv") == Names { first: "a/day1.csv", second: "b/day1.csv" }
-}

@@ -2,7 +2,7 @@
 import markup
 import ./earth { Position, centre_of }
 import ./herds { Herd }
-import ./report { Names }
+import ./names { Names }
 import ./route { Route, km_text }
 
 const width = 1000.0

@@ -3,7 +3,7 @@ import ./samples { route_text, sheet }
 
 fn drawn(first: [Str], second: [Str], labels: [Int]) -> Text {
   herds = gather(sheet(first), sheet(second), labels)
-  route_map(Route.read(route_text), herds, Names { first: "a&b", second: "c" })
+  route_map(Route.read(route_text), herds, Names("a&b", "c"))
 }
 
 test "north is up, east is right, and the route fills the page" {

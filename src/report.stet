@@ -7,13 +7,11 @@ import ./doubt { Doubt, doubt_about }
 import ./estimate { Estimate, MinOverlap, Missed }
 import ./herds { Herd, animals_in }
 import ./matches { Tolerances }
+import ./names { Names }
 import ./route { km_text }
 import ./seen { Seen }
 import ./sightings { BearingOrigin, Sighting }
 import ./survey { Survey }
-
-// What to call each ranger. The names are safe to print.
-pub data Names { first: Text, second: Text }
 
 // The options that shape a report.
 pub data Settings {
