@@ -55,11 +55,11 @@ fn missed_from(overlap: Overlap, min_overlap: MinOverlap) -> Missed? {
   // Missed herds are taken to be like those that one ranger missed, which tend to be the small
   // ones.
   animals = rounded_ratio(product * overlap.lone_animals, (both + 1) * lone)
-  marked = (both + 1) * (both + 1 + lone) + product  // This is (n1 + 1)(n2 + 1).
+  totals_product = (both + 1) * (both + 1 + lone) + product  // This is (n1 + 1)(n2 + 1).
   Missed {
     herds: Tenths.units(Int(rounded_ratio(10 * product, both + 1))),
     animals,
-    variance: rounded_ratio(100 * marked * product, (both + 1) * (both + 1) * (both + 2)),
+    variance: rounded_ratio(100 * totals_product * product, (both + 1) * (both + 1) * (both + 2)),
   }
 }
 

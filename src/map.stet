@@ -44,15 +44,15 @@ pub fn route_map(route: Route, herds: [Herd], names: Names) -> Text {
   road = route.waypoints.map(waypoint => waypoint.position)
   frame = Frame(road + herds.flat_map(herd => herd.sightings()).map(sighting => sighting.position))
   points = road.map(position => frame.pixel(position)).map(((x, y)) => "{x},{y}").join(" ")
-  var marks = List<Html>()
-  for at, herd in herds { marks.push(herd_mark(frame, route, at + 1, herd)) }
+  var symbols = List<Html>()
+  for at, herd in herds { symbols.push(herd_symbol(frame, route, at + 1, herd)) }
 
   height = frame.height.round()
   svg: Html = """
     <svg xmlns="http://www.w3.org/2000/svg" viewBox="0 0 {width} {height}" font-family="sans-serif" font-size="10">
     <rect width="{width}" height="{height}" fill="#faf6ec"/>
     <polyline points="{points}" fill="none" stroke="#b9a88a" stroke-width="3" stroke-linejoin="round"/>
-    {odometer_marks(frame, route)}{marks}
+    {odometer_labels(frame, route)}{symbols}
     <g transform="translate({margin} {height - legend_height / 2.0})" font-size="13">{legend(frame, names)}</g>
     </svg>
     """
@@ -60,7 +60,7 @@ pub fn route_map(route: Route, herds: [Herd], names: Names) -> Text {
 }
 
 // A dot that grows with the herd, and a line from where each ranger was to where they placed it.
-fn herd_mark(frame: Frame, route: Route, number: Int, herd: Herd) -> Html {
+fn herd_symbol(frame: Frame, route: Route, number: Int, herd: Herd) -> Html {
   var lines = List<Html>()
   for at, sighting in herd.sightings() {
     (x1, y1) = frame.pixel(route.position_at(sighting.odometer))
@@ -90,19 +90,19 @@ fn herd_mark(frame: Frame, route: Route, number: Int, herd: Herd) -> Html {
     """
 }
 
-fn odometer_marks(frame: Frame, route: Route) -> List<Html> {
+fn odometer_labels(frame: Frame, route: Route) -> List<Html> {
   step = round_length(F64(route.end() - route.start()) / 6.0)
-  var marks = List<Html>()
+  var labels = List<Html>()
   for odometer in route.start().round_up(step)..=route.end() by step {
     (x, y) = frame.pixel(route.position_at(odometer))
-    marks.push("""
+    labels.push("""
       <g transform="translate({x} {y})" fill="#6b5b3e"><rect x="-2.5" y="-2.5" width="5" height="5"/>
       <text y="-7" text-anchor="middle" font-style="italic">km {km_text(odometer)}</text></g>
 
       """)
   }
 
-  marks
+  labels
 }
 
 fn legend(frame: Frame, names: Names) -> Html {

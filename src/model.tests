@@ -150,8 +150,8 @@ fn count_lines(groups: [Group], crowds: [Text], min_overlap: Int) -> List<Text> 
   seen_lines(groups) + warnings + detection_lines(bands) + estimate_lines(bands, min_overlap)
 }
 
-fn bands_of(groups: [Group]) -> List<Strip> {
-  [(0, 100), (100, 200), (200, 400), (400, 1000)].map(((from, to)) => Strip {
+fn bands_of(groups: [Group]) -> List<Band> {
+  [(0, 100), (100, 200), (200, 400), (400, 1000)].map(((from, to)) => Band {
     name: if from == 400 { "400+ m" } else { "{from}-{to} m" },
     groups: groups.filter(group => from <= group.from_road() < to),
   })
@@ -190,16 +190,16 @@ fn noted_line(name: Str, entries: [Entry]) -> Text {
   "{name} noted {animals} in {entries.size.with_noun("sighting", "sightings")}."
 }
 
-// A band of distance from the road.
-data Strip { name: Text, groups: List<Group> }
+// The groups in one band of distance from the road.
+data Band { name: Text, groups: List<Group> }
 
 // The herds that both saw, that ann saw, and that ben saw.
-fn Strip.counts(self) -> (Int, Int, Int) {
+fn Band.counts(self) -> (Int, Int, Int) {
   both = @groups.count(group => group.is_shared())
   (both, @groups.count(group => group.ann.size > 0), @groups.count(group => group.ben.size > 0))
 }
 
-fn detection_lines(bands: [Strip]) -> List<Text> {
+fn detection_lines(bands: [Band]) -> List<Text> {
   var lines: List<Text> = [
     "DETECTION (a ranger's rate is their share of the herds that the other saw)",
     "from road both only ann only ben ann's rate ben's rate",
@@ -223,7 +223,7 @@ fn nearest(dividend: Int, divisor: Int) -> Int {
 // Tenths of a herd, their variance in hundredths, and animals.
 data Unseen { tenths: Int, variance: Int, animals: Int }
 
-fn Strip.unseen(self) -> Unseen {
+fn Band.unseen(self) -> Unseen {
   (m, n1, n2) = @counts()
   lone = @groups.filter(group => not group.is_shared())
   product = (n1 - m) * (n2 - m)
@@ -234,7 +234,7 @@ fn Strip.unseen(self) -> Unseen {
   }
 }
 
-fn estimate_lines(bands: [Strip], min_overlap: Int) -> List<Text> {
+fn estimate_lines(bands: [Band], min_overlap: Int) -> List<Text> {
   var lines: List<Text> = [
     "ESTIMATED (missed by both rangers, and not included in the seen totals)",
   ]
@@ -256,7 +256,7 @@ fn estimate_lines(bands: [Strip], min_overlap: Int) -> List<Text> {
   lines
 }
 
-fn unseen_line(label: Str, bands: [Strip]) -> Text {
+fn unseen_line(label: Str, bands: [Band]) -> Text {
   tenths = bands.sum(band => band.unseen().tenths)
   error = F64(bands.sum(band => band.unseen().variance)).sqrt() / 10.0
   animals = bands.sum(band => band.unseen().animals)

@@ -28,7 +28,7 @@ pub spec fn is_group(members: [Int], labels: [Int]) -> Bool {
     and every at, label in labels { (label == labels[members[0]]) == members.has(at) }
 }
 
-// True if the sighting's label marks out one of the matches.
+// True if the sighting's label picks out one of the matches.
 pub spec fn is_matched(sighting: Int, matches: [Match], labels: [Int]) -> Bool {
   any found in matches {
     found.members.has(sighting) and is_group(found.members, labels)
