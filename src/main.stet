@@ -14,7 +14,7 @@ import ./estimate { MinOverlap }
 import ./listing
 import ./map
 import ./marks { check_marks, has_sound_marks }
-import ./matches { Tolerances }
+import ./matches { Tolerances, default_lag, default_tolerance }
 import ./names { Names }
 import ./pairing
 import ./report { Settings, report_text }
@@ -35,10 +35,11 @@ data Options {
   herds: cli.File?,  // save the combined herds as CSV
   map: cli.File?,  // save the route map as SVG
   bearings_from: BearingOrigin = :north,  // what a bearing of 0 points at
-  tolerance: Metres = 100,  // how far apart two nearby sightings of one herd may be placed
-  max_lag: Odometer = 1000,  // how much further on the other ranger may see the same herd
+  // how far apart two nearby sightings of one herd may be placed
+  tolerance: Metres = default_tolerance,
+  max_lag: Odometer = default_lag,  // how much further on the other ranger may see the same herd
   bands: Edges = Edges.standard(),  // the distances at which one band ends and the next begins
-  min_overlap: MinOverlap = 7,  // how many herds both must see in a band for an estimate
+  min_overlap: MinOverlap = 7,      // how many herds both must see in a band for an estimate
 }
 
 Options is cli.Cli {

@@ -1,9 +1,17 @@
 // Finds every way that sightings could be of the same herd, and scores how well each fits.
 import ./sightings { Metres, Sighting }
 
+pub const default_tolerance = 100  // Allows for an odometer that's read to a tenth of a kilometre.
+pub const default_lag = 1000
+
+// Both are in metres.
 pub data Tolerances {
-  position: Metres = 100,  // Allows for an odometer that's read to a tenth of a kilometre.
-  lag: Size = 1000,        // How many metres further on the other ranger may see the same herd.
+  // How far apart two nearby sightings of one herd may be placed.
+  position: Metres = default_tolerance,
+
+  // How much further on the other ranger may see an unmarked herd, and how far apart one ranger's
+  // readings with the same mark may be.
+  lag: Size = default_lag,
 }
 
 // Two sightings of one herd, or a whole and the two parts that the other ranger split it into.
