@@ -17,8 +17,9 @@ pub fn herds_csv(count: Count) -> Text {
   writer.write_row(if is_survey { ["drive"] + columns } else { columns })
   for drive, pairing in count.pairings() {
     for at, herd in pairing.herds {
-      own = cells(at + 1, herd)
-      writer.write_row(if is_survey { ["{drive + 1}"] + own } else { own })
+      var row = cells(at + 1, herd)
+      if is_survey { row.insert(0, "{drive + 1}") }
+      writer.write_row(row)
     }
   }
 

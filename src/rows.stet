@@ -8,8 +8,11 @@ const min_numbers_in_row = 3  // A route's row has three, and a sheet's has four
 // `line` is none if the fault is in the file as a whole.
 pub data BadInput { line: Int?, message: Text }
 
-// The cells are without the ASCII spaces around them.
-pub type Row { pub readonly line: Int, cells: Map<Text, Text> }
+// `text` is without the ASCII spaces around it.
+data Cell { column: Text, text: Text }
+
+// It has so few cells that searching a list is quicker than building a Map.
+pub type Row { pub readonly line: Int, cells: List<Cell> }
 
 // `name` is what the column is found by, and what a message calls it.
 pub type Heading { pub readonly typed: Text, pub readonly name: Text }
@@ -61,8 +64,7 @@ pub fn CsvFile.rows(take self, columns: [Str], optional: [Str] = []) -> List<Row
   while next_filled_row(edit reader) {
     if reader.row.size != @headings.size { fail bad_csv(reader.line, :wrong_cell_count) }
     refuse_swallowed_rows(reader, @separator)
-    var cells = Map<Text, Text>()
-    for (column, place) in places { cells[column] = reader.row[place].trim() }
+    cells = places.map(((column, place)) => Cell { column, text: reader.row[place].trim() })
     rows.push(Row { line: reader.line, cells })
   }
 
@@ -82,7 +84,8 @@ fn CsvFile.places_of(self, columns: [Str], optional: [Str]) -> List<(Text, Int)>
 
   // An optional column's heading is matched loosely, since nothing would say that it was missed.
   for column in optional {
-    place = @place_where(name => spelling(name) == spelling(column)) else continue
+    wanted = spelling(column)
+    place = @place_where(name => spelling(name) == wanted) else continue
     places.push((column, place))
   }
 
@@ -132,12 +135,16 @@ fn is_number(text: Str) -> Bool { text.trim().to_float() is not none }
 // In any script.
 pub fn is_letter_or_digit(c: Char) -> Bool { unicode.is_letter(c) or unicode.is_digit(c) }
 
+fn Row.find(self, column: Str) -> Str? {
+  (try @cells.first_where(cell => cell.column == column)).text
+}
+
 pub fn Row.text(self, column: Str) -> Text {
-  @cells.get(column) else panic("only the columns that were asked for are read")
+  @find(column) else panic("only the columns that were asked for are read")
 }
 
 // It's empty if the file has no such column.
-pub fn Row.optional_text(self, column: Str) -> Text { @cells.get(column) else "" }
+pub fn Row.optional_text(self, column: Str) -> Text { @find(column) else "" }
 
 pub fn Row.bad_cell(self, column: Str, expected: Str) -> BadInput {
   BadInput { line: @line, message: "{column} must be {expected}, not \"{@text(column)}\"" }
