@@ -20,32 +20,26 @@ None.
   - a `drives.csv` that lists a sheet twice, by any path, or a path that leaves its folder
 
 ## Other rules
-- Only unmarked sightings are paired by the program, just as if the marked rows weren't on the sheets. The next four rules are about them alone.
-- Two sightings can pair if their places on the map are within `--tolerance`, plus a quarter of their mean distance, plus a tenth of the road between them, and neither count is over three times the other.
-- Two sightings can be a split of the other ranger's one if each is that near it, and their sum is closer to its count than either alone, and within a factor of 1.5. Its nearest neighbours are tried first. If it has over 30 possible splits, the rest are left untried, and the report warns of a crowd. A herd split in three leaves a part as a herd of its own.
-- One ranger's sightings merge only as such a split, so a herd that a ranger noted twice is counted twice.
-- Of all the possible pairs and splits, the set that fits best overall is chosen. So a split that fits poorly can lose to a close pair with one of its parts. Where similar herds are too crowded to try every set, the report says so, and gives the best that was found. Even there, two sightings that could pair are never both left alone.
-- Species are compatible if they could be the same animal, as `kudu` is with `kudu/nyala` and `unknown`.
-- Species are compared whatever their case, spacing, invisible characters and style of apostrophe (' or ’), and otherwise exactly: "gnu" isn't "wildebeest". A herd takes the names that all its sightings allow. A tab or a line break in a name is a space, and a name with any other control character or a direction mark is refused.
+- Two unmarked sightings can pair if their places on the map are within `--tolerance`, plus a quarter of their mean distance, plus a tenth of the road between them, and neither count is over three times the other.
+- One ranger's unmarked sightings merge only as a split. Two can be a split of the other ranger's one if each is that near it, and their sum is closer to its count than either alone, and within a factor of 1.5. Its nearest neighbours are tried first. If it has over 30 possible splits, the rest are left untried, and the report warns of a crowd.
+- Of all the possible pairs and splits, the set that fits best overall is chosen. So a split that fits poorly can lose to a close pair with one of its parts. Where similar herds are too crowded to try every set, the report says so, and gives the best that was found.
+- Species are compared whatever their case, spacing, invisible characters and style of apostrophe (' or ’), and otherwise exactly: "gnu" isn't "wildebeest". A tab or a line break in a name is a space, and a name with any other control character or a direction mark is refused.
 - A word beside a slash ends at a space or at any of `()[]{},;:"`, so `kudu (m/f)` is refused. Other signs are part of the word, so `grant's/thomson's` and `T. oryx/T. derbianus` are choices.
 - Letters and digits are Unicode's letters and decimal digits, so `★` and `①` are neither. Only the plain `?` is refused in a species.
 - A mark's sightings must all allow one name, so `kudu/nyala`, `nyala/eland` and `eland/kudu` can't share a mark.
 - The spaces that are dropped around a mark include tabs and no-break spaces.
 - A drive's marks are checked once both of its sheets are read, and before the next drive's files are. Only one wrong mark is named, at the first line that has it.
-- Where the rangers disagree on a herd's size, the larger count is taken, since a hidden animal is likelier than an imagined one.
-- Species are pooled in the detection rates and the estimate, since one drive seldom has enough overlap for each. Only a survey's densities take each species by itself.
-- A herd's distance from the road is the mean of its sightings'. Each is measured to the nearest point of the road within twice the noted distance's drive. A herd on a band's edge is in the further band.
+- A sighting's distance from the road is measured to the nearest point of the road within twice the noted distance's drive. A herd on a band's edge is in the further band.
 - A detection rate is shown with its counts even where there's too little overlap for an estimate.
-- A route's odometer never goes back. A waypoint that repeats the last one's reading or position is skipped, and isn't checked against the limits on a leg: the leg runs between the waypoints that are kept. Only the first wrong leg, of either kind, is named.
+- A route's odometer never goes back. Only the first wrong leg, of either kind, is named.
 - Readings and distances are rounded to the metre. A size is 1 to a billion, a distance at most 20,000 km, and a reading at most 10,000,000 km.
-- One bad row stops the count, with its file and line. A sheet with only its headings is a ranger who saw nothing.
+- A sheet with only its headings is a ranger who saw nothing.
 - A quoted cell may run over several lines, but it's refused if it also holds as many separators as a row, with three numbers among them. That's what two ditto marks (`"`) make of the row between them.
 - The list is saved before the map is checked or saved, so it stays saved if the map is refused.
 - In a count of three files, rangers are named after their files, and the same file can't be both sheets.
 - `drives.csv` is read like the other files: `route` may be in any case, spaces around a cell are dropped, and a row whose cells are all blank is skipped and gets no number.
 - In a survey, rangers are named as their headings are typed. Headings that differ only in case are repeated, and one that's blank or runs over several lines is wrong.
 - A path leaves the folder if it starts with `/`, if its `..` go above the folder at any point, or if a link takes it outside. A link to another file in the folder is followed.
-- A hard or symbolic link to a sheet is the same sheet. A copy of one isn't noticed.
+- A hard or symbolic link to a sheet is the same sheet.
 - All of `drives.csv` is checked before any file that it lists is read. Only the first mistake is named.
 - A count in a sentence has commas, as in "Left out: 7,219 animals", and one in a table has none.
-- In a survey's list of herds, each drive's herds are numbered from 1.
