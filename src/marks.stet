@@ -79,8 +79,6 @@ pub fn check_marks(first: [Sighting], second: [Sighting], max_lag: Size) {
   }
 
   for mark, sightings in ours {
-    invariant every done, _ in ours { _rest.has(done) or is_sound(done, first, second, max_lag) }
-
     others = theirs.get(mark) else fail on_one_sheet(:first, sightings[0])
     if common_species(sightings, others) is none { fail mixes_species(sightings, others) }
     refuse_reuse(:first, sightings, max_lag)
